@@ -1,0 +1,13 @@
+// Values that many tests start from.
+import ./dish { Dish }
+
+pub fn curry() -> Dish {
+  Dish {
+    name: "Curry",
+    station: "stove",
+    cook_minutes: 10,
+    hold_minutes: 45,
+    batch_sizes: [6, 12, 24],
+    expected_portions: 120,
+  }
+}
