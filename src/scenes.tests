@@ -1,15 +1,25 @@
 // Helpers for the tests that run the real server on a simulated network, disk and clock.
 import json
 import server/scenarios { TestClient, anonymous, as_user }
+import ./access { Role }
 import ./main
 
 pub fn with_server(scene: fn()) {
   scenarios.run(main.main, settings: ["OWNER_NAME=olga", "OWNER_PASSWORD=olga password"], scene)
 }
 
-pub fn log_in(name: Str) -> TestClient {
+pub fn log_in_as(name: Str) -> TestClient {
   login = json.object().put("name", name).put("password", "{name} password").finish()
   as_user(name).with_login(anonymous().post("/login", login))
 }
 
-pub fn owner() -> TestClient { log_in("olga") }
+pub fn owner() -> TestClient { log_in_as("olga") }
+
+pub fn new_person(name: Str, role: Role) -> Text {
+  json.object().put("name", name).put("password", "{name} password").put("role", role).finish()
+}
+
+pub fn hire(name: Str, role: Role) -> TestClient {
+  expect owner().post("/staff", new_person(name, role)).status() == 201
+  log_in_as(name)
+}

@@ -1,0 +1,45 @@
+// These tests find every route by themselves. If one can't make a request work, send that route one
+// in `set_up_staff`.
+import json
+import server/access_test { Customer }
+import server/request_search
+import server/scenarios
+import ./dish { Dish }
+import ./samples { curry }
+import ./scenes { hire, log_in_as, new_person, with_server }
+
+fn set_up_staff(name: Str) -> Customer {
+  manager = hire("{name}-manager", :manager)
+  (cook, server) = (hire("{name}-cook", :cook), hire("{name}-server", :server))
+  leaver_id = manager.post("/staff", new_person("{name}-leaver", :cook)).text_at("id")
+  leaver = log_in_as("{name}-leaver")
+  expect manager.delete("/staff/{leaver_id}").status() == 204
+
+  change =
+    json.object().put("old_password", "{name}-new password").put("new_password", "{name} knows it")
+  expect hire("{name}-new", :server).post("/password", change.finish()).status() == 200
+
+  _ = manager.post("/dishes", json.encode(Dish { ..curry(), name: "{name} curry" }))
+
+  Customer {
+    people: [manager, cook, server],
+    refused: [
+      (leaver, "/* except /login /healthz"),
+      (cook, "/staff/*"),
+      (server, "/staff/*"),
+      (cook, "POST PUT DELETE /* except /login /logout /password"),
+      (server, "POST PUT DELETE /* except /login /logout /password"),
+    ],
+  }
+}
+
+// All of the staff work in one cafeteria, so only roles are kept apart.
+test "each route refuses strangers, leavers and lower roles" with scenarios {
+  set_time_limit(5m)
+  access_test.run(with_server, set_up_staff, [:shared("/*")])
+}
+
+test "no sequence of requests breaks a rule" (seed: request_search.Seed) with scenarios {
+  set_time_limit(5m)
+  request_search.run(with_server, seed, set_up_staff)
+}
