@@ -11,3 +11,6 @@ pub fn curry() -> Dish {
     expected_portions: 120,
   }
 }
+
+// The samples' lunch opens at minute 0.
+pub fn minute(number: Int) -> Moment { Moment.epoch() + 12h + 1m * number }
