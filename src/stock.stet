@@ -21,7 +21,46 @@ pub data Batch { ready_at: Moment, expires_at: Moment, tally: Tally }
 
 pub fn Batch.is_fresh(self, now: Moment) -> Bool { now < @expires_at }
 
-pub type Stock { pub readonly batches: List<Batch> = [] }  // oldest first
+pub type Reason = Text where 1 <= it.size <= 500
+
+// `batch` counts from 1, and `by` is a member's id.
+pub data Correction {
+  at: Moment,
+  by: Text,
+  reason: Reason,
+  batch: Int,
+  before: Tally,
+  after: Tally,
+}
+
+pub Correction is Json
+
+pub type Stock {
+  pub readonly batches: List<Batch> = [],  // oldest first
+  pub readonly corrections: List<Correction> = [],
+}
+  // Nothing, not even a correction, gives a batch more time.
+  claim every method {
+    @batches.size >= (old @batches).size
+      and every at, batch in old @batches { @batches[at].expires_at == batch.expires_at }
+  }
+  // The record of corrections only grows.
+  claim every method {
+    @corrections.size >= (old @corrections).size
+      and every at, correction in old @corrections { @corrections[at] == correction }
+  }
+  // Without a new correction, what was made stays, and nothing served or discarded comes back.
+  claim every method {
+    if @corrections.size == (old @corrections).size {
+      every at, batch in old @batches {
+        @batches.get(at) is some(later) and later.tally.follows(batch.tally)
+      }
+    }
+  }
+
+spec fn Tally.follows(self, earlier: Tally) -> Bool {
+  @made == earlier.made and @served >= earlier.served and @discarded >= earlier.discarded
+}
 
 pub fn Stock.new() -> Stock { Stock {} }
 
@@ -63,11 +102,11 @@ pub fn Stock.add_batch(edit self, portions: Portions, ready_at: Moment, expires_
 }
 
 // A server sees `remaining` good portions in the pan. The others were served, oldest first.
-pub fn Stock.count(edit self, remaining: Portions, now: Moment) {
+pub fn Stock.count(edit self, remaining: Portions, by: Str, now: Moment) {
   claim if succeeds { in_time(@batches, now) == remaining }
 
+  if remaining > @available(now) { return @take_back(remaining - @available(now), by, now) }
   var gone = @available(now) - remaining
-  if gone < 0 { fail Refusal.more_than_available }
   for at, edit batch in @batches {
     invariant gone == in_time(@batches, now) - remaining
     invariant 0 <= gone <= in_time(@batches[at..], now)
@@ -77,6 +116,65 @@ pub fn Stock.count(edit self, remaining: Portions, now: Moment) {
     batch.tally = batch.tally.after(served: served)
     gone -= served
   }
+}
+
+// A count that's higher than the last means that the last was too low, so this takes the surplus
+// back from what was served most recently.
+fn Stock.take_back(edit self, surplus: Portions, by: Str, now: Moment) {
+  claim if succeeds {
+    in_time(@batches, now) == in_time(old @batches, now) + surplus
+  }
+
+  if surplus > @batches.sum(batch => batch.returnable(now)) { fail Refusal.more_than_made }
+  var left: Int = surplus
+  for at in reverse 0..@batches.size {
+    invariant in_time(@batches, now) + left == in_time(old @batches, now) + surplus
+    invariant 0 <= left <= @batches[..at].sum(batch => batch.returnable(now))
+
+    returned = min(left, @batches[at].returnable(now))
+    if returned == 0 { continue }
+    @amend(at, @batches[at].tally.after(served: -returned), "a later count was higher", by, now)
+    left -= returned
+  }
+}
+
+fn Batch.returnable(self, now: Moment) -> Portions {
+  if @is_fresh(now) { @tally.served } else { 0 }
+}
+
+// A manager gives a batch's true figures. Batches are numbered from 1.
+pub fn Stock.correct(edit self, batch: Int, tally: Tally, reason: Reason, by: Str, now: Moment) {
+  claim fails == not (1 <= batch <= (old @batches).size)
+  claim if succeeds {
+    @batches[batch - 1].tally == tally
+      and @corrections
+        == old @corrections + [
+          Correction {
+            at: now,
+            by,
+            reason,
+            batch,
+            before: (old @batches)[batch - 1].tally,
+            after: tally,
+          },
+        ]
+  }
+
+  if not (1 <= batch <= @batches.size) { fail Refusal.no_such_batch }
+  @amend(batch - 1, tally, reason, by, now)
+}
+
+fn Stock.amend(edit self, at: Size, after: Tally, reason: Reason, by: Str, now: Moment) {
+  @corrections.push(Correction {
+    at: now,
+    by,
+    reason,
+    batch: at + 1,
+    before: @batches[at].tally,
+    after,
+  })
+
+  @batches[at].tally = after
 }
 
 // A server throws away portions that were still in time, as after a spill.
@@ -97,6 +195,9 @@ pub fn Stock.pull_expired(edit self, portions: Portions, now: Moment) {
   if portions > @expired(now) { fail Refusal.more_than_expired }
   var left: Int = portions
   for edit batch in reverse @batches {
+    invariant left >= 0
+    invariant every at, earlier in old @batches { @batches[at].tally.follows(earlier.tally) }
+
     if batch.is_fresh(now) { continue }
     discarded = min(left, batch.tally.remaining)
     batch.tally = batch.tally.after(batch.tally.remaining - discarded, discarded)

@@ -16,7 +16,7 @@ test "a batch stops being available at the instant that its holding time ends" {
 
 test "the oldest batch is served and discarded first" {
   var stock = two_batches()
-  stock.count(14, minute(15))
+  stock.count(14, "sam", minute(15))
   stock.discard(3, minute(15))
   expect stock.batches.map(batch => batch.tally.remaining) == [0, 11]
   expect stock.totals() == Totals { made: 18, served: 4, discarded: 3, remaining: 11 }
@@ -28,4 +28,34 @@ test "only what's pulled from an expired batch is waste" {
   expect stock.pull_expired(7, minute(25)) fails :more_than_expired
   stock.pull_expired(2, minute(25))
   expect stock.totals() == Totals { made: 18, served: 4, discarded: 2, remaining: 12 }
+}
+
+test "a higher count undoes a mistaken one, and is recorded as a correction" {
+  var stock = two_batches()
+  stock.count(1, "sam", minute(15))
+  expect stock.corrections.is_empty()
+  stock.count(17, "sue", minute(16))
+  expect stock.totals() == Totals { made: 18, served: 1, discarded: 0, remaining: 17 }
+  expect stock.corrections.map(it => (it.batch, it.before.served, it.after.served))
+    == [(2, 11, 0), (1, 6, 1)]
+  expect stock.corrections.all(it => it.by == "sue")
+}
+
+test "neither a count nor a correction makes expired food available" {
+  var stock = two_batches()
+  stock.count(10, "sam", minute(15))
+  expect stock.count(13, "sam", minute(25)) fails :more_than_made
+  stock.correct(
+    1,
+    Tally { made: 8, served: 0, discarded: 0, remaining: 8 },
+    "found",
+    "max",
+    minute(25),
+  )
+  expect stock.available(minute(25)) == 10 and stock.expired(minute(25)) == 8
+}
+
+test "figures that don't balance can't be read" {
+  expect json.try_decode<Tally>(`{"made":6,"served":3,"discarded":1,"remaining":2}`) is not none
+  expect json.try_decode<Tally>(`{"made":6,"served":3,"discarded":1,"remaining":3}`) is none
 }
