@@ -1,5 +1,6 @@
 // Values that many tests start from.
 import ./dish { Dish }
+import ./hours { Hours }
 
 pub fn curry() -> Dish {
   Dish {
@@ -14,3 +15,5 @@ pub fn curry() -> Dish {
 
 // The samples' lunch opens at minute 0.
 pub fn minute(number: Int) -> Moment { Moment.epoch() + 12h + 1m * number }
+
+pub fn two_hours() -> Hours { Hours { opens_at: minute(0), closes_at: minute(120) } }

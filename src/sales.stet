@@ -1,0 +1,79 @@
+// When one pan had food during a lunch, and how fast that went.
+//
+// Sales are set against the time for which there was something to sell. Otherwise a pan that ran
+// out would look unpopular, and be given even less the next day.
+import ./hours { Hours }
+
+pub const slot_minutes = 5
+const slot_ms = slot_minutes * 60_000
+
+data Slot {
+  stocked_ms: Int = 0,  // for how much of the slot the pan had good portions
+  counted_ms: Int = 0,  // how much of that came before the latest count
+  sold: F64 = 0.0,      // what went in the counted time
+}
+
+pub type Sales { slots: List<Slot> }  // from opening to closing
+
+// Some portions, and the stocked minutes in which they went.
+pub data Sample { portions: F64, minutes: F64 }
+
+pub fn slot_count(hours: Hours) -> Int { hours.length().ms().ceil_div(slot_ms) }
+
+pub fn Sales.new(hours: Hours) -> Sales { Sales { slots: List.filled(slot_count(hours), Slot {}) } }
+
+// Notes that the pan had food between these two times, which are measured from opening.
+pub fn Sales.add_stocked_time(edit self, from: Duration, until: Duration) {
+  for at, edit slot in @slots {
+    overlap = min(until.ms(), (at + 1) * slot_ms) - max(from.ms(), at * slot_ms)
+    if overlap > 0 { slot.stocked_ms += overlap }
+  }
+}
+
+pub fn Sales.stocked_time(self) -> Duration {
+  Duration.from_ms(@slots.sum(slot => slot.stocked_ms))
+}
+
+// Notes how many portions a count showed to be served since the last. That's negative if the last
+// was too low.
+pub fn Sales.add_count(edit self, served: Int) {
+  if served < 0 { @take_back(F64(-served)) } else { @spread(F64(served)) }
+  for edit slot in @slots { slot.counted_ms = slot.stocked_ms }
+}
+
+fn Sales.spread(edit self, portions: F64) {
+  uncounted_ms = @slots.sum(slot => slot.stocked_ms - slot.counted_ms)
+  if uncounted_ms == 0 {
+    // This amends the last count. Before opening there's none, and what went sets no pace.
+    if @slots.find_last_where(slot => slot.counted_ms > 0) is some(last) {
+      @slots[last].sold += portions
+    }
+
+    return
+  }
+
+  for edit slot in @slots {
+    slot.sold += portions * F64(slot.stocked_ms - slot.counted_ms) / F64(uncounted_ms)
+  }
+}
+
+fn Sales.take_back(edit self, portions: F64) {
+  var left = portions
+  for edit slot in reverse @slots {
+    returned = min(left, slot.sold)
+    slot.sold -= returned
+    left -= returned
+  }
+}
+
+// A manager's correction says how many were served but not when, so the day keeps its shape.
+pub fn Sales.scale(edit self, factor: F64) {
+  for edit slot in @slots { slot.sold *= factor }
+}
+
+// Returns none if no count covers any stocked time in the slot.
+pub fn Sales.sample(self, at: Int) -> Sample? {
+  slot = try @slots.get(at)
+  if slot.counted_ms == 0 { return none }
+  Sample { portions: slot.sold, minutes: F64(slot.counted_ms) / 60_000.0 }
+}

@@ -1,0 +1,29 @@
+import ./samples { two_hours }
+
+test "sales are spread over the time for which the pan had food" {
+  var sales = Sales(two_hours())
+  sales.add_stocked_time(3m, 5m)
+  sales.add_stocked_time(10m, 14m)
+  expect sales.sample(0) is none
+  sales.add_count(12)
+  expect sales.sample(0) == Sample { portions: 4.0, minutes: 2.0 }
+  expect sales.sample(1) is none
+  expect sales.sample(2) == Sample { portions: 8.0, minutes: 4.0 }
+  expect sales.stocked_time() == 6m
+}
+
+test "a count that's amended at once changes the latest sales" {
+  var sales = Sales(two_hours())
+  sales.add_stocked_time(0m, 10m)
+  sales.add_count(10)
+  sales.add_count(2)
+  expect sales.sample(1)?.portions == 7.0
+  sales.add_count(-8)
+  expect sales.sample(0)?.portions == 4.0 and sales.sample(1)?.portions == 0.0
+}
+
+test "portions that go before opening set no pace" {
+  var sales = Sales(two_hours())
+  sales.add_count(5)
+  expect sales == Sales(two_hours())
+}
