@@ -1,0 +1,92 @@
+// Estimates the demand for a dish from earlier days and today's pace. A pace is in portions a
+// minute, and a list of them has one for each slot of the lunch.
+import ./dish { Portions }
+import ./hours { Hours }
+import ./sales { Sales, slot_count, slot_minutes }
+
+// Some demand is always expected. A dish that's never cooked could never show that it's wanted.
+const slowest_pace = 0.02
+
+// These damp the first counts of the day, so that one or two diners can't swing the forecast.
+const damping_portions = 5.0
+const damping_minutes = 5.0
+
+// The average pace of the earlier lunches. The manager's guess fills in where they say too little.
+pub fn usual_paces(guess: Portions, hours: Hours, earlier: [Sales]) -> List<F64> {
+  guessed_pace = F64(guess) * 60.0 / hours.length().float_seconds()
+  List.filled_by(slot_count(hours), slot => {
+    samples = earlier.filter_map(day => day.sample(slot))
+    minutes = samples.sum(sample => sample.minutes)
+    pace = if minutes < 1.0 {
+      guessed_pace
+    } else {
+      samples.sum(sample => sample.portions) / minutes
+    }
+
+    max(pace, slowest_pace)
+  })
+}
+
+// Today's latest counted slots, and what an ordinary day would have sold in them.
+data Recent { minutes: F64 = 0.0, sold: F64 = 0.0, usually_sold: F64 = 0.0 }
+
+const recent_slots = 4
+
+fn recent_sales(usual: [F64], today: Sales) -> Recent {
+  var recent = Recent {}, slots = 0
+  for slot, pace in reverse usual {
+    sample = today.sample(slot) else continue
+    recent.minutes += sample.minutes
+    recent.sold += sample.portions
+    recent.usually_sold += pace * sample.minutes
+    slots += 1
+    if slots == recent_slots { break }
+  }
+
+  recent
+}
+
+// A slow day scales the usual pace down. A busy day adds to it instead, because multiplying the
+// usual peak by a rush that merely came early would order far too much. What it adds fades as the
+// usual pace does.
+fn Recent.adjust(self, usual_pace: F64) -> F64 {
+  if @sold <= @usually_sold {
+    return usual_pace * (@sold + damping_portions) / (@usually_sold + damping_portions)
+  }
+
+  extra_pace = (@sold - @usually_sold) / (@minutes + damping_minutes)
+  usual_pace + extra_pace * min(1.0, usual_pace * @minutes / @usually_sold)
+}
+
+// Demand is counted in thousandths of a portion, so that the decisions made from it are exact.
+pub const per_portion = 1_000
+
+// The demand from opening up to each minute of the lunch.
+pub type Demand { pub readonly hours: Hours, totals: List<Int> }
+  claim every later, total in @totals {
+    every earlier in 0..later { @totals[earlier] <= total }
+  }
+
+pub fn Demand.new(hours: Hours, usual: [F64], today: Sales) -> Demand {
+  recent = recent_sales(usual, today)
+  var totals: List<Int> = [0], total = 0
+  for minute in 0..hours.minutes_begun(hours.closes_at) {
+    invariant every earlier in totals { earlier <= total }
+
+    pace = recent.adjust(usual[minute / slot_minutes])
+    total += (pace * F64(per_portion)).ceil().to_int(1, Int.max_value())
+      else panic("a pace is positive and finite")
+    totals.push(total)
+  }
+
+  Demand { hours, totals }
+}
+
+// The demand from opening up to `time`.
+pub fn Demand.up_to(self, time: Moment) -> Int { @totals[@hours.minutes_begun(time)] }
+
+// The last minute at which `amount` still meets the demand, or none if it does until closing.
+pub fn Demand.exhausts(self, amount: Int) -> Moment? {
+  minute = try @totals[1..].find_where(total => total > amount)
+  @hours.opens_at + 1m * minute
+}

@@ -1,0 +1,54 @@
+import ./samples { minute, two_hours }
+
+// A lunch with a count after each five minutes, which found that these portions had been served.
+fn day(served: [Int]) -> Sales {
+  var sales = Sales(two_hours())
+  for slot, portions in served {
+    sales.add_stocked_time(5m * slot, 5m * (slot + 1))
+    sales.add_count(portions)
+  }
+
+  sales
+}
+
+// The portions expected between two minutes, when the manager guessed one a minute.
+fn expected(earlier: [Sales], today: [Int], from: Int, until: Int) -> Int {
+  demand = Demand(two_hours(), usual_paces(120, two_hours(), earlier), day(today))
+  (demand.up_to(minute(until)) - demand.up_to(minute(from))) / per_portion
+}
+
+test "the first day goes by the manager's guess, and only while the counter is open" {
+  expect expected([], [], 0, 30) == 30
+  expect expected([], [], -60, 600) == 120
+}
+
+test "earlier days are averaged slot by slot, and the guess fills their gaps" {
+  expect usual_paces(120, two_hours(), [day([10, 30]), day([20])])[..3] == [3.0, 6.0, 1.0]
+}
+
+test "a day like the others keeps their forecast, even if it starts with nobody" {
+  expect expected([day([0, 0, 0, 0, 50])], [0, 0, 0, 0], 20, 25) == 46
+  expect expected([day([5, 10, 50])], [5, 10], 10, 15) == 50
+}
+
+test "today's pace moves the forecast both ways" {
+  expect expected([], [15, 15, 15, 15], 20, 30) == 26
+  expect expected([], [0, 0, 0, 0], 20, 30) == 2
+}
+
+test "a rush is forgotten after twenty minutes" {
+  expect expected([], [90, 5, 5, 5, 5], 25, 35) == 10
+}
+
+test "a rush that comes early doesn't multiply the usual peak, or outlast it" {
+  earlier = [day([5, 50, 1])]
+  expect expected(earlier, [45], 5, 10) == 70
+  expect expected(earlier, [45], 10, 15) == 5
+}
+
+test "an amount lasts until demand passes it" {
+  demand = Demand(two_hours(), usual_paces(120, two_hours(), []), day([]))
+  expect demand.exhausts(0) == minute(0)
+  expect demand.exhausts(24 * per_portion) == minute(24)
+  expect demand.exhausts(120 * per_portion) is none
+}
