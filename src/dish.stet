@@ -31,3 +31,7 @@ pub data Dish {
 }
 
 pub Dish is Json
+
+pub fn Dish.cook_time(self) -> Duration { 1m * @cook_minutes }
+
+pub fn Dish.hold_time(self) -> Duration { 1m * @hold_minutes }
