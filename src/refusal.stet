@@ -1,8 +1,13 @@
-// Why the kitchen's records can't take a request. A client gets 409, with the name as its code.
+// Why the kitchen's records can't take a request. A client gets the name as the error's code.
 
-pub table Refusal     | message: Literal {
-  more_than_available | "The pan doesn't have that many good portions."
-  more_than_expired   | "Fewer portions than that have expired. Report any others as a discard."
-  more_than_made      | "The batches that are still in time never had that many. Is a job unfinished?"
-  no_such_batch       | "The pan has no batch with that number."
+pub table Refusal     | status: u16 | message: Literal {
+  more_than_available | 409         | "The pan doesn't have that many good portions."
+  more_than_expired   | 409         | "Fewer than that have expired. Report any others as a discard."
+  more_than_made      | 409         | "The good batches never had that many. Is a job unfinished?"
+  no_such_batch       | 404         | "The pan has no batch with that number."
+  no_such_job         | 404         | "The pan has no job with that number."
+  job_withdrawn       | 409         | "That refill is no longer needed."
+  job_taken           | 409         | "That job has already been claimed."
+  not_cooking         | 409         | "That job isn't being cooked."
+  not_your_job        | 403         | "Only the job's cook or a manager can end it."
 }

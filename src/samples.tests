@@ -1,6 +1,7 @@
 // Values that many tests start from.
 import ./dish { Dish }
 import ./hours { Hours }
+import ./job_list { Person }
 
 pub fn curry() -> Dish {
   Dish {
@@ -17,3 +18,5 @@ pub fn curry() -> Dish {
 pub fn minute(number: Int) -> Moment { Moment.epoch() + 12h + 1m * number }
 
 pub fn two_hours() -> Hours { Hours { opens_at: minute(0), closes_at: minute(120) } }
+
+pub fn person(id: Str) -> Person { Person { id, is_manager: false } }

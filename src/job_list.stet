@@ -1,0 +1,92 @@
+// One pan's refill jobs. They're numbered from 1, and are kept after they end.
+import ./dish { BatchSize }
+import ./refusal { Refusal }
+
+pub data Start { cook: Text, at: Moment }
+
+pub type Progress = open | withdrawn | cooking(Start) | done(Start) | released(Start)
+
+pub data Job { portions: BatchSize, ordered_at: Moment, progress: Progress }
+
+pub fn Job.start(self) -> Start? {
+  match @progress {
+    :open | :withdrawn => none
+    :cooking(start) | :done(start) | :released(start) => start
+  }
+}
+
+pub fn Job.is_pending(self) -> Bool { @progress is :open | :cooking(_) }
+
+// Who is acting.
+pub data Person { id: Text, is_manager: Bool }
+
+pub type JobList { pub readonly all: List<Job> = [] }
+  // Only the latest job can be open, so a pan never has two on offer.
+  claim every at, job in @all {
+    if job.progress is :open { at == @all.size - 1 }
+  }
+  // A job that has been started keeps its cook and its size.
+  claim every method {
+    every at, job in old @all {
+      if job.start() is not none {
+        @all.get(at) is some(later)
+          and later.start() == job.start()
+          and later.portions == job.portions
+      }
+    }
+  }
+
+pub fn JobList.new() -> JobList { JobList {} }
+
+// Adds, resizes or withdraws the open job, so that it's for what's wanted now.
+pub fn JobList.offer(edit self, wanted: BatchSize?, now: Moment) {
+  claim every at, job in old @all {
+    if job.progress is not :open { @all.get(at) == job }
+  }
+
+  claim every job in @all {
+    if job.progress is :open { wanted == job.portions }
+  }
+
+  claim if wanted is not none { @all.last()?.progress == :open }
+
+  if edit @all.last() is some(job) and job.progress is :open {
+    if wanted is some(portions) { job.portions = portions } else { job.progress = :withdrawn }
+  } else if wanted is some(portions) {
+    @all.push(Job { portions, ordered_at: now, progress: :open })
+  }
+}
+
+pub fn JobList.start(edit self, number: Int, cook: Person, now: Moment) {
+  claim succeeds == (number >= 1 and (old @all).get(number - 1)?.progress == :open)
+
+  edit job = @all[@position(number)]
+  if job.progress is :withdrawn { fail Refusal.job_withdrawn }
+  if job.progress is not :open { fail Refusal.job_taken }
+  job.progress = :cooking(Start { cook: cook.id, at: now })
+}
+
+// Returns the portions that the job was for.
+pub fn JobList.finish(edit self, number: Int, by: Person) -> BatchSize {
+  edit job = @all[@position(number)]
+  job.progress = :done(job.start_to_end(by))
+  job.portions
+}
+
+// Gives a job up with nothing made.
+pub fn JobList.release(edit self, number: Int, by: Person) {
+  edit job = @all[@position(number)]
+  job.progress = :released(job.start_to_end(by))
+}
+
+fn JobList.position(self, number: Int) -> Size {
+  if not (1 <= number <= @all.size) { fail Refusal.no_such_job }
+  number - 1
+}
+
+// Returns the job's start, if this person may end the job now.
+fn Job.start_to_end(self, by: Person) -> Start {
+  :cooking(start) = @progress else fail Refusal.not_cooking
+  if start.cook != by.id and not by.is_manager { fail Refusal.not_your_job }
+  start
+}

@@ -1,0 +1,34 @@
+import ./samples { minute, person }
+
+fn started_by_cy() -> JobList {
+  var jobs = JobList()
+  jobs.offer(24, minute(0))
+  jobs.start(1, person("cy"), minute(1))
+  jobs
+}
+
+test "an open job follows demand, and can't be claimed once it's withdrawn" {
+  var jobs = JobList()
+  jobs.offer(24, minute(0))
+  jobs.offer(12, minute(1))
+  expect jobs.all == [Job { portions: 12, ordered_at: minute(0), progress: :open }]
+  jobs.offer(none, minute(2))
+  expect jobs.start(1, person("cy"), minute(3)) fails :job_withdrawn
+}
+
+test "a started job stays with its cook, whatever demand does" {
+  var jobs = started_by_cy()
+  jobs.offer(each(none, some(6)), minute(2))
+  expect jobs.all[0] == started_by_cy().all[0]
+  expect jobs.start(1, person("di"), minute(3)) fails :job_taken
+  expect jobs.finish(1, person("di")) fails :not_your_job
+  expect jobs.release(1, person("di")) fails :not_your_job
+}
+
+test "a job ends once, by its cook or a manager" {
+  var jobs = started_by_cy()
+  by = each(person("cy"), Person { id: "max", is_manager: true })
+  if each(true, false) { expect jobs.finish(1, by) == 24 } else { jobs.release(1, by) }
+  expect jobs.finish(1, by) fails :not_cooking
+  expect jobs.finish(each(Int.min_value(), 0, 2), by) fails :no_such_job
+}
