@@ -67,7 +67,11 @@ fn Sales.take_back(edit self, portions: F64) {
 }
 
 // A manager's correction says how many were served but not when, so the day keeps its shape.
-pub fn Sales.scale(edit self, factor: F64) {
+pub fn Sales.scale(edit self, served_before: Int, served_after: Int) {
+  if served_before == 0 { return }
+
+  // Rounding can put the slots' sum a little over what was served, and that mustn't be scaled up.
+  factor = F64(served_after) / max(F64(served_before), @slots.sum(slot => slot.sold))
   for edit slot in @slots { slot.sold *= factor }
 }
 

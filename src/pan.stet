@@ -1,0 +1,150 @@
+// One dish at one lunch: its stock, its sales and its refill jobs. Every change is an Event.
+import ./dish { BatchSize, Dish, Portions }
+import ./forecast { Demand }
+import ./hours { Hours }
+import ./job_list { Job, JobList, Person }
+import ./refill { Lot, Supply }
+import ./refusal { Refusal }
+import ./sales { Sales }
+import ./stock { Reason, Stock, Tally }
+
+pub type Pan {
+  pub readonly dish: Dish,
+  pub readonly hours: Hours,
+  pub readonly stock: Stock,
+  pub readonly jobs: JobList,
+  pub readonly sales: Sales,
+  usual_paces: List<F64>,
+  counted_at: Moment,
+
+  // The pan's own time. It never goes back, so that setting the clock back can't revive a batch.
+  pub readonly now: Moment,
+}
+
+pub fn Pan.new(dish: Dish, hours: Hours, now: Moment) -> Pan {
+  usual_paces = forecast.usual_paces(dish.expected_portions, hours, [])
+  Pan {
+    dish,
+    hours,
+    stock: Stock(),
+    jobs: JobList(),
+    sales: Sales(hours),
+    usual_paces,
+    counted_at: now,
+    now,
+  }
+}
+
+pub type Event =
+  | tick
+  | revise(Dish)
+  | count(remaining: Portions, expired: Portions?)
+  | discard(Portions)
+  | correct(batch: Int, tally: Tally, reason: Reason)
+  | start(job: Int)
+  | finish(job: Int, portions: BatchSize?)
+  | release(job: Int)
+
+// `earlier` has the dish's sales at earlier lunches. A failure may leave the event half applied, so
+// drop the pan then, as the store does.
+pub fn Pan.apply(edit self, event: Event, by: Person, earlier: [Sales], now: Moment) {
+  @advance(now)
+  match event {
+    :tick => {}
+    :revise(dish) => @dish = dish
+    :count(remaining, expired) => @count(remaining, expired, by)
+    :discard(portions) => @stock.discard(portions, @now)
+    :correct(batch, tally, reason) => @correct(batch, tally, reason, by)
+    :start(job) => {
+      @plan()  // Time has passed since the job was offered.
+      @jobs.start(job, by, @now)
+    }
+    :finish(job, portions) => {
+      ordered = @jobs.finish(job, by)
+      @stock.add_batch(portions else ordered, @now, @expiry(@now))
+    }
+    :release(job) => @jobs.release(job, by)
+  }
+
+  @usual_paces = forecast.usual_paces(@dish.expected_portions, @hours, earlier)
+  @plan()
+}
+
+// Moves the pan's time forward. The result is the same whether that's in one step or many, so the
+// minutes out of stock are right even if the service was down.
+pub fn Pan.advance(edit self, now: Moment) {
+  claim @now == max(old @now, now)
+
+  if now <= @now { return }
+  left = @stock.batches.filter(batch => batch.tally.remaining > 0)
+  if left.map(batch => batch.expires_at).max() is some(last_expiry) {
+    @sales.add_stocked_time(@hours.elapsed(@now), @hours.elapsed(min(last_expiry, now)))
+  }
+
+  @now = now
+}
+
+// Nothing is kept after closing.
+fn Pan.expiry(self, ready_at: Moment) -> Moment {
+  min(ready_at + @dish.hold_time(), @hours.closes_at)
+}
+
+fn Pan.count(edit self, remaining: Portions, expired: Portions?, by: Person) {
+  // A server who hasn't noticed an expired batch would count its portions as good ones.
+  if expired is none and @stock.expired(@now) > 0 { fail Refusal.expired_not_counted }
+
+  served_before = @stock.totals().served
+  @stock.pull_expired(expired else 0, @now)
+  @stock.count(remaining, by.id, @now)
+  @sales.add_count(@stock.totals().served - served_before)
+  @counted_at = @now
+}
+
+fn Pan.correct(edit self, batch: Int, tally: Tally, reason: Reason, by: Person) {
+  served_before = @stock.totals().served
+  @stock.correct(batch, tally, reason, by.id, @now)
+  @sales.scale(served_before, @stock.totals().served)
+}
+
+fn Pan.plan(edit self) {
+  @jobs.offer(refill.wanted_batch(@dish, @supply(), @demand(), @now), @now)
+}
+
+pub fn Pan.demand(self) -> Demand { Demand(@hours, @usual_paces, @sales) }
+
+fn Pan.supply(self) -> Supply {
+  Supply { counted_at: @counted_at, lots: @lots_in_pan() + @lots_cooking() }
+}
+
+// This has the expired batches too, since they served diners between the last count and their end.
+fn Pan.lots_in_pan(self) -> List<Lot> {
+  @stock.batches.filter(batch => batch.tally.remaining > 0).map(batch => Lot {
+    portions: batch.tally.remaining,
+    ready_at: batch.ready_at,
+    expires_at: batch.expires_at,
+  })
+}
+
+fn Pan.lots_cooking(self) -> List<Lot> {
+  @jobs.all.filter_map(job => {
+    ready_at = max(try @due_at(job), @now)  // An overdue batch may be ready at any moment.
+    Lot { portions: job.portions, ready_at, expires_at: @expiry(ready_at) }
+  })
+}
+
+// When a job should be ready, if it's cooking.
+pub fn Pan.due_at(self, job: Job) -> Moment? {
+  if job.progress is :cooking(start) { start.at + @dish.cook_time() } else { none }
+}
+
+pub fn Pan.cooking(self) -> Int { @lots_cooking().sum(lot => lot.portions) }
+
+// When what's in the pan will have been served or have expired. It's none if it lasts until
+// closing.
+pub fn Pan.empties_at(self) -> Moment? {
+  if @now >= @hours.closes_at { return none }
+  if @stock.available(@now) == 0 { return @now }
+  demand = @demand()
+  reach = Supply { counted_at: @counted_at, lots: @lots_in_pan() }.reach(demand)
+  max(try demand.exhausts(reach), @now)
+}

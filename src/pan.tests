@@ -1,0 +1,78 @@
+import json
+import ./samples { curry, minute, person, two_hours }
+
+fn Pan.at(edit self, number: Int, event: Event) { @apply(event, person("cy"), [], minute(number)) }
+
+fn Pan.on_offer(self) -> BatchSize? {
+  @jobs.all.first_where(job => job.progress is :open)?.portions
+}
+
+// It has 24 portions at opening, which expire at minute 45.
+fn full_pan() -> Pan {
+  var pan = Pan(curry(), two_hours(), minute(-60))
+  pan.at(-10, :start(1))
+  pan.at(0, :finish(1, none))
+  pan
+}
+
+test "the time at which a pan will empty follows the counts" {
+  var pan = full_pan()
+  expect pan.empties_at() == minute(24)
+  pan.at(5, :count(9, none))
+  expect pan.empties_at() == minute(9)
+  pan.at(6, :count(24, none))
+  expect pan.empties_at() == minute(45)
+}
+
+test "a job appears as time passes, and is withdrawn when a count shows less demand" {
+  var pan = full_pan()
+  pan.at(9, :tick)
+  expect pan.on_offer() is none
+  pan.at(10, :tick)
+  expect pan.on_offer() == 24
+  pan.at(11, :count(23, none))
+  expect pan.jobs.all[1].progress is :withdrawn and pan.on_offer() is none
+}
+
+test "a claimed job isn't ordered again, however late it is, until it's released" {
+  var pan = full_pan()
+  pan.at(10, :start(2))
+  for now in 10..=60 {
+    pan.at(now, :tick)
+    expect pan.on_offer() is none and pan.cooking() == 24
+  }
+
+  pan.at(60, :release(2))
+  expect pan.on_offer() == 24 and pan.cooking() == 0
+}
+
+test "an old offer can't be claimed once it's too late to cook" {
+  var pan = full_pan()
+  pan.at(10, :tick)
+  expect pan.at(110, :start(2)) fails :job_withdrawn
+}
+
+test "a count has to say what was left of an expired batch" {
+  var pan = full_pan()
+  expect pan.at(45, :count(3, none)) fails :expired_not_counted
+  pan.at(45, :count(0, 3))
+  expect pan.stock.totals() == stock.Totals { made: 24, served: 21, discarded: 3, remaining: 0 }
+}
+
+test "neither the clock nor a longer holding time revives a batch" {
+  var pan = full_pan()
+  pan.at(45, :tick)
+  pan.at(30, :revise(Dish { ..curry(), hold_minutes: 600 }))
+  expect pan.stock.available(pan.now) == 0
+}
+
+test "correcting a mistyped batch also mends the pace" {
+  var pan = Pan(curry(), two_hours(), minute(-60))
+  pan.at(-10, :start(1))
+  pan.at(0, :finish(1, 240))
+  pan.at(5, :count(19, none))
+  expect pan.on_offer() == 24
+  tally = json.decode<Tally>(`{"made":24,"served":5,"discarded":0,"remaining":19}`)
+  pan.at(5, :correct(1, tally, "a typo"))
+  expect pan.on_offer() is none
+}
