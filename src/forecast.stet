@@ -63,6 +63,7 @@ pub const per_portion = 1_000
 
 // The demand from opening up to each minute of the lunch.
 pub type Demand { pub readonly hours: Hours, totals: List<Int> }
+  claim @totals.size == @hours.length().ms().ceil_div(60_000) + 1
   claim every later, total in @totals {
     every earlier in 0..later { @totals[earlier] <= total }
   }
@@ -83,7 +84,20 @@ pub fn Demand.new(hours: Hours, usual: [F64], today: Sales) -> Demand {
 }
 
 // The demand from opening up to `time`.
-pub fn Demand.up_to(self, time: Moment) -> Int { @totals[@hours.minutes_begun(time)] }
+pub fn Demand.up_to(self, time: Moment) -> Int {
+  claim result == @total_at(time)
+
+  @totals[@hours.minutes_begun(time)]
+}
+
+pub spec fn Demand.total_at(self, time: Moment) -> Int {
+  open_for = min(max(time, @hours.opens_at), @hours.closes_at) - @hours.opens_at
+  @totals.get(open_for.ms().ceil_div(60_000)) else 0
+}
+
+pub proof fn demand_only_grows(demand: Demand, earlier: Moment, later: Moment) {
+  claim if earlier <= later { demand.total_at(earlier) <= demand.total_at(later) }
+}
 
 // The last minute at which `amount` still meets the demand, or none if it does until closing.
 pub fn Demand.exhausts(self, amount: Int) -> Moment? {

@@ -48,6 +48,9 @@ pub type Event =
 // `earlier` has the dish's sales at earlier lunches. A failure may leave the event half applied, so
 // drop the pan then, as the store does.
 pub fn Pan.apply(edit self, event: Event, by: Person, earlier: [Sales], now: Moment) {
+  claim if succeeds and @has_open_job() { @is_short(@demand()) }
+  claim if succeeds and @has_open_job() { @now + 1m * @dish.cook_minutes < @hours.closes_at }
+
   @advance(now)
   match event {
     :tick => {}
@@ -68,6 +71,36 @@ pub fn Pan.apply(edit self, event: Event, by: Person, earlier: [Sales], now: Mom
 
   @usual_paces = forecast.usual_paces(@dish.expected_portions, @hours, earlier)
   @plan()
+}
+
+spec fn Pan.has_open_job(self) -> Bool {
+  any job in @jobs.all { job.progress is :open }
+}
+
+// The time that a refill ordered now has to be ready by.
+spec fn Pan.horizon(self) -> Moment { min(@now + refill.notice(@dish), @hours.closes_at) }
+
+// Whether more will be asked for, from the last count to the horizon, than all that's in the pan or
+// cooking and will still be good then.
+spec fn Pan.is_short(self, demand: Demand) -> Bool {
+  (@lasting_in_pan() + @lasting_on_stove()) * forecast.per_portion
+    < demand.total_at(@horizon()) - demand.total_at(@counted_at)
+}
+
+spec fn Pan.lasting_in_pan(self) -> Int {
+  @stock.batches.sum(batch => if batch.expires_at >= @horizon() {
+    batch.tally.remaining
+  } else {
+    0
+  })
+}
+
+spec fn Pan.lasting_on_stove(self) -> Int { @jobs.all.sum(job => @lasting_of(job)) }
+
+spec fn Pan.lasting_of(self, job: Job) -> Int {
+  :cooking(start) = job.progress else return 0
+  ready_at = max(start.at + 1m * @dish.cook_minutes, @now)
+  if ready_at + 1m * @dish.hold_minutes >= @horizon() { job.portions } else { 0 }
 }
 
 // Moves the pan's time forward. The result is the same whether that's in one step or many, so the
@@ -107,6 +140,9 @@ fn Pan.correct(edit self, batch: Int, tally: Tally, reason: Reason, by: Person) 
 }
 
 fn Pan.plan(edit self) {
+  claim if @has_open_job() { @is_short(@demand()) }
+  claim if @has_open_job() { @now + 1m * @dish.cook_minutes < @hours.closes_at }
+
   @jobs.offer(refill.wanted_batch(@dish, @supply(), @demand(), @now), @now)
 }
 
@@ -118,6 +154,8 @@ fn Pan.supply(self) -> Supply {
 
 // This has the expired batches too, since they served diners between the last count and their end.
 fn Pan.lots_in_pan(self) -> List<Lot> {
+  claim refill.good_until(result, @horizon()) == @lasting_in_pan()
+
   @stock.batches.filter(batch => batch.tally.remaining > 0).map(batch => Lot {
     portions: batch.tally.remaining,
     ready_at: batch.ready_at,
@@ -126,6 +164,8 @@ fn Pan.lots_in_pan(self) -> List<Lot> {
 }
 
 fn Pan.lots_cooking(self) -> List<Lot> {
+  claim refill.good_until(result, @horizon()) == @lasting_on_stove()
+
   @jobs.all.filter_map(job => {
     ready_at = max(try @due_at(job), @now)  // An overdue batch may be ready at any moment.
     Lot { portions: job.portions, ready_at, expires_at: @expiry(ready_at) }

@@ -14,11 +14,26 @@ pub spec fn good_until(lots: [Lot], time: Moment) -> Int {
   lots.sum(lot => if lot.expires_at >= time { lot.portions } else { 0 })
 }
 
+// Lots that are good until `time` either meet the demand up to then, or are served in full.
+spec fn least_reach(lots: [Lot], counted_at: Moment, demand: Demand, time: Moment) -> Int {
+  min(demand.total_at(time), demand.total_at(counted_at) + good_until(lots, time) * per_portion)
+}
+
 // How far into the lunch's demand the supply reaches. Each lot takes over from the one before, and
 // serves until it's gone or expires.
 pub fn Supply.reach(self, demand: Demand) -> Int {
+  claim every time: Moment { result >= least_reach(@lots, @counted_at, demand, time) }
+
   var reach = demand.up_to(@counted_at)
-  for lot in @lots {
+  for at, lot in @lots {
+    invariant every time: Moment { reach >= least_reach(@lots[..at], @counted_at, demand, time) }
+
+    prove every time: Moment {
+      if time <= lot.expires_at { demand.total_at(time) <= demand.total_at(lot.expires_at) }
+    } by {
+      forecast.demand_only_grows(demand, time, lot.expires_at)
+    }
+
     sold_out = max(reach, demand.up_to(lot.ready_at)) + lot.portions * per_portion
     reach = max(reach, min(sold_out, demand.up_to(lot.expires_at)))
   }
@@ -38,6 +53,11 @@ fn is_winding_down(hours: Hours, time: Moment) -> Bool {
 pub fn wanted_batch(dish: Dish, supply: Supply, demand: Demand, now: Moment) -> BatchSize? {
   claim if result is some(size) { dish.batch_sizes.has(size) }
   claim if result is not none { now + 1m * dish.cook_minutes < demand.hours.closes_at }
+  claim if result is not none {
+    horizon = min(now + notice(dish), demand.hours.closes_at)
+    good_until(supply.lots, horizon) * per_portion
+      < demand.total_at(horizon) - demand.total_at(supply.counted_at)
+  }
 
   ready_at = now + dish.cook_time()
   reach = supply.reach(demand)
