@@ -1,0 +1,156 @@
+// These play whole lunches against a plain model of the real counter, which holds each portion's
+// expiry time, and compare the service's report with what happened there.
+import ./dish { BatchSize, Dish }
+import ./pan { Event }
+import ./sales { Sales }
+import ./samples { curry, minute, person, two_hours }
+
+type Lunch {
+  pan: Pan,
+  earlier: List<Sales>,
+  now: Int = -30,
+  counter: List<Int> = [],  // the minute at which each good portion expires, oldest first
+  expired: Int = 0,
+  made: Int = 0,
+  served: Int = 0,
+  discarded: Int = 0,
+  minutes_out: Int = 0,
+}
+
+fn Lunch.new(dish: Dish, earlier: [Sales] = []) -> Lunch {
+  Lunch { pan: Pan(dish, two_hours(), minute(-30)), earlier }
+}
+
+fn Lunch.tell(edit self, event: Event) { @pan.apply(event, person("cy"), @earlier, minute(@now)) }
+
+fn Lunch.pass_a_minute(edit self) {
+  if 0 <= @now < 120 and @counter.is_empty() { @minutes_out += 1 }
+  @now += 1
+  now = @now
+  @expired += @counter.count(expiry => expiry <= now)
+  @counter.retain(expiry => expiry > now)
+}
+
+fn Lunch.remove_up_to(edit self, wanted: Int) -> Int {
+  portions = min(wanted, @counter.size)
+  @counter.remove_range(0, portions)
+  portions
+}
+
+fn Lunch.serve(edit self, diners: Int) {
+  portions = @remove_up_to(diners)
+  @served += portions
+}
+
+fn Lunch.count(edit self) {
+  @tell(:count(@counter.size, @expired))
+  @discarded += replace(edit @expired, 0)
+}
+
+fn Lunch.has_offer(self) -> Bool { @pan.jobs.all.last()?.progress == :open }
+
+fn Lunch.finish(edit self, job: Int, portions: BatchSize) {
+  @tell(:finish(job, portions))
+  @made += portions
+  if @now >= 120 {
+    @expired += portions
+  } else {
+    @counter.grow_by(portions, min(@now + @pan.dish.hold_minutes, 120))
+  }
+}
+
+type Few = Int where 1 <= it <= 25
+type Step = wait(Few) | serve(Few) | spill(Few) | miscount | start | finish(Few) | release
+
+fn Lunch.take_step(edit self, step: Step) {
+  cooking = @pan.jobs.all.find_where(job => job.progress is :cooking(_))
+  match step {
+    :wait(minutes) => for _ in 0..minutes { @pass_a_minute() }
+    :serve(diners) => {
+      @serve(diners)
+      @count()
+    }
+    :spill(most) => {
+      portions = @remove_up_to(most)
+      @discarded += portions
+      @tell(:discard(portions))
+    }
+    :miscount => {
+      @count()
+      @tell(:count(0, none))
+      @count()
+    }
+    :start => if @has_offer() { @tell(:start(@pan.jobs.all.size)) }
+    :finish(portions) => if cooking is some(at) { @finish(at + 1, portions) }
+    :release => if cooking is some(at) { @tell(:release(at + 1)) }
+  }
+
+  @tell(:tick)
+}
+
+test "the report agrees with the counter after every step" (
+  cook_minutes: Few,
+  hold_minutes: Few,
+  steps: List<Step>,
+) {
+  var lunch = Lunch(Dish { ..curry(), cook_minutes, hold_minutes })
+  while lunch.now < 150 {
+    for step in steps + [:wait(7)] {
+      lunch.take_step(step)
+      report = outcome(lunch.pan)
+      expect (report.made, report.served, report.discarded)
+        == (lunch.made, lunch.served, lunch.discarded)
+      expect report.wasted == lunch.discarded + lunch.expired
+      expect report.minutes_out_of_stock == lunch.minutes_out
+      expect report.minutes_on_counter == lunch.now.clamp(0, 120) - lunch.minutes_out
+      expect lunch.pan.stock.available(minute(lunch.now)) == lunch.counter.size
+
+      // Until lunch winds down, an empty pan always has a refill on the way or on offer.
+      if lunch.counter.is_empty() and 0 <= lunch.now < 90 - cook_minutes {
+        expect lunch.has_offer() or lunch.pan.cooking() > 0
+      }
+    }
+  }
+}
+
+// A quiet start, a rush and a long tail, with 190 diners in all.
+table diners_at(now: Int) -> Int {
+  0..=19   => 1
+  20..=49  => 4
+  50..=89  => 1
+  90..=119 => if now % 3 == 0 { 1 } else { 0 }
+  else     => 0
+}
+
+// Cooks take each job at once. A server counts every five minutes, and when the pan runs out.
+fn play(earlier: [Sales]) -> Lunch {
+  var lunch = Lunch(curry(), earlier)
+  while lunch.now <= 120 {
+    for at, job in copy lunch.pan.jobs.all {
+      if lunch.pan.due_at(job) == minute(lunch.now) { lunch.finish(at + 1, job.portions) }
+    }
+
+    if lunch.now % 5 == 0 or lunch.counter.is_empty() { lunch.count() } else { lunch.tell(:tick) }
+    while lunch.has_offer() { lunch.take_step(:start) }
+    diners = diners_at(lunch.now)
+    lunch.pass_a_minute()
+    lunch.serve(diners)
+  }
+
+  lunch
+}
+
+test "after a few days the counter stays full through the rush, with little waste" {
+  var earlier = List<Sales>(), days = List<Lunch>()
+  for _ in 0..5 {
+    lunch = play(earlier)
+    earlier.push(lunch.pan.sales)
+    days.push(lunch)
+  }
+
+  expect outcome(days[0].pan).minutes_out_of_stock > 0
+  expect outcome(days[4].pan).minutes_out_of_stock == 0
+  expect outcome(days[4].pan).wasted < 6
+  sizes = days[4].pan.stock.batches.map(batch => batch.tally.made)
+  expect sizes.first() == 24 and sizes.last() == 6 and sizes.reversed().is_sorted()
+}
