@@ -1,4 +1,5 @@
 // One pan's refill jobs. They're numbered from 1, and are kept after they end.
+import server/store
 import ./dish { BatchSize }
 import ./refusal { Refusal }
 
@@ -35,6 +36,8 @@ pub type JobList { pub readonly all: List<Job> = [] }
       }
     }
   }
+
+pub JobList is store.Row
 
 pub fn JobList.new() -> JobList { JobList {} }
 

@@ -12,11 +12,13 @@ import server/saved_state
 import ./access { Role }
 import ./accounts
 import ./dish_routes
+import ./lunch_routes
 import ./state { database }
 
 fn add_routes(edit router: http.Router<Text>) {
   accounts.add_routes(edit router)
   dish_routes.add_routes(edit router)
+  lunch_routes.add_routes(edit router)
   router.health("/healthz", () => true)
 }
 

@@ -6,7 +6,7 @@ import server/request_search
 import server/scenarios
 import ./dish { Dish }
 import ./samples { curry }
-import ./scenes { hire, log_in_as, new_person, with_server }
+import ./scenes { add_dish, hire, log_in_as, new_person, plan_lunch, with_server }
 
 fn set_up_staff(name: Str) -> Customer {
   manager = hire("{name}-manager", :manager)
@@ -19,7 +19,12 @@ fn set_up_staff(name: Str) -> Customer {
     json.object().put("old_password", "{name}-new password").put("new_password", "{name} knows it")
   expect hire("{name}-new", :server).post("/password", change.finish()).status() == 200
 
-  _ = manager.post("/dishes", json.encode(Dish { ..curry(), name: "{name} curry" }))
+  // Lunches can't overlap, so each set-up's comes after the last.
+  opens_in = 10m * manager.get("/lunches").int_at("items.size")
+  dish = add_dish(manager, Dish { ..curry(), name: "{name} curry", cook_minutes: 7 })
+  lunch = plan_lunch(manager, [dish], opens_in, 10m)
+  rice = add_dish(manager, Dish { ..curry(), name: "{name} rice" })
+  _ = manager.post("/lunches/{lunch.text_at("id")}/pans", json.object().put("dish", rice).finish())
 
   Customer {
     people: [manager, cook, server],

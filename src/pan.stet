@@ -1,4 +1,5 @@
 // One dish at one lunch: its stock, its sales and its refill jobs. Every change is an Event.
+import server/store
 import ./dish { BatchSize, Dish, Portions }
 import ./forecast { Demand }
 import ./hours { Hours }
@@ -20,6 +21,8 @@ pub type Pan {
   // The pan's own time. It never goes back, so that setting the clock back can't revive a batch.
   pub readonly now: Moment,
 }
+
+pub Pan is store.Row
 
 pub fn Pan.new(dish: Dish, hours: Hours, now: Moment) -> Pan {
   usual_paces = forecast.usual_paces(dish.expected_portions, hours, [])
@@ -105,7 +108,7 @@ spec fn Pan.lasting_of(self, job: Job) -> Int {
 
 // Moves the pan's time forward. The result is the same whether that's in one step or many, so the
 // minutes out of stock are right even if the service was down.
-pub fn Pan.advance(edit self, now: Moment) {
+fn Pan.advance(edit self, now: Moment) {
   claim @now == max(old @now, now)
 
   if now <= @now { return }
@@ -115,6 +118,12 @@ pub fn Pan.advance(edit self, now: Moment) {
   }
 
   @now = now
+}
+
+// The pan as it stands at `now`, for a read.
+pub fn Pan.as_of(take self, now: Moment) -> Pan {
+  @advance(now)
+  self
 }
 
 // Nothing is kept after closing.
@@ -176,6 +185,8 @@ fn Pan.lots_cooking(self) -> List<Lot> {
 pub fn Pan.due_at(self, job: Job) -> Moment? {
   if job.progress is :cooking(start) { start.at + @dish.cook_time() } else { none }
 }
+
+pub fn Pan.has_started(self) -> Bool { @jobs.all.any(job => job.start() is not none) }
 
 pub fn Pan.cooking(self) -> Int { @lots_cooking().sum(lot => lot.portions) }
 

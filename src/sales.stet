@@ -2,6 +2,7 @@
 //
 // Sales are set against the time for which there was something to sell. Otherwise a pan that ran
 // out would look unpopular, and be given even less the next day.
+import server/store
 import ./hours { Hours }
 
 pub const slot_minutes = 5
@@ -14,6 +15,8 @@ data Slot {
 }
 
 pub type Sales { slots: List<Slot> }  // from opening to closing
+
+pub Sales is store.Row
 
 // Some portions, and the stocked minutes in which they went.
 pub data Sample { portions: F64, minutes: F64 }

@@ -1,7 +1,8 @@
 // Helpers for the tests that run the real server on a simulated network, disk and clock.
 import json
-import server/scenarios { TestClient, anonymous, as_user }
+import server/scenarios { Reply, TestClient, anonymous, as_user, checkpoint }
 import ./access { Role }
+import ./dish { Dish }
 import ./main
 
 pub fn with_server(scene: fn()) {
@@ -22,4 +23,19 @@ pub fn new_person(name: Str, role: Role) -> Text {
 pub fn hire(name: Str, role: Role) -> TestClient {
   expect owner().post("/staff", new_person(name, role)).status() == 201
   log_in_as(name)
+}
+
+pub fn add_dish(manager: TestClient, dish: Dish) -> Text {
+  manager.post("/dishes", json.encode(dish)).text_at("id")
+}
+
+pub fn plan_lunch(
+  manager: TestClient,
+  dishes: [Text],
+  opens_in: Duration,
+  length: Duration = 2h,
+) -> Reply {
+  opens_at = Moment.from_ms(checkpoint().at) + opens_in
+  lunch = json.object().put("opens_at", opens_at).put("closes_at", opens_at + length)
+  manager.post("/lunches", lunch.put("dishes", dishes).finish())
 }

@@ -4,6 +4,8 @@ import server/saved_state { Tx }
 import server/store
 import ./access { Role }
 import ./dish { Dish }
+import ./hours { Hours }
+import ./pan { Pan }
 
 pub data DishIndexes { name: store.Index<Text> }
 
@@ -11,7 +13,29 @@ pub DishIndexes is store.Indexes<Text, Dish> {
   fn add_keys(edit self, _id: Text, dish: Dish) { @name.add_unique(unicode.name_key(dish.name)) }
 }
 
-pub type State { pub dishes: store.Table<Text, Dish, store.InMemory, DishIndexes> = store.Table() }
+pub data LunchIndexes { opens_at: store.Index<Moment> }
+
+pub LunchIndexes is store.Indexes<Text, Hours> {
+  fn add_keys(edit self, _id: Text, hours: Hours) { @opens_at.add(hours.opens_at) }
+}
+
+pub data PanRow { lunch_id: Text, dish_id: Text, pan: Pan }
+
+pub data PanIndexes { lunch: store.Index<Text>, dish_and_opening: store.Index<(Text, Moment)> }
+
+pub PanIndexes is store.Indexes<Text, PanRow> {
+  fn add_keys(edit self, _id: Text, row: PanRow) {
+    @lunch.add(row.lunch_id)
+    @dish_and_opening.add_unique((row.dish_id, row.pan.hours.opens_at))
+  }
+}
+
+pub type State {
+  pub dishes: store.Table<Text, Dish, store.InMemory, DishIndexes> = store.Table(),
+  pub lunches: store.Table<Text, Hours, store.InMemory, LunchIndexes> = store.Table(),
+  pub pans: store.Table<Text, PanRow, store.InMemory, PanIndexes> = store.Table(),
+}
+
 pub State is store.Tables
 
 pub const database = saved_state.Database<State>.new()
@@ -20,12 +44,23 @@ pub State is saved_state.Stored {
   keeps_members = true
 
   fn rules(before: State, after: State, edit tx: Tx) {
-    State { dishes } = after  // A new table won't compile until it's listed here.
+    State { dishes, lunches, pans } = after  // A new table won't compile until it's listed here.
     is_manager = tx.role >= Role.manager.rank
 
     tx.guard_rule(
       "only a manager changes a dish",
       dishes.all_changes(before.dishes, (_, _, _) => is_manager),
     )
+
+    tx.guard_rule(
+      "only a manager changes a lunch",
+      lunches.all_changes(before.lunches, (_, _, _) => is_manager),
+    )
+
+    keeps_records = pans.all_changes(before.pans, (_, old_row, new_row) => {
+      new_row is not none or not (old_row is some(row) and row.pan.has_started())
+    })
+
+    tx.guard_rule("a pan is kept once a cook has started on it", keeps_records)
   }
 }

@@ -4,6 +4,7 @@
 // being available at once, but they remain until a server says how many were thrown away. Some were
 // probably served since the last count, and booking those as waste would overstate it.
 import json { Json }
+import server/store
 import ./dish { Portions }
 import ./refusal { Refusal }
 
@@ -15,7 +16,7 @@ pub type Tally {
 }
   claim @made == @served + @discarded + @remaining
 
-pub Tally is Json
+pub Tally is Json, store.Row
 
 pub data Batch { ready_at: Moment, expires_at: Moment, tally: Tally }
 
@@ -62,6 +63,8 @@ spec fn Tally.follows(self, earlier: Tally) -> Bool {
   @made == earlier.made and @served >= earlier.served and @discarded >= earlier.discarded
 }
 
+pub Stock is store.Row
+
 pub fn Stock.new() -> Stock { Stock {} }
 
 pub data Totals { made: Int, served: Int, discarded: Int, remaining: Int }
@@ -78,7 +81,7 @@ pub fn Stock.totals(self) -> Totals {
 }
 
 // The portions left of the batches whose holding time hasn't ended.
-spec fn in_time(batches: [Batch], now: Moment) -> Int {
+pub spec fn in_time(batches: [Batch], now: Moment) -> Int {
   batches.sum(batch => if now < batch.expires_at { batch.tally.remaining } else { 0 })
 }
 

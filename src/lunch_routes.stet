@@ -1,0 +1,141 @@
+// The routes for planning lunches, and for seeing how one is going or went.
+import error
+import json { Json }
+import time
+import server/http { Created, Reply, Request, Response }
+import server/saved_state { Tx }
+import server/verbs { Verbs }
+import ./access { Employee, Manager }
+import ./hours { Hours, is_valid }
+import ./paging { Page }
+import ./pan { Pan }
+import ./report { Outcome }
+import ./state { PanRow, State, database }
+import ./views { PanSummary }
+
+pub fn add_routes(edit router: http.Router<Text>) {
+  router.read("GET /lunches", list)
+  router.write("POST /lunches", create)
+  router.read("GET /lunches/:id", show)
+  router.write("DELETE /lunches/:id", cancel)
+  router.write("POST /lunches/:id/pans", extend_menu)
+  router.read("GET /lunches/:id/report", show_report)
+}
+
+const max_pans = 200
+
+data LunchHeading is Json { id: Text, opens_at: Moment, closes_at: Moment }
+
+fn list(_: Employee, request: Request, wanted: paging.Wanted) -> Page<LunchHeading> {
+  database.read(request, state => {
+    latest_first = state.lunches.all_by(it => it.opens_at).reversed()
+    page = latest_first.page(wanted.from, wanted.limit, (id, hours) => {
+      LunchHeading { id, opens_at: hours.opens_at, closes_at: hours.closes_at }
+    })
+
+    Page { items: page.items, next: page.next }
+  })
+}
+
+data LunchView is Json { id: Text, opens_at: Moment, closes_at: Moment, pans: List<PanSummary> }
+
+fn view(state: State, id: Str, now: Moment) -> LunchView {
+  hours = error.found(state.lunches.get(id))
+  var pans = List<PanSummary>()
+  for row in state.pans.all_with_key(it => it.lunch, id) {
+    pans.push(views.pan_summary(row.key(), row.value().pan.as_of(now)))
+  }
+
+  LunchView { id, opens_at: hours.opens_at, closes_at: hours.closes_at, pans }
+}
+
+fn show(_: Employee, request: Request, id: Str) -> LunchView {
+  now = Clock.now()
+  database.read(request, state => view(state, id, now))
+}
+
+data NewLunch is Json { opens_at: Moment, closes_at: Moment, dishes: List<Text> }
+
+fn create(caller: Manager, request: Request, new: NewLunch) -> Response {
+  error.check(is_valid(new.opens_at, new.closes_at), "A lunch lasts from a minute to 24 hours.")
+  error.check(new.closes_at.ms() <= time.max_millis, "A lunch closes before the year 10000.")
+  hours = Hours { opens_at: new.opens_at, closes_at: new.closes_at }
+  database.write(request, caller, (state, tx) => {
+    error.check(hours.closes_at > tx.now, "That lunch would already be over.")
+    if overlaps_a_lunch(state, hours) {
+      fail error.conflict("Another lunch is open at that time.", code: "overlap")
+    }
+
+    id = tx.new_id()
+    state.lunches.insert(id, hours)
+    for dish_id in new.dishes { add_pan(edit state, edit tx, id, dish_id) }
+    Created(view(state, id, tx.now)).respond()
+  })
+}
+
+// No two overlap yet, so the last to open is also the last to close.
+fn overlaps_a_lunch(state: State, hours: Hours) -> Bool {
+  latest = state.lunches.all_by(it => it.opens_at).before(hours.closes_at).reversed().limit(1)
+  latest.values().any(other => other.closes_at > hours.opens_at)
+}
+
+data NewPan is Json { dish: Text }
+
+fn extend_menu(caller: Manager, request: Request, id: Str, new: NewPan) -> Response {
+  database.write(request, caller, (state, tx) => {
+    add_pan(edit state, edit tx, id, new.dish)
+    Created(view(state, id, tx.now)).respond()
+  })
+}
+
+fn add_pan(edit state: State, edit tx: Tx, lunch_id: Str, dish_id: Str) {
+  hours = error.found(state.lunches.get(lunch_id))
+  dish = state.dishes.get(dish_id)
+    else fail error.bad_request("There's no dish with that id.", code: "no_such_dish")
+  if tx.now >= hours.closes_at {
+    fail error.conflict("That lunch is over.", code: "lunch_over")
+  }
+
+  if state.pans.count_by(it => it.lunch, lunch_id) >= max_pans {
+    fail error.conflict("A lunch has at most {max_pans} dishes.", code: "too_many_dishes")
+  }
+
+  id = tx.new_id()
+  row = PanRow { lunch_id, dish_id, pan: Pan(dish, hours, tx.now) }
+  if state.pans.has_conflict(id, row) {
+    fail error.conflict("A lunch has one pan of each dish.", code: "dish_repeated")
+  }
+
+  state.pans.insert(id, row)
+}
+
+fn cancel(caller: Manager, request: Request, id: Str) -> Response {
+  database.write(request, caller, (state, _) => {
+    _ = error.found(state.lunches.get(id))
+    for (pan_id, row) in state.pans.all_with_key(it => it.lunch, id).to_list() {
+      if row.pan.has_started() {
+        fail error.conflict("Cooking has begun for that lunch.", code: "lunch_started")
+      }
+
+      state.pans.remove(pan_id)
+    }
+
+    state.lunches.remove(id)
+    http.empty(204)
+  })
+}
+
+data Report is Json { opens_at: Moment, closes_at: Moment, wasted: Int, dishes: List<Outcome> }
+
+fn show_report(_: Employee, request: Request, id: Str) -> Report {
+  now = Clock.now()
+  database.read(request, state => {
+    Hours { opens_at, closes_at } = error.found(state.lunches.get(id))
+    var dishes = List<Outcome>()
+    for row in state.pans.all_with_key(it => it.lunch, id) {
+      dishes.push(report.outcome(row.value().pan.as_of(now)))
+    }
+
+    Report { opens_at, closes_at, wasted: dishes.sum(dish => dish.wasted), dishes }
+  })
+}

@@ -1,0 +1,49 @@
+import server/scenarios { move_clock }
+import ./samples { curry }
+import ./scenes { add_dish, owner, plan_lunch, with_server }
+
+test "lunches may touch but not overlap, and are listed latest first" with scenarios {
+  with_server(() => {
+    olga = owner()
+    expect plan_lunch(olga, [], 3h).status() == 201
+    for (opens_in, length) in [(2h, 2h), (4h, 2h), (1h, 9h), (4h, 1m)] {
+      expect plan_lunch(olga, [], opens_in, length).text_at("error") == "overlap"
+    }
+
+    first = `{"opens_at":"2030-01-01T11:00:00Z","closes_at":"2030-01-01T12:00:00Z","dishes":[]}`
+    expect olga.post("/lunches", first).status() == 201
+    last = olga.post("/lunches", first.replace("T12", "T13").replace("T11", "T12"))
+    page = olga.get("/lunches?limit=2")
+    expect page.text_at("items.0.id") == last.text_at("id")
+    expect olga.get("/lunches?from={page.text_at("next")}").int_at("items.size") == 1
+  })
+}
+
+test "a lunch with odd hours or dishes saves nothing" with scenarios {
+  with_server(() => {
+    olga = owner()
+    dish = add_dish(olga, curry())
+    for (opens_in, length) in [(1h, 0s), (1h, -1m), (1h, 25h), (-3h, 2h)] {
+      expect plan_lunch(olga, [dish], opens_in, length).status() == 400
+    }
+
+    expect plan_lunch(olga, [dish, "soup"], 1h).text_at("error") == "no_such_dish"
+    expect plan_lunch(olga, [dish, dish], 1h).text_at("error") == "dish_repeated"
+    past_9999 =
+      `{"opens_at":"9999-12-31T23:00:00Z","closes_at":"9999-12-31T23:00:00-02:00","dishes":[]}`
+    expect olga.post("/lunches", past_9999).status() == 400
+    expect olga.get("/lunches").int_at("items.size") == 0
+  })
+}
+
+test "a dish that's never cooked is out for all of lunch, and the lunch can be canceled"
+    with scenarios {
+  with_server(() => {
+    olga = owner()
+    lunch = "/lunches/{plan_lunch(olga, [add_dish(olga, curry())], 1h).text_at("id")}"
+    move_clock(5h)
+    expect olga.get("{lunch}/report").int_at("dishes.0.minutes_out_of_stock") == 120
+    expect olga.delete(lunch).status() == 204
+    expect olga.get(lunch).status() == 404
+  })
+}
