@@ -1,6 +1,9 @@
 // Who may do what. A handler names one of these callers as its first parameter.
 import json { Json }
 import server/http
+import server/saved_state { Tx }
+import server/verbs
+import ./job_list { Person }
 
 // Each role may do all that the ones with a lower rank may.
 pub table Role | rank: Int {
@@ -13,4 +16,9 @@ pub table Role | rank: Int {
 pub Role is Json
 
 pub type Employee = http.SignedIn<Text>
+pub type Cook = verbs.HasRole<Text, 1>
 pub type Manager = http.Staff<Text>
+
+pub fn person_for(tx: Tx) -> Person {
+  Person { id: tx.user_id, is_manager: tx.role >= Role.manager.rank }
+}

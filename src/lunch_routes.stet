@@ -7,6 +7,7 @@ import server/saved_state { Tx }
 import server/verbs { Verbs }
 import ./access { Employee, Manager }
 import ./hours { Hours, is_valid }
+import ./kitchen
 import ./paging { Page }
 import ./pan { Pan }
 import ./report { Outcome }
@@ -107,6 +108,7 @@ fn add_pan(edit state: State, edit tx: Tx, lunch_id: Str, dish_id: Str) {
   }
 
   state.pans.insert(id, row)
+  kitchen.tick(edit state, edit tx, id)
 }
 
 fn cancel(caller: Manager, request: Request, id: Str) -> Response {

@@ -12,6 +12,8 @@ import server/saved_state
 import ./access { Role }
 import ./accounts
 import ./dish_routes
+import ./job_routes
+import ./kitchen
 import ./lunch_routes
 import ./state { database }
 
@@ -19,6 +21,8 @@ fn add_routes(edit router: http.Router<Text>) {
   accounts.add_routes(edit router)
   dish_routes.add_routes(edit router)
   lunch_routes.add_routes(edit router)
+  job_routes.add_routes(edit router)
+  kitchen.watch_pans(edit router)
   router.health("/healthz", () => true)
 }
 

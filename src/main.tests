@@ -26,13 +26,25 @@ fn set_up_staff(name: Str) -> Customer {
   rice = add_dish(manager, Dish { ..curry(), name: "{name} rice" })
   _ = manager.post("/lunches/{lunch.text_at("id")}/pans", json.object().put("dish", rice).finish())
 
+  // This leaves one job released, one done, and one cooking.
+  pan = "/pans/{lunch.text_at("pans.0.id")}"
+  for (step, body) in [
+    ("1/claim", ""),
+    ("1/release", ""),
+    ("2/claim", ""),
+    ("2/finish", `{"portions":2}`),
+    ("3/claim", ""),
+  ] {
+    expect cook.post("{pan}/jobs/{step}", body).status() == 200
+  }
+
   Customer {
     people: [manager, cook, server],
     refused: [
       (leaver, "/* except /login /healthz"),
       (cook, "/staff/*"),
       (server, "/staff/*"),
-      (cook, "POST PUT DELETE /* except /login /logout /password"),
+      (cook, "POST PUT DELETE /* except /login /logout /password /pans/:id/jobs/*"),
       (server, "POST PUT DELETE /* except /login /logout /password"),
     ],
   }

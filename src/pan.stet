@@ -126,6 +126,12 @@ pub fn Pan.as_of(take self, now: Moment) -> Pan {
   self
 }
 
+// A pan is planned again each minute, from when its first job could be due until closing.
+pub fn Pan.next_tick(self) -> Moment? {
+  if @now >= @hours.closes_at { return none }
+  max(@now + 1m, @hours.opens_at - refill.notice(@dish))
+}
+
 // Nothing is kept after closing.
 fn Pan.expiry(self, ready_at: Moment) -> Moment {
   min(ready_at + @dish.hold_time(), @hours.closes_at)

@@ -1,6 +1,7 @@
 // Why the kitchen's records can't take a request. A client gets the name as the error's code.
+import error
 
-pub table Refusal     | status: u16 | message: Literal {
+pub table Refusal     | status: u16 | message: error.Sentence {
   more_than_available | 409         | "The pan doesn't have that many good portions."
   more_than_expired   | 409         | "Fewer than that have expired. Report any others as a discard."
   more_than_made      | 409         | "The good batches never had that many. Is a job unfinished?"

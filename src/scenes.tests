@@ -4,6 +4,7 @@ import server/scenarios { Reply, TestClient, anonymous, as_user, checkpoint }
 import ./access { Role }
 import ./dish { Dish }
 import ./main
+import ./samples { curry }
 
 pub fn with_server(scene: fn()) {
   scenarios.run(main.main, settings: ["OWNER_NAME=olga", "OWNER_PASSWORD=olga password"], scene)
@@ -38,4 +39,10 @@ pub fn plan_lunch(
   opens_at = Moment.from_ms(checkpoint().at) + opens_in
   lunch = json.object().put("opens_at", opens_at).put("closes_at", opens_at + length)
   manager.post("/lunches", lunch.put("dishes", dishes).finish())
+}
+
+// Plans a lunch of curry alone, and returns its pan's path.
+pub fn curry_pan(manager: TestClient, opens_in: Duration = 0s) -> Text {
+  lunch = plan_lunch(manager, [add_dish(manager, curry())], opens_in)
+  "/pans/{lunch.text_at("pans.0.id")}"
 }

@@ -2,7 +2,7 @@
 import unicode
 import server/saved_state { Tx }
 import server/store
-import ./access { Role }
+import ./access
 import ./dish { Dish }
 import ./hours { Hours }
 import ./pan { Pan }
@@ -21,12 +21,19 @@ pub LunchIndexes is store.Indexes<Text, Hours> {
 
 pub data PanRow { lunch_id: Text, dish_id: Text, pan: Pan }
 
-pub data PanIndexes { lunch: store.Index<Text>, dish_and_opening: store.Index<(Text, Moment)> }
+pub data PanIndexes {
+  lunch: store.Index<Text>,
+  dish_and_opening: store.Index<(Text, Moment)>,
+  busy_station: store.Index<Text>,
+  next_tick: store.Due,
+}
 
 pub PanIndexes is store.Indexes<Text, PanRow> {
   fn add_keys(edit self, _id: Text, row: PanRow) {
     @lunch.add(row.lunch_id)
     @dish_and_opening.add_unique((row.dish_id, row.pan.hours.opens_at))
+    if row.pan.jobs.all.any(job => job.is_pending()) { @busy_station.add(row.pan.dish.station) }
+    @next_tick.add(row.pan.next_tick())
   }
 }
 
@@ -45,7 +52,7 @@ pub State is saved_state.Stored {
 
   fn rules(before: State, after: State, edit tx: Tx) {
     State { dishes, lunches, pans } = after  // A new table won't compile until it's listed here.
-    is_manager = tx.role >= Role.manager.rank
+    is_manager = access.person_for(tx).is_manager
 
     tx.guard_rule(
       "only a manager changes a dish",

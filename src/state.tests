@@ -1,5 +1,6 @@
 // These tests break each rule in `State.rules` on purpose. The routes never do, so nothing else
 // would notice if a rule were weakened or removed.
+import ./access { Role }
 import ./samples { curry, minute, person, two_hours }
 
 fn is_allowed(before: State, role: Role, make_edit: fn(edit State)) -> Bool {

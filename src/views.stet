@@ -1,5 +1,6 @@
 // What clients are shown of a pan.
 import json { Json }
+import ./job_list { Progress }
 import ./pan { Pan }
 import ./stock
 
@@ -26,5 +27,40 @@ pub fn pan_summary(id: Str, pan: Pan) -> PanSummary {
     expired: pan.stock.expired(pan.now),
     cooking: pan.cooking(),
     empties_at: pan.empties_at(),
+  }
+}
+
+pub data JobView {
+  pan: Text,
+  number: Int,
+  dish: Text,
+  portions: Int,
+  status: Text,
+  ordered_at: Moment,
+  cook: Text?,
+  due_at: Moment?,
+}
+
+pub JobView is Json { writes_null = true }
+
+table status_of(progress: Progress) -> Str {
+  :open        => "open"
+  :withdrawn   => "withdrawn"
+  :cooking(_)  => "cooking"
+  :done(_)     => "done"
+  :released(_) => "released"
+}
+
+pub fn job_view(pan_id: Str, pan: Pan, number: Int) -> JobView {
+  job = pan.jobs.all[number - 1]
+  JobView {
+    pan: pan_id,
+    number,
+    dish: pan.dish.name,
+    portions: job.portions,
+    status: status_of(job.progress),
+    ordered_at: job.ordered_at,
+    cook: job.start()?.cook,
+    due_at: pan.due_at(job),
   }
 }

@@ -1,0 +1,49 @@
+import tasks
+import server/scenarios { kill, move_clock, wait }
+import ./scenes { curry_pan, hire, owner, with_server }
+
+test "a job appears by itself at its station, and is gone after closing" with scenarios {
+  with_server(() => {
+    olga = owner()
+    _ = curry_pan(olga, opens_in: 20m)
+    expect olga.get("/stations/stove/jobs").int_at("jobs.size") == 0
+    wait(7m)
+    expect olga.get("/stations/stove/jobs").int_at("jobs.0.portions") == 24
+    expect olga.get("/stations/grill/jobs").int_at("jobs.size") == 0
+
+    kill()
+    move_clock(3h)
+    scenarios.start([])
+    wait(5s)
+    expect olga.get("/stations/stove/jobs").int_at("jobs.size") == 0
+  })
+}
+
+test "when cooks claim a job together, only one gets it" with scenarios {
+  with_server(() => {
+    pan = curry_pan(owner())
+    cooks = [hire("cy", :cook), hire("di", :cook), hire("ed", :cook)]
+    statuses = simulate(
+      only: [],
+      () => tasks.map_index(3, i => cooks[i].post("{pan}/jobs/1/claim", "").status()),
+    )
+    expect statuses.sorted() == [200, 409, 409]
+    expect cooks[0].get("/stations/stove/jobs").int_at("jobs.size") == 1
+  })
+}
+
+test "a manager can release an absent cook's job, so that another makes it" with scenarios {
+  with_server(() => {
+    (max, cy, di) = (hire("max", :manager), hire("cy", :cook), hire("di", :cook))
+    pan = curry_pan(max)
+    expect cy.post("{pan}/jobs/1/claim", "").text_at("status") == "cooking"
+    expect di.post("{pan}/jobs/1/release", "").text_at("error") == "not_your_job"
+    expect max.post("{pan}/jobs/1/release", "").text_at("status") == "released"
+    expect di.post("{pan}/jobs/2/claim", "").status() == 200
+    expect di.post("{pan}/jobs/2/finish", `{"portions":22}`).text_at("status") == "done"
+
+    lunch = "/lunches/{max.get("/lunches").text_at("items.0.id")}"
+    expect max.get(lunch).int_at("pans.0.available") == 22
+    expect max.delete(lunch).text_at("error") == "lunch_started"
+  })
+}

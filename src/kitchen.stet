@@ -1,0 +1,39 @@
+// Applies events to the stored pans, both for requests and as time passes.
+import error
+import server/http
+import server/jobs
+import server/saved_state { Tx }
+import ./access
+import ./pan { Event, Pan }
+import ./sales { Sales }
+import ./state { PanRow, State, database }
+
+// Returns the pan as it's saved.
+pub fn apply(edit state: State, tx: Tx, pan_id: Str, event: Event) -> Pan {
+  var row = error.found(state.pans.get(pan_id))
+  row.pan.apply(event, access.person_for(tx), earlier_sales(state, row), tx.now) catch refusal {
+    fail error.new(refusal.status, refusal.message, code: "{refusal}")
+  }
+
+  state.pans.put(pan_id, row)
+  row.pan
+}
+
+const lunches_remembered = 10
+
+fn earlier_sales(state: State, row: PanRow) -> List<Sales> {
+  same_dish = state.pans.all_by(it => it.dish_and_opening).under(row.dish_id)
+  earlier = same_dish.before((row.dish_id, row.pan.hours.opens_at))
+  earlier.reversed().limit(lunches_remembered).map(other => other.value().pan.sales)
+}
+
+// A pan needs a refill, or stops needing one, even if nobody reports anything.
+pub fn watch_pans(edit router: http.Router<Text>) {
+  router.background(
+    () => jobs.when_due(database, state => state.pans.times(it => it.next_tick), tick)
+  )
+}
+
+pub fn tick(edit state: State, edit tx: Tx, pan_id: Str) {
+  _ = apply(edit state, tx, pan_id, :tick)
+}
