@@ -15,12 +15,14 @@ import ./dish_routes
 import ./job_routes
 import ./kitchen
 import ./lunch_routes
+import ./pan_routes
 import ./state { database }
 
 fn add_routes(edit router: http.Router<Text>) {
   accounts.add_routes(edit router)
   dish_routes.add_routes(edit router)
   lunch_routes.add_routes(edit router)
+  pan_routes.add_routes(edit router)
   job_routes.add_routes(edit router)
   kitchen.watch_pans(edit router)
   router.health("/healthz", () => true)

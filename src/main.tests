@@ -38,14 +38,25 @@ fn set_up_staff(name: Str) -> Customer {
     expect cook.post("{pan}/jobs/{step}", body).status() == 200
   }
 
+  fix = `{"batch":1,"reason":"typo","tally":{"made":9,"served":1,"discarded":0,"remaining":8}}`
+  expect manager.post("{pan}/corrections", fix).status() == 200
+  expect server.post("{pan}/discards", `{"portions":1}`).status() == 200
+  expect server.post("{pan}/counts", `{"remaining":6,"expired":0}`).status() == 200
+
   Customer {
     people: [manager, cook, server],
     refused: [
       (leaver, "/* except /login /healthz"),
       (cook, "/staff/*"),
       (server, "/staff/*"),
-      (cook, "POST PUT DELETE /* except /login /logout /password /pans/:id/jobs/*"),
-      (server, "POST PUT DELETE /* except /login /logout /password"),
+      (
+        cook,
+        "POST PUT DELETE /* except /login /logout /password /pans/:id/counts /pans/:id/discards /pans/:id/jobs/*",
+      ),
+      (
+        server,
+        "POST PUT DELETE /* except /login /logout /password /pans/:id/counts /pans/:id/discards",
+      ),
     ],
   }
 }

@@ -46,3 +46,8 @@ pub fn curry_pan(manager: TestClient, opens_in: Duration = 0s) -> Text {
   lunch = plan_lunch(manager, [add_dish(manager, curry())], opens_in)
   "/pans/{lunch.text_at("pans.0.id")}"
 }
+
+pub fn cook_job(cook: TestClient, pan: Str, number: Int) {
+  expect cook.post("{pan}/jobs/{number}/claim", "").status() == 200
+  expect cook.post("{pan}/jobs/{number}/finish", `{}`).status() == 200
+}

@@ -1,8 +1,9 @@
 // What clients are shown of a pan.
+import format
 import json { Json }
 import ./job_list { Progress }
 import ./pan { Pan }
-import ./stock
+import ./stock { Correction, Tally }
 
 pub data PanSummary {
   id: Text,
@@ -62,5 +63,35 @@ pub fn job_view(pan_id: Str, pan: Pan, number: Int) -> JobView {
     ordered_at: job.ordered_at,
     cook: job.start()?.cook,
     due_at: pan.due_at(job),
+  }
+}
+
+pub data BatchView { number: Int, ready_at: Moment, expires_at: Moment, tally: Tally }
+
+pub data PanView {
+  summary: format.Flat<PanSummary>,
+  batches: List<BatchView>,
+  jobs: List<JobView>,
+  corrections: List<Correction>,
+}
+
+pub PanView is Json
+
+pub fn pan_view(id: Str, pan: Pan) -> PanView {
+  var batches = List<BatchView>()
+  for at, batch in pan.stock.batches {
+    batches.push(BatchView {
+      number: at + 1,
+      ready_at: batch.ready_at,
+      expires_at: batch.expires_at,
+      tally: batch.tally,
+    })
+  }
+
+  PanView {
+    summary: format.Flat { value: pan_summary(id, pan) },
+    batches,
+    jobs: List.filled_by(pan.jobs.all.size, at => job_view(id, pan, at + 1)),
+    corrections: pan.stock.corrections,
   }
 }

@@ -1,0 +1,63 @@
+// The routes for servers' reports and managers' corrections.
+import error
+import json { Json }
+import server/http { Request, Response }
+import server/saved_state { Tx }
+import server/verbs { Verbs }
+import ./access { Employee, Manager }
+import ./dish { BatchSize, Portions }
+import ./kitchen
+import ./pan { Event }
+import ./state { State, database }
+import ./stock { Reason, Tally }
+import ./views { PanView }
+
+pub fn add_routes(edit router: http.Router<Text>) {
+  router.read("GET /pans/:id", show)
+  router.write("POST /pans/:id/counts", count)
+  router.write("POST /pans/:id/discards", discard)
+  router.write("POST /pans/:id/corrections", correct)
+}
+
+fn show(_: Employee, request: Request, id: Str) -> PanView {
+  now = Clock.now()
+  database.read(
+    request,
+    state => views.pan_view(id, error.found(state.pans.get(id)).pan.as_of(now)),
+  )
+}
+
+// `remaining` is the good portions in the pan, and `expired` is those just pulled and thrown away.
+data Count is Json { remaining: Portions, expired: Portions? }
+
+fn count(caller: Employee, request: Request, id: Str, sent: Count) -> Response {
+  database.write(
+    request,
+    caller,
+    (state, tx) => change(edit state, tx, id, :count(sent.remaining, sent.expired)),
+  )
+}
+
+data Discard is Json { portions: BatchSize }
+
+fn discard(caller: Employee, request: Request, id: Str, sent: Discard) -> Response {
+  database.write(
+    request,
+    caller,
+    (state, tx) => change(edit state, tx, id, :discard(sent.portions)),
+  )
+}
+
+data NewCorrection is Json { batch: Int, tally: Tally, reason: Reason }
+
+fn correct(caller: Manager, request: Request, id: Str, sent: NewCorrection) -> Response {
+  database.write(
+    request,
+    caller,
+    (state, tx) => change(edit state, tx, id, :correct(sent.batch, sent.tally, sent.reason)),
+  )
+}
+
+fn change(edit state: State, tx: Tx, id: Str, event: Event) -> Response {
+  http.json_of(200, views.pan_view(id, kitchen.apply(edit state, tx, id, event)))
+}

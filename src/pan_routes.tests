@@ -1,0 +1,85 @@
+import tasks
+import server/scenarios { Reply, TestClient, move_clock, wait }
+import ./samples { curry }
+import ./scenes { add_dish, cook_job, curry_pan, owner, plan_lunch, with_server }
+
+test "a lunch is counted, corrected and reported" with scenarios {
+  with_server(() => {
+    olga = owner()
+    lunch = plan_lunch(olga, [add_dish(olga, curry())], 0s, 1h)
+    pan = "/pans/{lunch.text_at("pans.0.id")}"
+    cook_job(olga, pan, 1)
+    expect olga.post("{pan}/discards", `{"portions":2}`).int_at("available") == 22
+    move_clock(20m)
+    expect olga.post("{pan}/counts", `{"remaining":0}`).text_at("jobs.1.status") == "open"
+    move_clock(10m)
+    cook_job(olga, pan, 2)  // With half an hour left, this has shrunk to 12.
+
+    // Closing ends the batch's time, though it could have sat out for longer.
+    move_clock(30m)
+    expect olga.get(pan).int_at("available") == 0 and olga.get(pan).int_at("expired") == 12
+    expect olga.post("{pan}/counts", `{"remaining":0}`).text_at("error") == "expired_not_counted"
+    expect olga.post("{pan}/counts", `{"remaining":0,"expired":9}`).status() == 200
+
+    fix = `{"batch":2,"reason":"typo","tally":{"made":12,"served":9,"discarded":3,"remaining":0}}`
+    expect olga.post("{pan}/corrections", fix.replace("9", "8")).status() == 400
+    expect olga.post("{pan}/corrections", fix).int_at("corrections.0.before.discarded") == 9
+    expect olga.get("/lunches/{lunch.text_at("id")}/report").json_at("dishes.0")
+      == `{"dish":"Curry","minutes_out_of_stock":10,"minutes_on_counter":50,"wasted":5,`
+        + `"made":36,"served":31,"discarded":5,"remaining":0,"corrections":1}`
+  })
+}
+
+test "a slow day shrinks the next day's first batch of that dish alone" with scenarios {
+  with_server(() => {
+    olga = owner()
+    dishes = [add_dish(olga, curry()), add_dish(olga, dish.Dish { ..curry(), name: "Dal" })]
+    pan = "/pans/{plan_lunch(olga, dishes, 0s).text_at("pans.0.id")}"
+    tomorrow = plan_lunch(olga, dishes, 24h)
+    cook_job(olga, pan, 1)
+    move_clock(45m)
+    expect olga.post("{pan}/counts", `{"remaining":0,"expired":16}`).status() == 200
+
+    move_clock(23h + 5m)
+    wait(5s)
+    expect olga.get("/pans/{tomorrow.text_at("pans.0.id")}").int_at("jobs.0.portions") == 6
+    expect olga.get("/pans/{tomorrow.text_at("pans.1.id")}").int_at("jobs.0.portions") == 24
+  })
+}
+
+test "when two servers report the same expired batch, it's wasted once" with scenarios {
+  with_server(() => {
+    olga = owner()
+    pan = curry_pan(olga)
+    cook_job(olga, pan, 1)
+    move_clock(45m)
+    statuses = simulate(
+      only: [],
+      () => tasks.map_index(
+        2,
+        _ => olga.post("{pan}/counts", `{"remaining":0,"expired":4}`).status(),
+      ),
+    )
+    expect statuses.sorted() == [200, 409]
+    expect olga.get(pan).int_at("batches.0.tally.discarded") == 4
+  })
+}
+
+fn spill_one(client: TestClient, pan: Str, key: Int) -> Reply {
+  client.with_header("idempotency-key", "key-{key}").post("{pan}/discards", `{"portions":1}`)
+}
+
+test "whatever fails, an acknowledged report is kept and a retry isn't booked twice"
+    with scenarios {
+  with_server(() => {
+    olga = owner()
+    pan = curry_pan(olga)
+    cook_job(olga, pan, 1)
+    replies = simulate(() => tasks.map_index(3, key => spill_one(olga, pan, key)))
+    expect olga.get(pan).int_at("batches.0.tally.discarded")
+      >= replies.count(reply => reply.end is :status(200))
+
+    for key in 0..3 { expect spill_one(olga, pan, key).status() == 200 }
+    expect olga.get(pan).int_at("batches.0.tally.discarded") == 3
+  })
+}
