@@ -1,6 +1,6 @@
-import server/scenarios
+import server/scenarios { move_clock }
 import ./samples { curry }
-import ./scenes { owner, with_server }
+import ./scenes { add_dish, owner, plan_lunch, with_server }
 
 test "a dish's name is used once" with scenarios {
   with_server(() => {
@@ -25,5 +25,22 @@ test "a dish that makes no sense is refused" with scenarios {
     ] {
       expect olga.post("/dishes", json.encode(curry()).replace(good, bad)).status() == 400
     }
+  })
+}
+
+test "a revised dish reaches today's jobs, but not an earlier report" with scenarios {
+  with_server(() => {
+    olga = owner()
+    id = add_dish(olga, curry())
+    yesterday = plan_lunch(olga, [id], 1h).text_at("id")
+    move_clock(24h)
+    expect plan_lunch(olga, [id], 0s).status() == 201
+
+    korma = Dish { ..curry(), name: "Korma", station: "wok", batch_sizes: [10] }
+    expect olga.put("/dishes/{id}", json.encode(korma)).status() == 200
+    expect olga.get("/dishes").text_at("items.0.name") == "Korma"
+    expect olga.get("/stations/stove/jobs").int_at("jobs.size") == 0
+    expect olga.get("/stations/wok/jobs").int_at("jobs.0.portions") == 10
+    expect olga.get("/lunches/{yesterday}/report").text_at("dishes.0.dish") == "Curry"
   })
 }
