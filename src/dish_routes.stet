@@ -8,6 +8,7 @@ import ./access { Employee, Manager }
 import ./dish { Dish }
 import ./kitchen
 import ./paging { Page }
+import ./pan { Event }
 import ./state { State, database }
 
 pub fn add_routes(edit router: http.Router<Text>) {
@@ -44,8 +45,9 @@ fn revise(caller: Manager, request: Request, id: Str, dish: Dish) -> Response {
   database.write(request, caller, (state, tx) => {
     _ = error.found(state.dishes.get(id))
     save(edit state, id, dish)
+    revision: Event = :revise(dish)
     for pan_id in pans_not_closed(state, id, tx.now) {
-      _ = kitchen.apply(edit state, tx, pan_id, :revise(dish))
+      _ = kitchen.apply(edit state, tx, pan_id, revision)
     }
 
     http.json_of(200, view(id, dish))

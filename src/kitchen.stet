@@ -15,8 +15,22 @@ pub fn apply(edit state: State, tx: Tx, pan_id: Str, event: Event) -> Pan {
     fail error.new(refusal.status, refusal.message, code: "{refusal}")
   }
 
+  check_quota(row.pan)
   state.pans.put(pan_id, row)
   row.pan
+}
+
+// Every change rewrites its pan's row, so the lists that a client can lengthen have a limit.
+const max_entries = 1_000
+
+fn check_quota(pan: Pan) {
+  started_jobs = pan.jobs.all.count(job => job.start() is not none)
+  if max(started_jobs, pan.stock.corrections.size) > max_entries {
+    fail error.conflict(
+      "A pan has at most {max_entries} claimed jobs, and as many corrections.",
+      code: "too_many_entries",
+    )
+  }
 }
 
 const lunches_remembered = 10

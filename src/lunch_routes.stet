@@ -24,6 +24,7 @@ pub fn add_routes(edit router: http.Router<Text>) {
 }
 
 const max_pans = 200
+const max_lunches_ahead = 400  // Revising a dish edits them all in one change.
 
 data LunchHeading is Json { id: Text, opens_at: Moment, closes_at: Moment }
 
@@ -65,6 +66,13 @@ fn create(caller: Manager, request: Request, new: NewLunch) -> Response {
     error.check(hours.closes_at > tx.now, "That lunch would already be over.")
     if overlaps_a_lunch(state, hours) {
       fail error.conflict("Another lunch is open at that time.", code: "overlap")
+    }
+
+    if state.lunches.all_by(it => it.opens_at).after(tx.now).count() >= max_lunches_ahead {
+      fail error.conflict(
+        "At most {max_lunches_ahead} lunches can be planned ahead.",
+        code: "too_many_lunches",
+      )
     }
 
     id = tx.new_id()
