@@ -54,6 +54,15 @@ pub fn Pan.apply(edit self, event: Event, by: Person, earlier: [Sales], now: Mom
   claim if succeeds and @has_open_job() { @is_short(@demand()) }
   claim if succeeds and @has_open_job() { @now + 1m * @dish.cook_minutes < @hours.closes_at }
 
+  // A batch's time runs from when it's finished, for no longer than the dish may sit out.
+  claim every at, batch in @stock.batches {
+    if (old @stock.batches).get(at) is some(earlier_batch) {
+      batch.expires_at == earlier_batch.expires_at
+    } else {
+      batch.expires_at <= @now + 1m * @dish.hold_minutes
+    }
+  }
+
   @advance(now)
   match event {
     :tick => {}
