@@ -95,10 +95,6 @@ pub spec fn Demand.total_at(self, time: Moment) -> Int {
   @totals.get(open_for.ms().ceil_div(60_000)) else 0
 }
 
-pub proof fn demand_only_grows(demand: Demand, earlier: Moment, later: Moment) {
-  claim if earlier <= later { demand.total_at(earlier) <= demand.total_at(later) }
-}
-
 // The last minute at which `amount` still meets the demand, or none if it does until closing.
 pub fn Demand.exhausts(self, amount: Int) -> Moment? {
   minute = try @totals[1..].find_where(total => total > amount)

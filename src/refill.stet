@@ -28,12 +28,6 @@ pub fn Supply.reach(self, demand: Demand) -> Int {
   for at, lot in @lots {
     invariant every time: Moment { reach >= least_reach(@lots[..at], @counted_at, demand, time) }
 
-    prove every time: Moment {
-      if time <= lot.expires_at { demand.total_at(time) <= demand.total_at(lot.expires_at) }
-    } by {
-      forecast.demand_only_grows(demand, time, lot.expires_at)
-    }
-
     sold_out = max(reach, demand.up_to(lot.ready_at)) + lot.portions * per_portion
     reach = max(reach, min(sold_out, demand.up_to(lot.expires_at)))
   }

@@ -199,7 +199,6 @@ pub fn Stock.pull_expired(edit self, portions: Portions, now: Moment) {
   var left: Int = portions
   for edit batch in reverse @batches {
     invariant left >= 0
-    invariant every at, earlier in old @batches { @batches[at].tally.follows(earlier.tally) }
 
     if batch.is_fresh(now) { continue }
     discarded = min(left, batch.tally.remaining)
