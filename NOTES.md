@@ -8,6 +8,8 @@
   of its own, with the figures before and after.
 - **Does the caterer need several sites in one service?** Here a service is one cafeteria, with one
   lunch at a time and one pan for each dish.
+- **When does a holding time begin?** Here it's when the cook reports the job finished, so a late
+  report makes the batch look fresher than it is.
 
 ## Rules that must always hold
 1. Portions already cooking are counted before another refill is ordered.
@@ -17,3 +19,48 @@
 5. A job goes to one cook, and the service never withdraws or resizes it once it's started.
 6. No refill is ordered that couldn't be ready before closing.
 7. Only staff see anything, and only managers change dishes, lunches and accounts.
+
+## Other rules
+
+### Stock
+- A pan's oldest batch is taken to be served first.
+- A batch expires at the end of its holding time, or at closing if that's sooner.
+- Expired portions count as both remaining and wasted until a count says how many were pulled. Those
+  are then discarded, and the rest served. A count that doesn't say is refused.
+- A count that's higher than the last takes the surplus back from the good batches' portions served,
+  and is recorded as a correction. It's refused if they never had that many.
+- A dish is out of stock while the lunch is open and the records show no good portions. That begins
+  when the pan is reported empty or its last batch expires, and never by a prediction.
+- If the clock is set back, a pan stays at the time of its last change until the clock catches up.
+
+### Forecast
+- The usual pace is the average of the dish's last ten lunches, for each five minutes from opening.
+  Time out of stock is left out, and the manager's guess fills any gaps.
+- Today's last 20 counted minutes scale that down on a slow day, and add to it on a busy one.
+- Between counts, food is assumed to go as forecast, so refills are ordered even if nobody counts.
+- `empties_at` leaves out what's cooking. It's the present time if the pan is or should be empty, and
+  null if the pan will last until closing or the lunch is over.
+- A correction to the portions served scales that day's pace to match.
+
+### Jobs
+- A pan is planned again at each change, and each minute.
+- A refill is ordered the cooking time plus five minutes before it's needed, also for opening. The
+  margin is half of the holding time if that's less.
+- The batch is the largest size that should sell before it expires, or else the smallest. If it would
+  be ready in the last quarter of lunch, none is ordered unless half of the smallest should sell.
+- Claiming a job starts it. It counts as cooking, however late, until it's finished or released.
+
+### Dishes, lunches and staff
+- Revising a dish affects each lunch that hasn't closed. Finished batches keep their expiry times.
+- Dishes have different names, ignoring case, and are never deleted.
+- Lunches can't overlap, and a lunch's hours can't be changed. One can be planned after its opening
+  time, and the minutes already gone then count as out of stock.
+- A manager can add people up to their own role, and remove only those below it. They choose the first
+  password, and so can act as that person until it's changed. To replace a forgotten password or
+  change a role, remove the person and add them again.
+
+### Limits
+- A dish has up to 20 batch sizes. A batch, a count or a guess is up to 100,000 portions.
+- A lunch, a cooking time and a holding time each last from a minute to 24 hours.
+- A lunch has up to 200 dishes, and up to 400 lunches can be planned ahead.
+- A pan has up to 1,000 claimed jobs and 1,000 corrections.
