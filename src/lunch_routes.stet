@@ -78,7 +78,7 @@ fn create(caller: Manager, request: Request, new: NewLunch) -> Response {
     id = tx.new_id()
     state.lunches.insert(id, hours)
     for dish_id in new.dishes { add_pan(edit state, edit tx, id, dish_id) }
-    Created(view(state, id, tx.now)).respond()
+    Created(view(state, id, Clock.now())).respond()
   })
 }
 
@@ -93,7 +93,7 @@ data NewPan is Json { dish: Text }
 fn extend_menu(caller: Manager, request: Request, id: Str, new: NewPan) -> Response {
   database.write(request, caller, (state, tx) => {
     add_pan(edit state, edit tx, id, new.dish)
-    Created(view(state, id, tx.now)).respond()
+    Created(view(state, id, Clock.now())).respond()
   })
 }
 

@@ -1,6 +1,7 @@
-import server/scenarios { move_clock }
+import server/scenarios { move_clock, wait }
 import ./samples { curry }
-import ./scenes { add_dish, owner, plan_lunch, with_server }
+import ./scenes { add_dish, cook_job, owner, plan_lunch, with_server }
+import ./dish { Dish }
 
 test "lunches may touch but not overlap, and are listed latest first" with scenarios {
   with_server(() => {
@@ -45,5 +46,31 @@ test "a dish that's never cooked is out for all of lunch, and the lunch can be c
     expect olga.get("{lunch}/report").int_at("dishes.0.minutes_out_of_stock") == 120
     expect olga.delete(lunch).status() == 204
     expect olga.get(lunch).status() == 404
+  })
+}
+
+test "every view drops a batch as it expires, without waiting for the timer" with scenarios {
+  with_server(() => {
+    olga = owner()
+    rice = add_dish(olga, Dish { ..curry(), name: "Rice" })
+    planned = plan_lunch(olga, [add_dish(olga, curry())], 0s)
+    (lunch, pan) = ("/lunches/{planned.text_at("id")}", "/pans/{planned.text_at("pans.0.id")}")
+    cook_job(olga, pan, 1)
+
+    // This change puts the timer off until half a minute after the batch expires.
+    wait(44m + 30s)
+    expect olga.post("{pan}/discards", `{"portions":1}`).int_at("available") == 23
+
+    for (pause, available, expired) in [(29s, 23, 0), (1s, 0, 23)] {
+      wait(pause)
+      for (reply, at) in [(olga.get(pan), ""), (olga.get(lunch), "pans.0.")] {
+        expect (reply.int_at("{at}available"), reply.int_at("{at}expired")) == (available, expired)
+      }
+
+      expect olga.get("{lunch}/report").int_at("wasted") == 1 + expired
+    }
+
+    extended = olga.post("{lunch}/pans", json.object().put("dish", rice).finish())
+    expect extended.int_at("pans.0.available") == 0 and extended.int_at("pans.0.expired") == 23
   })
 }

@@ -15,8 +15,20 @@ import ./dish_routes
 import ./job_routes
 import ./kitchen
 import ./lunch_routes
+import ./pan { Pan }
 import ./pan_routes
+import ./report
 import ./state { database }
+import ./views
+
+// A saved pan's time may be a minute old, or more after an outage. No route shows or reports one
+// without first bringing it up to a time that the clock gave during that request.
+claim before views.pan_summary(_, pan) inside http.run_route { is_up_to_date(pan) }
+claim before report.outcome(pan) inside http.run_route { is_up_to_date(pan) }
+
+spec fn is_up_to_date(pan: Pan) -> Bool {
+  any Clock.now returned now { pan.now >= now }
+}
 
 fn add_routes(edit router: http.Router<Text>) {
   accounts.add_routes(edit router)

@@ -131,6 +131,9 @@ fn Pan.advance(edit self, now: Moment) {
 
 // The pan as it stands at `now`, for a read.
 pub fn Pan.as_of(take self, now: Moment) -> Pan {
+  claim result.now == max((old self).now, now)
+  claim result.stock == (old self).stock
+
   @advance(now)
   self
 }

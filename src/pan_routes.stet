@@ -59,5 +59,6 @@ fn correct(caller: Manager, request: Request, id: Str, sent: NewCorrection) -> R
 }
 
 fn change(edit state: State, tx: Tx, id: Str, event: Event) -> Response {
-  http.json_of(200, views.pan_view(id, kitchen.apply(edit state, tx, id, event)))
+  pan = kitchen.apply(edit state, tx, id, event)
+  http.json_of(200, views.pan_view(id, pan.as_of(Clock.now())))
 }

@@ -78,6 +78,8 @@ pub data PanView {
 pub PanView is Json
 
 pub fn pan_view(id: Str, pan: Pan) -> PanView {
+  claim result.summary.value.available == stock.in_time(pan.stock.batches, pan.now)
+
   var batches = List<BatchView>()
   for at, batch in pan.stock.batches {
     batches.push(BatchView {
