@@ -1,6 +1,7 @@
 // How a dish has done at a lunch, so far.
 import json { Json }
 import ./pan { Pan }
+import ./stock
 
 pub data Outcome {
   dish: Text,
@@ -18,6 +19,10 @@ pub Outcome is Json
 
 pub fn outcome(pan: Pan) -> Outcome {
   claim result.made == result.served + result.discarded + result.remaining
+  claim result.made == pan.stock.all_made() and result.served == pan.stock.all_served()
+  claim result.discarded == pan.stock.all_discarded()
+  claim result.wasted == result.discarded + stock.past_time(pan.stock.batches, pan.now)
+  claim result.corrections == pan.stock.corrections.size
 
   totals = pan.stock.totals()
   open_for = pan.hours.elapsed(pan.now)

@@ -69,7 +69,15 @@ pub fn Stock.new() -> Stock { Stock {} }
 
 pub data Totals { made: Int, served: Int, discarded: Int, remaining: Int }
 
+pub spec fn Stock.all_made(self) -> Int { @batches.sum(batch => batch.tally.made) }
+
+pub spec fn Stock.all_served(self) -> Int { @batches.sum(batch => batch.tally.served) }
+
+pub spec fn Stock.all_discarded(self) -> Int { @batches.sum(batch => batch.tally.discarded) }
+
 pub fn Stock.totals(self) -> Totals {
+  claim result.made == @all_made() and result.served == @all_served()
+  claim result.discarded == @all_discarded()
   claim result.made == result.served + result.discarded + result.remaining
 
   Totals {
@@ -85,6 +93,17 @@ pub spec fn in_time(batches: [Batch], now: Moment) -> Int {
   batches.sum(batch => if now < batch.expires_at { batch.tally.remaining } else { 0 })
 }
 
+// The portions left of the other batches.
+pub spec fn past_time(batches: [Batch], now: Moment) -> Int {
+  batches.sum(batch => if now < batch.expires_at { 0 } else { batch.tally.remaining })
+}
+
+// What the good batches were made with, less what was thrown away. No count can be higher.
+pub spec fn most_in_time(batches: [Batch], now: Moment) -> Int {
+  in_time(batches, now)
+    + batches.sum(batch => if now < batch.expires_at { batch.tally.served } else { 0 })
+}
+
 pub fn Stock.available(self, now: Moment) -> Int {
   claim result == in_time(@batches, now)
   claim if result > 0 {
@@ -96,6 +115,8 @@ pub fn Stock.available(self, now: Moment) -> Int {
 
 // The portions that are past their holding time, and that nobody has yet reported pulling.
 pub fn Stock.expired(self, now: Moment) -> Int {
+  claim result == past_time(@batches, now)
+
   @batches.sum(batch => if batch.is_fresh(now) { 0 } else { batch.tally.remaining })
 }
 
@@ -106,7 +127,12 @@ pub fn Stock.add_batch(edit self, portions: Portions, ready_at: Moment, expires_
 
 // A server sees `remaining` good portions in the pan. The others were served, oldest first.
 pub fn Stock.count(edit self, remaining: Portions, by: Str, now: Moment) {
+  claim fails == (remaining > most_in_time(old @batches, now))
   claim if succeeds { in_time(@batches, now) == remaining }
+  claim @batches.size == (old @batches).size
+  claim past_time(@batches, now) == past_time(old @batches, now)
+  claim @all_made() == (old self).all_made() and @all_discarded() == (old self).all_discarded()
+  claim if remaining <= in_time(old @batches, now) { @corrections == old @corrections }
 
   if remaining > @available(now) { return @take_back(remaining - @available(now), by, now) }
   var gone = @available(now) - remaining
@@ -182,9 +208,23 @@ fn Stock.amend(edit self, at: Size, after: Tally, reason: Reason, by: Str, now: 
 
 // A server throws away portions that were still in time, as after a spill.
 pub fn Stock.discard(edit self, portions: Portions, now: Moment) {
+  claim fails == (portions > in_time(old @batches, now))
+  claim if succeeds { @all_discarded() == (old self).all_discarded() + portions }
+  claim if succeeds {
+    in_time(@batches, now) == in_time(old @batches, now) - portions
+  }
+
+  claim @batches.size == (old @batches).size
+  claim past_time(@batches, now) == past_time(old @batches, now)
+  claim @all_made() == (old self).all_made() and @all_served() == (old self).all_served()
+
   if portions > @available(now) { fail Refusal.more_than_available }
   var left: Int = portions
-  for edit batch in @batches {
+  for at, edit batch in @batches {
+    invariant 0 <= left <= in_time(@batches[at..], now)
+    invariant @all_discarded() + left == (old self).all_discarded() + portions
+    invariant in_time(@batches, now) - left == in_time(old @batches, now) - portions
+
     if not batch.is_fresh(now) { continue }
     discarded = min(left, batch.tally.remaining)
     batch.tally = batch.tally.after(discarded: discarded)
@@ -195,10 +235,18 @@ pub fn Stock.discard(edit self, portions: Portions, now: Moment) {
 // A server pulls the expired batches, and throws away the `portions` that were left of them. The
 // others were served since the last count.
 pub fn Stock.pull_expired(edit self, portions: Portions, now: Moment) {
+  claim fails == (portions > past_time(old @batches, now))
+  claim if succeeds { @all_discarded() == (old self).all_discarded() + portions }
+  claim if succeeds { past_time(@batches, now) == 0 }
+  claim @batches.size == (old @batches).size and @all_made() == (old self).all_made()
+  claim in_time(@batches, now) == in_time(old @batches, now)
+  claim most_in_time(@batches, now) == most_in_time(old @batches, now)
+
   if portions > @expired(now) { fail Refusal.more_than_expired }
   var left: Int = portions
-  for edit batch in reverse @batches {
-    invariant left >= 0
+  for at, edit batch in reverse @batches {
+    invariant 0 <= left <= past_time(@batches[..at], now)
+    invariant @all_discarded() + left == (old self).all_discarded() + portions
 
     if batch.is_fresh(now) { continue }
     discarded = min(left, batch.tally.remaining)
