@@ -41,6 +41,19 @@ pub JobList is store.Row
 
 pub fn JobList.new() -> JobList { JobList {} }
 
+// Whether no job has been started or dropped since `was`, and none that had been has changed.
+pub spec fn JobList.has_same_started(self, was: JobList) -> Bool {
+  @all.size >= was.all.size and every at, job in @all {
+    if job.start() is not none or was.all.get(at)?.start() is not none { was.all.get(at) == job }
+  }
+}
+
+// Whether this job's progress is all that has changed since `was`.
+pub spec fn JobList.has_moved(self, was: JobList, number: Int, progress: Progress) -> Bool {
+  was.all.get(number - 1) is some(job)
+    and @all == was.all.with_item_at(number - 1, Job { ..job, progress })
+}
+
 // Adds, resizes or withdraws the open job, so that it's for what's wanted now.
 pub fn JobList.offer(edit self, wanted: BatchSize?, now: Moment) {
   claim every at, job in old @all {
@@ -52,6 +65,7 @@ pub fn JobList.offer(edit self, wanted: BatchSize?, now: Moment) {
   }
 
   claim if wanted is not none { @all.last()?.progress == :open }
+  claim @has_same_started(old self)
 
   if edit @all.last() is some(job) and job.progress is :open {
     if wanted is some(portions) { job.portions = portions } else { job.progress = :withdrawn }
@@ -62,6 +76,9 @@ pub fn JobList.offer(edit self, wanted: BatchSize?, now: Moment) {
 
 pub fn JobList.start(edit self, number: Int, cook: Person, now: Moment) {
   claim succeeds == (number >= 1 and (old @all).get(number - 1)?.progress == :open)
+  claim if succeeds {
+    @has_moved(old self, number, :cooking(Start { cook: cook.id, at: now }))
+  }
 
   edit job = @all[@position(number)]
   if job.progress is :withdrawn { fail Refusal.job_withdrawn }
@@ -71,6 +88,11 @@ pub fn JobList.start(edit self, number: Int, cook: Person, now: Moment) {
 
 // Returns the portions that the job was for.
 pub fn JobList.finish(edit self, number: Int, by: Person) -> BatchSize {
+  claim if succeeds {
+    (old @all).get(number - 1)?.progress is some(:cooking(start))
+      and @has_moved(old self, number, :done(start))
+  }
+
   edit job = @all[@position(number)]
   job.progress = :done(job.start_to_end(by))
   job.portions
@@ -78,6 +100,11 @@ pub fn JobList.finish(edit self, number: Int, by: Person) -> BatchSize {
 
 // Gives a job up with nothing made.
 pub fn JobList.release(edit self, number: Int, by: Person) {
+  claim if succeeds {
+    (old @all).get(number - 1)?.progress is some(:cooking(start))
+      and @has_moved(old self, number, :released(start))
+  }
+
   edit job = @all[@position(number)]
   job.progress = :released(job.start_to_end(by))
 }

@@ -3,7 +3,7 @@ import server/store
 import ./dish { BatchSize, Dish, Portions }
 import ./forecast { Demand }
 import ./hours { Hours }
-import ./job_list { Job, JobList, Person }
+import ./job_list { Job, JobList, Person, Start }
 import ./refill { Lot, Supply }
 import ./refusal { Refusal }
 import ./sales { Sales }
@@ -51,6 +51,14 @@ pub type Event =
 // `earlier` has the dish's sales at earlier lunches. A failure may leave the event half applied, so
 // drop the pan then, as the store does.
 pub fn Pan.apply(edit self, event: Event, by: Person, earlier: [Sales], now: Moment) {
+  claim @now == max(old @now, now) and @hours == old @hours
+  claim if succeeds {
+    @dish == if event is :revise(dish) { dish } else { old @dish }
+  }
+
+  claim if event is not :start(_) { succeeds == (old self).accepts(event, by, @now) }
+  claim if succeeds { @has_booked(event, by, old self) }
+  claim if succeeds { @has_moved_jobs(event, by, old self) }
   claim if succeeds and @has_open_job() { @is_short(@demand()) }
   claim if succeeds and @has_open_job() { @now + 1m * @dish.cook_minutes < @hours.closes_at }
 
@@ -83,6 +91,80 @@ pub fn Pan.apply(edit self, event: Event, by: Person, earlier: [Sales], now: Mom
 
   @usual_paces = forecast.usual_paces(@dish.expected_portions, @hours, earlier)
   @plan()
+}
+
+// Whether a job can be started also depends on the forecast, so that's left open here.
+spec fn Pan.accepts(self, event: Event, by: Person, now: Moment) -> Bool {
+  batches = @stock.batches
+  match event {
+    :tick | :revise(_) | :start(_) => true
+    :count(remaining, expired) => {
+      remaining <= stock.most_in_time(batches, now)
+        and if expired is some(pulled) {
+          pulled <= stock.past_time(batches, now)
+        } else {
+          stock.past_time(batches, now) == 0
+        }
+    }
+    :discard(portions) => portions <= stock.in_time(batches, now)
+    :correct(batch, _, _) => 1 <= batch <= batches.size
+    :finish(job, _) | :release(job) => {
+      @jobs.all.get(job - 1)?.progress is some(:cooking(start))
+        and (start.cook == by.id or by.is_manager)
+    }
+  }
+}
+
+// What each event does to the stock. Only a finished job adds a batch.
+spec fn Pan.has_booked(self, event: Event, by: Person, before: Pan) -> Bool {
+  (after, was) = (@stock, before.stock)
+  match event {
+    :tick | :revise(_) | :start(_) | :release(_) => after == was
+    :count(remaining, expired) => {
+      after.batches.size == was.batches.size
+        and after.all_made() == was.all_made()
+        and after.all_discarded() == was.all_discarded() + (expired else 0)
+        and stock.in_time(after.batches, @now) == remaining
+        and stock.past_time(after.batches, @now) == 0
+    }
+    :discard(portions) => {
+      after.batches.size == was.batches.size
+        and after.all_made() == was.all_made()
+        and after.all_served() == was.all_served()
+        and after.all_discarded() == was.all_discarded() + portions
+        and stock.in_time(after.batches, @now) == stock.in_time(was.batches, @now) - portions
+    }
+    :correct(batch, tally, reason) => after.is_corrected(was, batch, tally, reason, by.id, @now)
+    :finish(number, portions) => {
+      before.jobs.all.get(number - 1) is some(job)
+        and after.batches.last() is some(batch)
+        and after.batches == was.batches + [batch]
+        and after.corrections == was.corrections
+        and batch.tally.made == (portions else job.portions)
+        and batch.tally.remaining == batch.tally.made
+        and batch.expires_at == min(@now + 1m * @dish.hold_minutes, @hours.closes_at)
+    }
+  }
+}
+
+// A job is started or ended only by an event that names it. So no other event, and no change in the
+// forecast, touches a job that has been started.
+spec fn Pan.has_moved_jobs(self, event: Event, by: Person, before: Pan) -> Bool {
+  @jobs.all.size >= before.jobs.all.size and every at, job in @jobs.all {
+    was = before.jobs.all.get(at)
+    match event {
+      :start(number) if number == at + 1 => {
+        was?.start() is none and job.progress == :cooking(Start { cook: by.id, at: @now })
+      }
+      :finish(number, _) if number == at + 1 => {
+        job.progress is :done(start) and was == Job { ..job, progress: :cooking(start) }
+      }
+      :release(number) if number == at + 1 => {
+        job.progress is :released(start) and was == Job { ..job, progress: :cooking(start) }
+      }
+      else => if job.start() is not none or was?.start() is not none { was == job }
+    }
+  }
 }
 
 spec fn Pan.has_open_job(self) -> Bool {
@@ -167,6 +249,7 @@ fn Pan.correct(edit self, batch: Int, tally: Tally, reason: Reason, by: Person) 
 }
 
 fn Pan.plan(edit self) {
+  claim @jobs.has_same_started(old @jobs)
   claim if @has_open_job() { @is_short(@demand()) }
   claim if @has_open_job() { @now + 1m * @dish.cook_minutes < @hours.closes_at }
 

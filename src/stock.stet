@@ -174,23 +174,26 @@ fn Batch.returnable(self, now: Moment) -> Portions {
 // A manager gives a batch's true figures. Batches are numbered from 1.
 pub fn Stock.correct(edit self, batch: Int, tally: Tally, reason: Reason, by: Str, now: Moment) {
   claim fails == not (1 <= batch <= (old @batches).size)
-  claim if succeeds {
-    @batches[batch - 1].tally == tally
-      and @corrections
-        == old @corrections + [
-          Correction {
-            at: now,
-            by,
-            reason,
-            batch,
-            before: (old @batches)[batch - 1].tally,
-            after: tally,
-          },
-        ]
-  }
+  claim if succeeds { @is_corrected(old self, batch, tally, reason, by, now) }
 
   if not (1 <= batch <= @batches.size) { fail Refusal.no_such_batch }
   @amend(batch - 1, tally, reason, by, now)
+}
+
+// Whether just this batch's figures have changed, and one correction says from what and to what.
+pub spec fn Stock.is_corrected(
+  self,
+  was: Stock,
+  batch: Int,
+  after: Tally,
+  reason: Reason,
+  by: Str,
+  now: Moment,
+) -> Bool {
+  was.batches.get(batch - 1) is some(wrong)
+    and @batches == was.batches.with_item_at(batch - 1, Batch { ..wrong, tally: after })
+    and @corrections
+      == was.corrections + [Correction { at: now, by, reason, batch, before: wrong.tally, after }]
 }
 
 fn Stock.amend(edit self, at: Size, after: Tally, reason: Reason, by: Str, now: Moment) {
