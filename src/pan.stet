@@ -58,6 +58,7 @@ pub fn Pan.apply(edit self, event: Event, by: Person, earlier: [Sales], now: Mom
 
   claim if event is not :start(_) { succeeds == (old self).accepts(event, by, @now) }
   claim if succeeds { @has_booked(event, by, old self) }
+  claim if succeeds { @stock.has_recorded_amendments(old @stock) }
   claim if succeeds { @has_moved_jobs(event, by, old self) }
   claim if succeeds and @has_open_job() { @is_short(@demand()) }
   claim if succeeds and @has_open_job() { @now + 1m * @dish.cook_minutes < @hours.closes_at }

@@ -6,6 +6,7 @@ import ./access
 import ./dish { Dish }
 import ./hours { Hours }
 import ./pan { Pan }
+import ./pan_rules
 
 pub data DishIndexes { name: store.Index<Text> }
 
@@ -52,7 +53,8 @@ pub State is saved_state.Stored {
 
   fn rules(before: State, after: State, edit tx: Tx) {
     State { dishes, lunches, pans } = after  // A new table won't compile until it's listed here.
-    is_manager = access.person_for(tx).is_manager
+    by = access.person_for(tx)
+    is_manager = by.is_manager
 
     tx.guard_rule(
       "only a manager changes a dish",
@@ -68,6 +70,47 @@ pub State is saved_state.Stored {
       new_row is not none or not (old_row is some(row) and row.pan.has_started())
     })
 
-    tx.guard_rule("a pan is kept once a cook has started on it", keeps_records)
+    kept_pans = tx.keeps_rule("a pan is kept once a cook has started on it", keeps_records)
+    proved require kept_pans
+
+    starts_unused = pans.all_changes(before.pans, (_, old_row, new_row) => {
+      old_row is not none or not (new_row is some(row) and not pan_rules.is_unused(row.pan))
+    })
+
+    kept_start = tx.keeps_rule("a new pan has nothing cooked or claimed", starts_unused)
+    proved require kept_start
+
+    kept_corrections = tx.keeps_rule(
+      "a correction's record is never changed",
+      all_pan_edits(before, after, (was, pan) => pan_rules.keeps_corrections(was.stock, pan.stock)),
+    )
+    proved require kept_corrections
+
+    kept_figures = tx.keeps_rule(
+      "a batch's figures are only amended by a recorded correction",
+      all_pan_edits(
+        before,
+        after,
+        (was, pan) => pan_rules.records_amendments(was.stock, pan.stock),
+      ),
+    )
+    proved require kept_figures
+
+    kept_jobs = tx.keeps_rule(
+      "a started job is only ended, once, by its cook or a manager",
+      all_pan_edits(
+        before,
+        after,
+        (was, pan) => pan_rules.keeps_started_jobs(was.jobs.all, pan.jobs.all, by),
+      ),
+    )
+    proved require kept_jobs
   }
+}
+
+// Whether `rule` is true of each pan that was edited, as it was and as it is.
+inline fn all_pan_edits(before: State, after: State, rule: fn(Pan, Pan) -> Bool) -> Bool {
+  after.pans.all_changes(before.pans, (_, old_row, new_row) => {
+    if old_row is some(was) and new_row is some(row) { rule(was.pan, row.pan) } else { true }
+  })
 }

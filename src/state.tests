@@ -1,6 +1,9 @@
 // These tests break each rule in `State.rules` on purpose. The routes never do, so nothing else
 // would notice if a rule were weakened or removed.
+import json
 import ./access { Role }
+import ./pan { Event }
+import ./stock { Tally }
 import ./samples { curry, minute, person, two_hours }
 
 fn is_allowed(before: State, role: Role, make_edit: fn(edit State)) -> Bool {
@@ -26,4 +29,90 @@ test "a pan is kept once a cook has started on it" {
   if is_started { pan.apply(:start(1), person("cy"), [], minute(0)) }
   before.pans.put("pan", PanRow { lunch_id: "monday", dish_id: "curry", pan })
   expect is_allowed(before, :manager, state => state.pans.remove("pan")) == not is_started
+}
+
+// A pan after these events, which were all at opening.
+fn pan_after(events: [Event], cook: Str = "cy", dish: Dish = curry()) -> Pan {
+  var pan = Pan(dish, two_hours(), minute(0))
+  for event in events { pan.apply(event, person(cook), [], minute(0)) }
+  pan
+}
+
+// A pan whose first batch had been cooked before these events.
+fn cooked_pan(events: [Event] = []) -> Pan {
+  first: List<Event> = [:start(1), :finish(1, none)]
+  pan_after(first + events)
+}
+
+// The rule that's broken by saving `pan` in place of `was`.
+fn broken_rule(was: Pan?, pan: Pan, who: Str = "cy", role: Role = :cook) -> Text? {
+  var before = State {}, tx = saved_state.fake_tx(who, minute(0), role.rank)
+  if was is some(saved) {
+    before.pans.put("pan", PanRow { lunch_id: "monday", dish_id: "curry", pan: saved })
+  }
+
+  var after = copy before
+  after.pans.put("pan", PanRow { lunch_id: "monday", dish_id: "curry", pan })
+  saved_state.run_rules(before, after, edit tx)
+  tx.broken_rule.map(rule => "{rule.text()}")
+}
+
+fn recount(batch: Int, made: Int, reason: Str = "a typo") -> Event {
+  tally =
+    json.object().put("made", made).put("served", 0).put("discarded", 0).put("remaining", made)
+  :correct(batch, json.decode<Tally>(tally.finish()), reason)
+}
+
+test "a new pan has nothing cooked or claimed" {
+  expect broken_rule(none, pan_after([:tick])) is none
+  expect broken_rule(none, each(pan_after([:start(1)]), cooked_pan()))
+    == "a new pan has nothing cooked or claimed"
+}
+
+test "a correction's record is never changed" {
+  was = cooked_pan([recount(1, 20)])
+  expect broken_rule(was, cooked_pan([recount(1, 20), recount(1, 21)])) is none
+  expect broken_rule(
+    was,
+    each(pan_after([]), cooked_pan(), cooked_pan([recount(1, 20, "reworded")])),
+  ) == "a correction's record is never changed"
+}
+
+test "a batch's figures are only amended by a recorded correction" {
+  rule = "a batch's figures are only amended by a recorded correction"
+  was = cooked_pan([:discard(2), :count(10, none)])
+  expect broken_rule(was, cooked_pan([:discard(3), :count(9, none)])) is none
+  expect broken_rule(was, cooked_pan([:discard(2), :count(10, none), :count(11, none)])) is none
+  expect broken_rule(was, cooked_pan([:discard(1), :count(10, none)])) == rule
+  expect broken_rule(was, cooked_pan([:discard(2), :count(11, none)])) == rule
+  expect broken_rule(cooked_pan(), pan_after([:start(1), :finish(1, 30)])) == rule
+  expect broken_rule(cooked_pan(), pan_after([])) == rule
+
+  // A correction of one batch doesn't excuse a change to another.
+  two_batches = pan_after([:start(1), :finish(1, 2), :start(2), :finish(2, 2)])
+  expect broken_rule(two_batches, pan_after([
+    :start(1),
+    :finish(1, 3),
+    :start(2),
+    :finish(2, 2),
+    recount(2, 3),
+  ])) == rule
+}
+
+test "a started job is only ended, once, by its cook or a manager" {
+  rule = "a started job is only ended, once, by its cook or a manager"
+  (cooking, released) = (pan_after([:start(1)]), pan_after([:start(1), :release(1)]))
+  for ended in [cooked_pan(), released] {
+    expect broken_rule(cooking, ended) is none
+    expect broken_rule(cooking, ended, "max", :manager) is none
+    expect broken_rule(cooking, ended, "di") == rule
+    expect broken_rule(cooking, ended, "", :server) == rule  // as the timer
+  }
+
+  resized = pan_after([:start(1)], dish: Dish { ..curry(), batch_sizes: [20] })
+  for pan in [pan_after([]), pan_after([:tick]), pan_after([:start(1)], "di"), resized] {
+    expect broken_rule(cooking, pan, "max", :manager) == rule
+  }
+
+  expect broken_rule(released, each(cooking, cooked_pan()), "max", :manager) == rule
 }

@@ -50,14 +50,19 @@ pub type Stock {
     @corrections.size >= (old @corrections).size
       and every at, correction in old @corrections { @corrections[at] == correction }
   }
-  // Without a new correction, what was made stays, and nothing served or discarded comes back.
-  claim every method {
-    if @corrections.size == (old @corrections).size {
-      every at, batch in old @batches {
-        @batches.get(at) is some(later) and later.tally.follows(batch.tally)
-      }
-    }
+  claim every method { @has_recorded_amendments(old self) }
+
+// Without a new correction of that very batch, what was made stays, and nothing served or discarded
+// comes back.
+pub spec fn Stock.has_recorded_amendments(self, was: Stock) -> Bool {
+  every at, batch in was.batches {
+    @batches.get(at) is some(later)
+      and (later.tally.follows(batch.tally)
+        or any entry in was.corrections.size..@corrections.size {
+          @corrections[entry].batch == at + 1 and later.tally.follows(@corrections[entry].after)
+        })
   }
+}
 
 spec fn Tally.follows(self, earlier: Tally) -> Bool {
   @made == earlier.made and @served >= earlier.served and @discarded >= earlier.discarded

@@ -1,0 +1,48 @@
+// How a saved pan may differ from what it was. `State.rules` applies these to every change, so they
+// also hold against code that puts in a whole new stock, job list or pan.
+import ./job_list { Job, Person }
+import ./pan { Pan }
+import ./stock { Stock, Tally }
+
+pub fn is_unused(pan: Pan) -> Bool {
+  pan.stock.batches.is_empty()
+    and pan.stock.corrections.is_empty()
+    and pan.jobs.all.all(job => job.progress is :open | :withdrawn)
+}
+
+pub fn keeps_corrections(was: Stock, stock: Stock) -> Bool {
+  stock.corrections.size >= was.corrections.size
+    and every at, correction in was.corrections { stock.corrections[at] == correction }
+}
+
+// Each batch's figures go on from what they were, or from what a new correction of that batch says.
+pub fn records_amendments(was: Stock, stock: Stock) -> Bool {
+  stock.batches.size >= was.batches.size and every at, batch in was.batches {
+    follows(stock.batches[at].tally, batch.tally)
+      or any new in was.corrections.size..stock.corrections.size {
+        stock.corrections[new].batch == at + 1
+          and follows(stock.batches[at].tally, stock.corrections[new].after)
+      }
+  }
+}
+
+fn follows(later: Tally, earlier: Tally) -> Bool {
+  later.made == earlier.made
+    and later.served >= earlier.served
+    and later.discarded >= earlier.discarded
+}
+
+pub fn keeps_started_jobs(was: [Job], jobs: [Job], by: Person) -> Bool {
+  every at, job in was {
+    job.progress is :open | :withdrawn
+      or (jobs.get(at) is some(later) and may_become(job, later, by))
+  }
+}
+
+fn may_become(job: Job, later: Job, by: Person) -> Bool {
+  if later == job { return true }
+  :cooking(start) = job.progress else return false
+  (by.id == start.cook or by.is_manager)
+    and (later == Job { ..job, progress: :done(start) }
+      or later == Job { ..job, progress: :released(start) })
+}
