@@ -54,6 +54,8 @@ pub spec fn JobList.has_moved(self, was: JobList, number: Int, progress: Progres
     and @all == was.all.with_item_at(number - 1, Job { ..job, progress })
 }
 
+pub spec fn JobList.finished(self) -> Int { @all.count(job => job.progress is :done(_)) }
+
 // Adds, resizes or withdraws the open job, so that it's for what's wanted now.
 pub fn JobList.offer(edit self, wanted: BatchSize?, now: Moment) {
   claim every at, job in old @all {
@@ -65,7 +67,7 @@ pub fn JobList.offer(edit self, wanted: BatchSize?, now: Moment) {
   }
 
   claim if wanted is not none { @all.last()?.progress == :open }
-  claim @has_same_started(old self)
+  claim @has_same_started(old self) and @finished() == (old self).finished()
 
   if edit @all.last() is some(job) and job.progress is :open {
     if wanted is some(portions) { job.portions = portions } else { job.progress = :withdrawn }

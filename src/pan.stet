@@ -60,6 +60,10 @@ pub fn Pan.apply(edit self, event: Event, by: Person, earlier: [Sales], now: Mom
   claim if succeeds { @has_booked(event, by, old self) }
   claim if succeeds { @stock.has_recorded_amendments(old @stock) }
   claim if succeeds { @has_moved_jobs(event, by, old self) }
+  claim if succeeds {
+    @stock.batches.size - @jobs.finished() == (old @stock).batches.size - (old @jobs).finished()
+  }
+
   claim if succeeds and @has_open_job() { @is_short(@demand()) }
   claim if succeeds and @has_open_job() { @now + 1m * @dish.cook_minutes < @hours.closes_at }
 
@@ -250,7 +254,7 @@ fn Pan.correct(edit self, batch: Int, tally: Tally, reason: Reason, by: Person) 
 }
 
 fn Pan.plan(edit self) {
-  claim @jobs.has_same_started(old @jobs)
+  claim @jobs.has_same_started(old @jobs) and @jobs.finished() == (old @jobs).finished()
   claim if @has_open_job() { @is_short(@demand()) }
   claim if @has_open_job() { @now + 1m * @dish.cook_minutes < @hours.closes_at }
 

@@ -7,6 +7,9 @@ fn Pan.on_offer(self) -> BatchSize? {
   @jobs.all.first_where(job => job.progress is :open)?.portions
 }
 
+// No event does this. It's for testing the rules that would stop one.
+pub fn with_parts(pan: Pan, stock: Stock, jobs: JobList) -> Pan { Pan { ..pan, stock, jobs } }
+
 // It has 24 portions at opening, which expire at minute 45.
 fn full_pan() -> Pan {
   var pan = Pan(curry(), two_hours(), minute(-60))

@@ -46,3 +46,24 @@ fn may_become(job: Job, later: Job, by: Person) -> Bool {
     and (later == Job { ..job, progress: :done(start) }
       or later == Job { ..job, progress: :released(start) })
 }
+
+pub fn adds_batch_per_job(was: Pan, pan: Pan) -> Bool {
+  pan.stock.batches.size - was.stock.batches.size == finished_jobs(pan) - finished_jobs(was)
+}
+
+fn finished_jobs(pan: Pan) -> Int { pan.jobs.all.count(job => job.progress is :done(_)) }
+
+pub fn keeps_holding_times(was: Pan, pan: Pan, now: Moment) -> Bool {
+  every at, batch in pan.stock.batches {
+    if was.stock.batches.get(at) is some(earlier) {
+      batch.expires_at == earlier.expires_at
+    } else {
+      batch.expires_at <= max(was.now, now) + 1m * was.dish.hold_minutes
+    }
+  }
+}
+
+pub fn offers_in_time(pan: Pan) -> Bool {
+  pan.now + 1m * pan.dish.cook_minutes < pan.hours.closes_at
+    or not pan.jobs.all.any(job => job.progress is :open)
+}

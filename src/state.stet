@@ -55,6 +55,7 @@ pub State is saved_state.Stored {
     State { dishes, lunches, pans } = after  // A new table won't compile until it's listed here.
     by = access.person_for(tx)
     is_manager = by.is_manager
+    now: Moment = tx.now
 
     tx.guard_rule(
       "only a manager changes a dish",
@@ -105,6 +106,44 @@ pub State is saved_state.Stored {
       ),
     )
     proved require kept_jobs
+
+    kept_batches = tx.keeps_rule(
+      "each finished job adds one batch, and nothing else adds any",
+      all_pan_edits(before, after, (was, pan) => pan_rules.adds_batch_per_job(was, pan)),
+    )
+    proved require kept_batches
+
+    kept_expiries = tx.keeps_rule(
+      "no batch gets more than its holding time",
+      all_pan_edits(before, after, (was, pan) => pan_rules.keeps_holding_times(was, pan, now)),
+    )
+    proved require kept_expiries
+
+    is_on_time = pans.all_changes(before.pans, (_, old_row, new_row) => {
+      row = new_row else return true
+      row.pan.now == max(old_row?.pan.now else now, now)
+    })
+
+    kept_time =
+      tx.keeps_rule("a pan is saved at the time of the change, and never goes back", is_on_time)
+    proved require kept_time
+
+    stays_put = pans.all_changes(before.pans, (_, old_row, new_row) => {
+      (some(was), some(row)) = (old_row, new_row) else return true
+      row.lunch_id == was.lunch_id and row.dish_id == was.dish_id and row.pan.hours == was.pan.hours
+    })
+
+    kept_place = tx.keeps_rule("a pan keeps its lunch, its dish and its hours", stays_put)
+    proved require kept_place
+
+    offers_in_time = pans.all_changes(before.pans, (_, _, new_row) => {
+      row = new_row else return true
+      pan_rules.offers_in_time(row.pan)
+    })
+
+    kept_offers =
+      tx.keeps_rule("a job is only offered if it could be ready before closing", offers_in_time)
+    proved require kept_offers
   }
 }
 

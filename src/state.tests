@@ -2,7 +2,7 @@
 // would notice if a rule were weakened or removed.
 import json
 import ./access { Role }
-import ./pan { Event }
+import ./pan { Event, with_parts }
 import ./stock { Tally }
 import ./samples { curry, minute, person, two_hours }
 
@@ -27,7 +27,7 @@ test "a pan is kept once a cook has started on it" {
   var pan = Pan(curry(), two_hours(), minute(0)), before = State {}
   is_started = each(true, false)
   if is_started { pan.apply(:start(1), person("cy"), [], minute(0)) }
-  before.pans.put("pan", PanRow { lunch_id: "monday", dish_id: "curry", pan })
+  before.pans.put("pan", row_of(pan))
   expect is_allowed(before, :manager, state => state.pans.remove("pan")) == not is_started
 }
 
@@ -44,15 +44,14 @@ fn cooked_pan(events: [Event] = []) -> Pan {
   pan_after(first + events)
 }
 
-// The rule that's broken by saving `pan` in place of `was`.
-fn broken_rule(was: Pan?, pan: Pan, who: Str = "cy", role: Role = :cook) -> Text? {
-  var before = State {}, tx = saved_state.fake_tx(who, minute(0), role.rank)
-  if was is some(saved) {
-    before.pans.put("pan", PanRow { lunch_id: "monday", dish_id: "curry", pan: saved })
-  }
+fn row_of(pan: Pan) -> PanRow { PanRow { lunch_id: "monday", dish_id: "curry", pan } }
 
+// The first rule that's broken by saving `pan` in place of `was`.
+fn broken_rule(was: Pan?, pan: Pan, who: Str = "cy", role: Role = :cook, at: Int = 0) -> Text? {
+  var before = State {}, tx = saved_state.fake_tx(who, minute(at), role.rank)
+  if was is some(saved) { before.pans.put("pan", row_of(saved)) }
   var after = copy before
-  after.pans.put("pan", PanRow { lunch_id: "monday", dish_id: "curry", pan })
+  after.pans.put("pan", row_of(pan))
   saved_state.run_rules(before, after, edit tx)
   tx.broken_rule.map(rule => "{rule.text()}")
 }
@@ -115,4 +114,52 @@ test "a started job is only ended, once, by its cook or a manager" {
   }
 
   expect broken_rule(released, each(cooking, cooked_pan()), "max", :manager) == rule
+}
+
+test "each finished job adds one batch, and nothing else adds any" {
+  rule = "each finished job adds one batch, and nothing else adds any"
+  cooking = pan_after([:start(1)])
+  expect broken_rule(cooking, cooked_pan()) is none
+  expect broken_rule(cooking, with_parts(cooking, cooked_pan().stock, cooking.jobs)) == rule
+  expect broken_rule(cooking, with_parts(cooking, cooking.stock, cooked_pan().jobs)) == rule
+}
+
+test "no batch gets more than its holding time" {
+  rule = "no batch gets more than its holding time"
+  longer = pan_after([:start(1), :finish(1, none)], dish: Dish { ..curry(), hold_minutes: 46 })
+  for was in [pan_after([:start(1)]), cooked_pan()] {
+    expect broken_rule(was, with_parts(was, longer.stock, longer.jobs)) == rule
+  }
+}
+
+test "a pan is saved at the time of the change, and never goes back" {
+  rule = "a pan is saved at the time of the change, and never goes back"
+  later = cooked_pan().as_of(minute(5))
+  expect broken_rule(cooked_pan(), later, at: 5) is none
+  expect broken_rule(cooked_pan(), later, at: each(4, 6)) == rule
+  expect broken_rule(later, cooked_pan([:discard(1)]).as_of(minute(5)), at: 0) is none
+  expect broken_rule(later, cooked_pan([:discard(1)]), at: 0) == rule
+}
+
+test "a pan keeps its lunch, its dish and its hours" {
+  var before = State {}
+  row = row_of(pan_after([]))
+  before.pans.put("pan", row)
+  longer = Pan(curry(), Hours { ..two_hours(), closes_at: minute(121) }, minute(0))
+  for moved in [
+    PanRow { ..row, lunch_id: "friday" },
+    PanRow { ..row, dish_id: "dal" },
+    row_of(longer),
+  ] {
+    expect not is_allowed(before, :manager, state => state.pans.put("pan", moved))
+  }
+
+  expect is_allowed(before, :manager, state => state.pans.put("pan", row_of(pan_after([:tick]))))
+}
+
+test "a job is only offered if it could be ready before closing" {
+  offered = pan_after([:tick])
+  expect broken_rule(offered, offered.as_of(minute(109)), at: 109) is none
+  expect broken_rule(offered, offered.as_of(minute(110)), at: 110)
+    == "a job is only offered if it could be ready before closing"
 }
