@@ -20,6 +20,7 @@ import ./pan_routes
 import ./report
 import ./state { database }
 import ./views
+import ./job_list
 
 // A saved pan's time may be a minute old, or more after an outage. No route shows or reports one
 // without first bringing it up to a time that the clock gave during that request.
@@ -29,6 +30,9 @@ claim before report.outcome(pan) inside http.run_route { is_up_to_date(pan) }
 spec fn is_up_to_date(pan: Pan) -> Bool {
   any Clock.now returned now { pan.now >= now }
 }
+
+// A job is only offered by the one function whose claims say when.
+claim never uses job_list.JobList.offer except [pan.Pan.plan]
 
 fn add_routes(edit router: http.Router<Text>) {
   accounts.add_routes(edit router)

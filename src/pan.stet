@@ -64,7 +64,14 @@ pub fn Pan.apply(edit self, event: Event, by: Person, earlier: [Sales], now: Mom
     @stock.batches.size - @jobs.finished() == (old @stock).batches.size - (old @jobs).finished()
   }
 
+  claim if succeeds {
+    @counted_at == if event is :count(_, _) { @now } else { old @counted_at }
+  }
+
+  claim if succeeds { @offers_as_needed(@demand()) }
   claim if succeeds and @has_open_job() { @is_short(@demand()) }
+  claim if succeeds and @has_open_job() { refill.falls_short(@lots(), @demand(), @horizon()) }
+  claim if succeeds and event is :start(_) { @now + 1m * @dish.cook_minutes < @hours.closes_at }
   claim if succeeds and @has_open_job() { @now + 1m * @dish.cook_minutes < @hours.closes_at }
 
   // A batch's time runs from when it's finished, for no longer than the dish may sit out.
@@ -179,6 +186,39 @@ spec fn Pan.has_open_job(self) -> Bool {
 // The time that a refill ordered now has to be ready by.
 spec fn Pan.horizon(self) -> Moment { min(@now + refill.notice(@dish), @hours.closes_at) }
 
+// A job is on offer only if all that was left at the last count, has been made since or is cooking
+// will be gone before the horizon. Until the last quarter of lunch, one always is then.
+spec fn Pan.offers_as_needed(self, demand: Demand) -> Bool {
+  runs_out = refill.reach_of(@lots(), @counted_at, demand) < demand.total_at(@horizon())
+  if @now + 1m * @dish.cook_minutes < refill.last_quarter(@hours) {
+    @has_open_job() == runs_out
+  } else {
+    runs_out or not @has_open_job()
+  }
+}
+
+spec fn Pan.lots(self) -> [Lot] { @batch_lots() + @job_lots() }
+
+spec fn Pan.batch_lots(self) -> [Lot] {
+  @stock.batches.filter(batch => batch.tally.remaining > 0).map(batch => Lot {
+    portions: batch.tally.remaining,
+    ready_at: batch.ready_at,
+    expires_at: batch.expires_at,
+  })
+}
+
+spec fn Pan.job_lots(self) -> [Lot] { @jobs.all.filter_map(job => @lot_of(job)) }
+
+spec fn Pan.lot_of(self, job: Job) -> Lot? {
+  :cooking(start) = job.progress else return none
+  ready_at = max(start.at + 1m * @dish.cook_minutes, @now)
+  Lot {
+    portions: job.portions,
+    ready_at,
+    expires_at: min(ready_at + 1m * @dish.hold_minutes, @hours.closes_at),
+  }
+}
+
 // Whether more will be asked for, from the last count to the horizon, than all that's in the pan or
 // cooking and will still be good then.
 spec fn Pan.is_short(self, demand: Demand) -> Bool {
@@ -255,20 +295,32 @@ fn Pan.correct(edit self, batch: Int, tally: Tally, reason: Reason, by: Person) 
 
 fn Pan.plan(edit self) {
   claim @jobs.has_same_started(old @jobs) and @jobs.finished() == (old @jobs).finished()
+  claim @offers_as_needed(@demand())
   claim if @has_open_job() { @is_short(@demand()) }
+  claim if @has_open_job() { refill.falls_short(@lots(), @demand(), @horizon()) }
   claim if @has_open_job() { @now + 1m * @dish.cook_minutes < @hours.closes_at }
 
-  @jobs.offer(refill.wanted_batch(@dish, @supply(), @demand(), @now), @now)
+  wanted = refill.wanted_batch(@dish, @supply(), @demand(), @now)
+  @jobs.offer(wanted, @now)
+
+  prove @has_open_job() == (wanted is not none)
+  prove @job_lots() == (old self).job_lots()
+  prove @lasting_on_stove() == (old self).lasting_on_stove()
+  prove identical(@demand(), (old self).demand())
 }
 
 pub fn Pan.demand(self) -> Demand { Demand(@hours, @usual_paces, @sales) }
 
 fn Pan.supply(self) -> Supply {
+  claim result.counted_at == @counted_at and result.lots == @lots()
+  claim refill.good_until(result.lots, @horizon()) == @lasting_in_pan() + @lasting_on_stove()
+
   Supply { counted_at: @counted_at, lots: @lots_in_pan() + @lots_cooking() }
 }
 
 // This has the expired batches too, since they served diners between the last count and their end.
 fn Pan.lots_in_pan(self) -> List<Lot> {
+  claim result == @batch_lots()
   claim refill.good_until(result, @horizon()) == @lasting_in_pan()
 
   @stock.batches.filter(batch => batch.tally.remaining > 0).map(batch => Lot {
@@ -279,6 +331,7 @@ fn Pan.lots_in_pan(self) -> List<Lot> {
 }
 
 fn Pan.lots_cooking(self) -> List<Lot> {
+  claim result == @job_lots()
   claim refill.good_until(result, @horizon()) == @lasting_on_stove()
 
   @jobs.all.filter_map(job => {

@@ -49,6 +49,26 @@ test "a claimed job isn't ordered again, however late it is, until it's released
   expect pan.on_offer() == 24 and pan.cooking() == 0
 }
 
+test "a first batch that's claimed late isn't ordered again for the diners who went without" {
+  var pan = Pan(curry(), two_hours(), minute(-60))
+  pan.at(20, :start(1))
+  expect pan.cooking() == 24 and pan.on_offer() is none
+}
+
+test "a batch that has expired since the last count leaves the next one to last longer" {
+  var pan = Pan(Dish { ..curry(), hold_minutes: 30 }, two_hours(), minute(-60))
+  pan.at(-10, :start(1))
+  pan.at(0, :finish(1, 100))
+  pan.at(16, :start(2))
+  pan.at(26, :finish(2, 24))
+
+  // The second batch takes over at minute 30, and is gone 24 minutes later.
+  pan.at(39, :tick)
+  expect pan.on_offer() is none
+  pan.at(40, :tick)
+  expect pan.on_offer() == 24
+}
+
 test "an old offer can't be claimed once it's too late to cook" {
   var pan = full_pan()
   pan.at(10, :tick)

@@ -19,13 +19,42 @@ spec fn least_reach(lots: [Lot], counted_at: Moment, demand: Demand, time: Momen
   min(demand.total_at(time), demand.total_at(counted_at) + good_until(lots, time) * per_portion)
 }
 
+// The portions that weren't ready before `from`, and will still be good at `time`.
+spec fn good_between(lots: [Lot], from: Moment, time: Moment) -> Int {
+  lots.sum(lot => if lot.ready_at >= from and lot.expires_at >= time { lot.portions } else { 0 })
+}
+
+// Diners who came before a lot was ready can't use it up.
+spec fn spares_later_lots(reach: Int, lots: [Lot], demand: Demand) -> Bool {
+  every from: Moment {
+    every time: Moment {
+      later = good_between(lots, from, time)
+      later == 0 or reach >= min(demand.total_at(time), demand.total_at(from) + later * per_portion)
+    }
+  }
+}
+
+// How much of the lunch's demand has come by the time that the last of these portions goes. That
+// includes the diners who found the pan empty, and those who were served by a lot that has expired.
+pub spec fn reach_of(lots: [Lot], counted_at: Moment, demand: Demand) -> Int {
+  lot = lots.last() else return demand.total_at(counted_at)
+  earlier = reach_of(lots[..lots.size - 1], counted_at, demand)
+  first_served = max(earlier, demand.total_at(lot.ready_at))
+  if demand.total_at(lot.expires_at) <= earlier { return earlier }
+  min(first_served + lot.portions * per_portion, demand.total_at(lot.expires_at))
+}
+
 // How far into the lunch's demand the supply reaches. Each lot takes over from the one before, and
 // serves until it's gone or expires.
 pub fn Supply.reach(self, demand: Demand) -> Int {
+  claim result == reach_of(@lots, @counted_at, demand)
+  claim spares_later_lots(result, @lots, demand)
   claim every time: Moment { result >= least_reach(@lots, @counted_at, demand, time) }
 
   var reach = demand.up_to(@counted_at)
   for at, lot in @lots {
+    invariant reach == reach_of(@lots[..at], @counted_at, demand)
+    invariant spares_later_lots(reach, @lots[..at], demand)
     invariant every time: Moment { reach >= least_reach(@lots[..at], @counted_at, demand, time) }
 
     sold_out = max(reach, demand.up_to(lot.ready_at)) + lot.portions * per_portion
@@ -37,21 +66,47 @@ pub fn Supply.reach(self, demand: Demand) -> Int {
 
 // How long before a pan empties its refill is ordered. The margin gives a cook time to pick the job
 // up, but mustn't use up a short holding time.
-pub fn notice(dish: Dish) -> Duration { dish.cook_time() + min(5m, dish.hold_time() / 2) }
+pub fn notice(dish: Dish) -> Duration {
+  claim result == 1m * dish.cook_minutes + min(5m, 30s * dish.hold_minutes)
+
+  dish.cook_time() + min(5m, dish.hold_time() / 2)
+}
 
 fn is_winding_down(hours: Hours, time: Moment) -> Bool {
   time >= hours.closes_at - hours.length() / 4
+}
+
+pub spec fn last_quarter(hours: Hours) -> Moment {
+  hours.closes_at - (hours.closes_at - hours.opens_at) / 4
+}
+
+// The harm is cooking twice for the same diners. However old the last count is, what's ready from
+// any time on, and will keep, is less than what will be asked for from then to the horizon.
+pub spec fn falls_short(lots: [Lot], demand: Demand, horizon: Moment) -> Bool {
+  every from: Moment {
+    later = good_between(lots, from, horizon)
+    later == 0 or later * per_portion < demand.total_at(horizon) - demand.total_at(from)
+  }
 }
 
 // The batch to start now, if any.
 pub fn wanted_batch(dish: Dish, supply: Supply, demand: Demand, now: Moment) -> BatchSize? {
   claim if result is some(size) { dish.batch_sizes.has(size) }
   claim if result is not none { now + 1m * dish.cook_minutes < demand.hours.closes_at }
+
+  spec horizon = min(now + notice(dish), demand.hours.closes_at)
+  spec runs_out = reach_of(supply.lots, supply.counted_at, demand) < demand.total_at(horizon)
+  claim if result is not none { runs_out }
+  claim if runs_out and now + 1m * dish.cook_minutes < last_quarter(demand.hours) {
+    result is not none
+  }
+
   claim if result is not none {
-    horizon = min(now + notice(dish), demand.hours.closes_at)
     good_until(supply.lots, horizon) * per_portion
       < demand.total_at(horizon) - demand.total_at(supply.counted_at)
   }
+
+  claim if result is not none { falls_short(supply.lots, demand, horizon) }
 
   ready_at = now + dish.cook_time()
   reach = supply.reach(demand)

@@ -49,3 +49,41 @@ test "a slow dish is kept on the counter until the last quarter" {
   expect order([], 79, slow) == 6
   expect order([], 80, slow) is none
 }
+
+type Few = Int where 1 <= it <= 40
+type Wait = Int where 0 <= it <= 20
+data Delivery { after: Wait, keeps_for: Few, portions: Few }
+
+// A plain model of the counter. One diner comes each minute, and takes the oldest good portion.
+// Returns whether the last diner before `until` is served.
+fn serves_last_diner(take lots: List<Lot>, counted: Int, until: Int) -> Bool {
+  var is_served = false
+  for now in counted..until {
+    first_good =
+      lots.find_where(lot => lot.portions > 0 and lot.ready_at <= minute(now) < lot.expires_at)
+    is_served = first_good is not none
+    if first_good is some(at) { lots[at].portions -= 1 }
+  }
+
+  is_served
+}
+
+test "a refill is ordered just when the counter would be empty by the time it's wanted" (
+  deliveries: List<Delivery>,
+  counted: Wait,
+) {
+  var lots = List<Lot>(), ready = 0
+  usual = forecast.usual_paces(120, two_hours(), [])
+  demand = Demand(two_hours(), usual, Sales(two_hours()))
+  for delivery in deliveries {
+    ready += delivery.after
+    lots.push(lot(delivery.portions, ready, ready + delivery.keeps_for))
+  }
+
+  for now in counted..80 {
+    started = lots.filter(lot => lot.ready_at <= minute(now + 10))
+    supply = Supply { counted_at: minute(counted), lots: started }
+    expect (wanted_batch(curry(), supply, demand, minute(now)) is none)
+      == serves_last_diner(started, counted, now + 15)
+  }
+}
