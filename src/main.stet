@@ -35,6 +35,12 @@ spec fn is_up_to_date(pan: Pan) -> Bool {
 claim never uses job_list.JobList.offer except [pan.Pan.plan]
 
 fn add_routes(edit router: http.Router<Text>) {
+  claim before http.Router.adds(_, route, _) {
+    route.entry is :credential | :staff
+      or route.text == "POST /login"
+      or route.text == "GET /healthz"
+  }
+
   accounts.add_routes(edit router)
   dish_routes.add_routes(edit router)
   lunch_routes.add_routes(edit router)

@@ -59,12 +59,18 @@ pub State is saved_state.Stored {
 
     tx.guard_rule(
       "only a manager changes a dish",
-      dishes.all_changes(before.dishes, (_, _, _) => is_manager),
+      is_manager
+        or (dishes.all_changes(before.dishes, (_, _, _) => false)
+          and all_pan_edits(before, after, (was, pan) => pan.dish == was.dish)),
     )
 
+    keeps_menus = pans.all_changes(
+      before.pans,
+      (_, old_row, new_row) => old_row is not none and new_row is not none,
+    )
     tx.guard_rule(
       "only a manager changes a lunch",
-      lunches.all_changes(before.lunches, (_, _, _) => is_manager),
+      is_manager or (keeps_menus and lunches.all_changes(before.lunches, (_, _, _) => false)),
     )
 
     keeps_records = pans.all_changes(before.pans, (_, old_row, new_row) => {

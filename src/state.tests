@@ -7,7 +7,7 @@ import ./stock { Tally }
 import ./samples { curry, minute, person, two_hours }
 
 fn is_allowed(before: State, role: Role, make_edit: fn(edit State)) -> Bool {
-  var after = copy before, tx = saved_state.fake_tx("ann", Moment.epoch(), role.rank)
+  var after = copy before, tx = saved_state.fake_tx("ann", minute(0), role.rank)
   make_edit(edit after)
   saved_state.run_rules(before, after, edit tx)
   tx.broken_rule is none
@@ -21,6 +21,18 @@ test "only a manager changes a dish" {
 test "only a manager changes a lunch" {
   expect is_allowed(State {}, :manager, state => state.lunches.put("monday", two_hours()))
   expect not is_allowed(State {}, :cook, state => state.lunches.put("monday", two_hours()))
+}
+
+test "only a manager changes a lunch's menu, or a pan's copy of its dish" {
+  var before = State {}
+  before.pans.put("pan", row_of(pan_after([])))
+  revised = pan_after([:revise(Dish { ..curry(), hold_minutes: 600 })])
+  role = each(Role.cook, :manager)
+  expect is_allowed(before, role, state => state.pans.put("pan", row_of(revised)))
+    == (role is :manager)
+  expect is_allowed(before, role, state => state.pans.remove("pan")) == (role is :manager)
+  expect is_allowed(State {}, role, state => state.pans.put("pan", row_of(pan_after([]))))
+    == (role is :manager)
 }
 
 test "a pan is kept once a cook has started on it" {
@@ -63,8 +75,8 @@ fn recount(batch: Int, made: Int, reason: Str = "a typo") -> Event {
 }
 
 test "a new pan has nothing cooked or claimed" {
-  expect broken_rule(none, pan_after([:tick])) is none
-  expect broken_rule(none, each(pan_after([:start(1)]), cooked_pan()))
+  expect broken_rule(none, pan_after([:tick]), role: :manager) is none
+  expect broken_rule(none, each(pan_after([:start(1)]), cooked_pan()), role: :manager)
     == "a new pan has nothing cooked or claimed"
 }
 
