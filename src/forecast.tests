@@ -26,6 +26,22 @@ test "earlier days are averaged slot by slot, and the guess fills their gaps" {
   expect usual_paces(120, two_hours(), [day([10, 30]), day([20])])[..3] == [3.0, 6.0, 1.0]
 }
 
+test "an earlier day needs a minute of counted sales to replace the guess" {
+  var earlier = Sales(two_hours())
+  stocked = each(59s, 60s)
+  earlier.add_stocked_time(0s, stocked)
+  earlier.add_count(7)
+  expect usual_paces(120, two_hours(), [earlier])[0] == if stocked < 1m { 1.0 } else { 7.0 }
+}
+
+test "today's last twenty counted minutes reach back past a time out of stock" {
+  var today = day([15, 15, 15])
+  today.add_stocked_time(30m, 35m)
+  today.add_count(5)
+  expect recent_sales(usual_paces(120, two_hours(), []), today)
+    == Recent { minutes: 20.0, sold: 50.0, usually_sold: 20.0 }
+}
+
 test "a day like the others keeps their forecast, even if it starts with nobody" {
   expect expected([day([0, 0, 0, 0, 50])], [0, 0, 0, 0], 20, 25) == 46
   expect expected([day([5, 10, 50])], [5, 10], 10, 15) == 50

@@ -154,6 +154,7 @@ spec fn Pan.has_booked(self, event: Event, by: Person, before: Pan) -> Bool {
         and after.corrections == was.corrections
         and batch.tally.made == (portions else job.portions)
         and batch.tally.remaining == batch.tally.made
+        and batch.ready_at == @now
         and batch.expires_at == min(@now + 1m * @dish.hold_minutes, @hours.closes_at)
     }
   }

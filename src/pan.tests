@@ -27,6 +27,33 @@ test "the time at which a pan will empty follows the counts" {
   expect pan.empties_at() == minute(45)
 }
 
+test "the time at which a pan will empty leaves out what's cooking, and is never past" {
+  var pan = full_pan()
+  pan.at(10, :start(2))
+  expect pan.empties_at() == minute(24)
+  expect pan.as_of(minute(30)).empties_at() == minute(30)
+  expect pan.as_of(minute(120)).empties_at() is none
+  expect Pan(curry(), two_hours(), minute(-60)).empties_at() == minute(-60)
+}
+
+test "a pan is planned each minute, from when its first job could be due until closing" {
+  pan = Pan(curry(), two_hours(), minute(-60))
+  expect pan.next_tick() == minute(-15)
+  for now in -15..120 { expect pan.as_of(minute(now)).next_tick() == minute(now + 1) }
+  expect pan.as_of(minute(120)).next_tick() is none
+}
+
+test "jobs that cook side by side are all counted" {
+  var pan = Pan(Dish { ..curry(), batch_sizes: [2] }, two_hours(), minute(0))
+  pan.at(0, :tick)
+  for job in 1..=3 {
+    expect pan.on_offer() == 2
+    pan.at(0, :start(job))
+  }
+
+  expect pan.cooking() == 6 and pan.on_offer() is none
+}
+
 test "a job appears as time passes, and is withdrawn when a count shows less demand" {
   var pan = full_pan()
   pan.at(9, :tick)
@@ -98,4 +125,49 @@ test "correcting a mistyped batch also mends the pace" {
   tally = json.decode<Tally>(`{"made":24,"served":5,"discarded":0,"remaining":19}`)
   pan.at(5, :correct(1, tally, "a typo"))
   expect pan.on_offer() is none
+}
+
+type Number = Int where 1 <= it <= 4
+type Seconds = Int where -600 <= it <= 1_800
+
+// Unlike the lunches in report.tests, these needn't make sense, and the clock may go back.
+type Mishap =
+  | move_clock(Seconds)
+  | cook(BatchSize)
+  | count(Portions)
+  | discard(Portions)
+  | correct(Number, Tally)
+  | revise(Dish)
+
+fn Pan.events_for(self, mishap: Mishap) -> List<Event> {
+  match mishap {
+    :move_clock(_) => [:tick]
+    :cook(portions) => [:start(@jobs.all.size), :finish(@jobs.all.size, portions)]
+    :count(remaining) => [:count(remaining, 0)]
+    :discard(portions) => [:discard(portions)]
+    :correct(batch, tally) => [:correct(batch, tally, "a typo")]
+    :revise(dish) => [:revise(dish)]
+  }
+}
+
+// A panic would stop the pan's jobs, and one that came from its sales would stop later lunches'
+// too.
+test "no reports, however odd, stop the forecast on that day or the next" (mishaps: List<Mishap>) {
+  var earlier = List<Sales>()
+  for _ in 0..2 {
+    var pan = full_pan(), now = minute(0)
+    for mishap in mishaps {
+      if mishap is :move_clock(seconds) { now += 1s * seconds }
+      for event in pan.events_for(mishap) {
+        var changed = copy pan
+        changed.apply(event, person("cy"), earlier, now) catch _ { break }
+        pan = changed
+      }
+
+      expect (pan.empties_at() else pan.now) >= pan.now
+      expect pan.sales.stocked_time() <= pan.hours.elapsed(pan.now)
+    }
+
+    earlier.push(pan.sales)
+  }
 }

@@ -44,6 +44,10 @@ test "a batch is no larger than will sell within its holding time" {
   expect order([], 20, Dish { ..curry(), hold_minutes: 15, batch_sizes: [24, 6, 12, 6] }) == 12
 }
 
+test "the smallest batch is ordered if every size would leave waste" {
+  expect order([], 20, Dish { ..curry(), hold_minutes: 4, batch_sizes: [24, 6, 12] }) == 6
+}
+
 test "a slow dish is kept on the counter until the last quarter" {
   slow = Dish { ..curry(), expected_portions: 0 }
   expect order([], 79, slow) == 6

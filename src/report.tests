@@ -113,6 +113,16 @@ test "the report agrees with the counter after every step" (
   }
 }
 
+test "minutes are rounded to the nearest, and add up to the time since opening" {
+  var pan = Pan(curry(), two_hours(), minute(0))
+  ready_after = each(89s, 90s)
+  pan.apply(:start(1), person("cy"), [], minute(0))
+  pan.apply(:finish(1, none), person("cy"), [], minute(0) + ready_after)
+  report = outcome(pan.as_of(minute(10)))
+  expect (report.minutes_out_of_stock, report.minutes_on_counter)
+    == if ready_after < 90s { (1, 9) } else { (2, 8) }
+}
+
 // A quiet start, a rush and a long tail, with 190 diners in all.
 table diners_at(now: Int) -> Int {
   0..=19   => 1
