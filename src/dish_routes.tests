@@ -44,3 +44,17 @@ test "a revised dish reaches today's jobs, but not an earlier report" with scena
     expect olga.get("/lunches/{yesterday}/report").text_at("dishes.0.dish") == "Curry"
   })
 }
+
+test "a revised dish reaches the lunch that's open and every later one" with scenarios {
+  with_server(() => {
+    olga = owner()
+    id = add_dish(olga, curry())
+    lunches = [-1h, 24h, 48h].map(opens_in => plan_lunch(olga, [id], opens_in).text_at("id"))
+    korma = json.encode(Dish { ..curry(), name: "Korma" })
+    expect olga.put("/dishes/soup", korma).status() == 404
+    expect olga.put("/dishes/{id}", korma).status() == 200
+    for lunch in lunches {
+      expect olga.get("/lunches/{lunch}").text_at("pans.0.dish") == "Korma"
+    }
+  })
+}

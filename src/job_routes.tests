@@ -1,6 +1,8 @@
 import tasks
 import server/scenarios { kill, move_clock, wait }
-import ./scenes { curry_pan, hire, owner, with_server }
+import ./dish { Dish }
+import ./samples { curry }
+import ./scenes { add_dish, curry_pan, hire, owner, plan_lunch, with_server }
 
 test "a job appears by itself at its station, and is gone after closing" with scenarios {
   with_server(() => {
@@ -16,6 +18,24 @@ test "a job appears by itself at its station, and is gone after closing" with sc
     scenarios.start([])
     wait(5s)
     expect olga.get("/stations/stove/jobs").int_at("jobs.size") == 0
+  })
+}
+
+test "a station lists its open and cooking jobs, oldest first" with scenarios {
+  with_server(() => {
+    olga = owner()
+    dishes = [add_dish(olga, curry()), add_dish(olga, Dish { ..curry(), name: "Dal" })]
+    lunch = plan_lunch(olga, dishes, 0s)
+    for at in each([0, 1], [1, 0]) {
+      wait(1m)
+      pan = "/pans/{lunch.text_at("pans.{at}.id")}"
+      expect olga.post("{pan}/jobs/1/claim", "").status() == 200
+      expect olga.post("{pan}/jobs/1/release", "").status() == 200
+
+      board = olga.get("/stations/stove/jobs")
+      expect board.int_at("jobs.size") == 2 and board.int_at("jobs.1.number") == 2
+      expect "/pans/{board.text_at("jobs.1.pan")}" == pan
+    }
   })
 }
 

@@ -17,6 +17,7 @@ test "lunches may touch but not overlap, and are listed latest first" with scena
     page = olga.get("/lunches?limit=2")
     expect page.text_at("items.0.id") == last.text_at("id")
     expect olga.get("/lunches?from={page.text_at("next")}").int_at("items.size") == 1
+    expect olga.post("/lunches", first.replace("T11", "T10").replace("T12", "T11")).status() == 201
   })
 }
 
@@ -24,7 +25,14 @@ test "a lunch with odd hours or dishes saves nothing" with scenarios {
   with_server(() => {
     olga = owner()
     dish = add_dish(olga, curry())
-    for (opens_in, length) in [(1h, 0s), (1h, -1m), (1h, 25h), (-3h, 2h)] {
+    for (opens_in, length) in [
+      (1h, 0s),
+      (1h, -1m),
+      (1h, 59s),
+      (1h, 24h + 1s),
+      (1h, 25h),
+      (-3h, 2h),
+    ] {
       expect plan_lunch(olga, [dish], opens_in, length).status() == 400
     }
 
@@ -72,5 +80,34 @@ test "every view drops a batch as it expires, without waiting for the timer" wit
 
     extended = olga.post("{lunch}/pans", json.object().put("dish", rice).finish())
     expect extended.int_at("pans.0.available") == 0 and extended.int_at("pans.0.expired") == 23
+  })
+}
+
+test "a canceled lunch takes its jobs with it, and frees its hours" with scenarios {
+  with_server(() => {
+    olga = owner()
+    dish = add_dish(olga, curry())
+    lunch = plan_lunch(olga, [dish], 0s)
+    expect olga.delete("/lunches/{lunch.text_at("id")}").status() == 204
+    expect olga.get("/stations/stove/jobs").int_at("jobs.size") == 0
+    expect olga.get("/pans/{lunch.text_at("pans.0.id")}").status() == 404
+    expect plan_lunch(olga, [dish], 0s).status() == 201
+  })
+}
+
+test "a closed lunch adds up its dishes' waste, and takes no more dishes" with scenarios {
+  with_server(() => {
+    olga = owner()
+    dishes = ["Curry", "Dal", "Rice"].map(name => add_dish(olga, Dish { ..curry(), name }))
+    planned = plan_lunch(olga, dishes[..2], 0s)
+    lunch = "/lunches/{planned.text_at("id")}"
+    pans = [0, 1].map(at => "/pans/{planned.text_at("pans.{at}.id")}")
+    for pan in pans { cook_job(olga, pan, 1) }
+
+    move_clock(2h)
+    expect olga.post("{pans[0]}/counts", `{"remaining":0,"expired":5}`).status() == 200
+    expect olga.get("{lunch}/report").int_at("wasted") == 5 + 24
+    late = olga.post("{lunch}/pans", json.object().put("dish", dishes[2]).finish())
+    expect late.text_at("error") == "lunch_over"
   })
 }

@@ -1,7 +1,7 @@
 import tasks
-import server/scenarios { Reply, TestClient, move_clock, wait }
+import server/scenarios { Reply, TestClient, move_clock, power_loss, start, wait }
 import ./samples { curry }
-import ./scenes { add_dish, cook_job, curry_pan, owner, plan_lunch, with_server }
+import ./scenes { add_dish, cook_job, curry_pan, hire, owner, plan_lunch, with_server }
 
 test "a lunch is counted, corrected and reported" with scenarios {
   with_server(() => {
@@ -27,6 +27,27 @@ test "a lunch is counted, corrected and reported" with scenarios {
     expect olga.get("/lunches/{lunch.text_at("id")}/report").json_at("dishes.0")
       == `{"dish":"Curry","minutes_out_of_stock":10,"minutes_on_counter":50,"wasted":5,`
         + `"made":36,"served":31,"discarded":5,"remaining":0,"corrections":1}`
+  })
+}
+
+test "a correction keeps who made it and why, through later reports and a power failure"
+    with scenarios {
+  with_server(() => {
+    max = hire("max", :manager)
+    max_id =
+      scenarios.anonymous().post("/login", `{"name":"max","password":"max password"}`).text_at("id")
+    pan = curry_pan(max)
+    cook_job(max, pan, 1)
+    fix = `{"batch":1,"reason":"short","tally":{"made":20,"served":0,"discarded":0,"remaining":20}}`
+    corrected = max.post("{pan}/corrections", fix)
+    expect corrected.text_at("corrections.0.by") == max_id
+    expect corrected.text_at("corrections.0.reason") == "short"
+
+    expect max.post("{pan}/counts", `{"remaining":5}`).int_at("corrections.size") == 1
+    expect max.post("{pan}/counts", `{"remaining":15}`).int_at("corrections.size") == 2
+    power_loss()
+    start([])
+    expect max.get(pan).json_at("corrections.0") == corrected.json_at("corrections.0")
   })
 }
 
