@@ -12,6 +12,7 @@ import server/saved_state
 import ./access { Role }
 import ./accounts
 import ./dish_routes
+import ./job_list
 import ./job_routes
 import ./kitchen
 import ./lunch_routes
@@ -20,7 +21,6 @@ import ./pan_routes
 import ./report
 import ./state { database }
 import ./views
-import ./job_list
 
 // A saved pan's time may be a minute old, or more after an outage. No route shows or reports one
 // without first bringing it up to a time that the clock gave during that request.

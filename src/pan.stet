@@ -56,6 +56,11 @@ pub fn Pan.apply(edit self, event: Event, by: Person, earlier: [Sales], now: Mom
     @dish == if event is :revise(dish) { dish } else { old @dish }
   }
 
+  claim if succeeds {
+    @counted_at == if event is :count(_, _) { @now } else { old @counted_at }
+  }
+
+  // An event is refused only for a reason, and changes the records only as it says.
   claim if event is not :start(_) { succeeds == (old self).accepts(event, by, @now) }
   claim if succeeds { @has_booked(event, by, old self) }
   claim if succeeds { @stock.has_recorded_amendments(old @stock) }
@@ -64,15 +69,15 @@ pub fn Pan.apply(edit self, event: Event, by: Person, earlier: [Sales], now: Mom
     @stock.batches.size - @jobs.finished() == (old @stock).batches.size - (old @jobs).finished()
   }
 
-  claim if succeeds {
-    @counted_at == if event is :count(_, _) { @now } else { old @counted_at }
-  }
-
+  // The first of these is the rule for ordering a refill. The other two are there in case a mistake
+  // in that rule would order food twice.
   claim if succeeds { @offers_as_needed(@demand()) }
   claim if succeeds and @has_open_job() { @is_short(@demand()) }
   claim if succeeds and @has_open_job() { refill.falls_short(@lots(), @demand(), @horizon()) }
-  claim if succeeds and event is :start(_) { @now + 1m * @dish.cook_minutes < @hours.closes_at }
+
+  // No job is offered or started too late to be served.
   claim if succeeds and @has_open_job() { @now + 1m * @dish.cook_minutes < @hours.closes_at }
+  claim if succeeds and event is :start(_) { @now + 1m * @dish.cook_minutes < @hours.closes_at }
 
   // A batch's time runs from when it's finished, for no longer than the dish may sit out.
   claim every at, batch in @stock.batches {
@@ -346,7 +351,11 @@ pub fn Pan.due_at(self, job: Job) -> Moment? {
   if job.progress is :cooking(start) { start.at + @dish.cook_time() } else { none }
 }
 
-pub fn Pan.has_started(self) -> Bool { @jobs.all.any(job => job.start() is not none) }
+pub fn Pan.has_started(self) -> Bool {
+  claim result == any job in @jobs.all { job.progress is :cooking(_) | :done(_) | :released(_) }
+
+  @jobs.all.any(job => job.start() is not none)
+}
 
 pub fn Pan.cooking(self) -> Int { @lots_cooking().sum(lot => lot.portions) }
 

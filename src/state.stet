@@ -57,6 +57,7 @@ pub State is saved_state.Stored {
     is_manager = by.is_manager
     now: Moment = tx.now
 
+    // These two are only checked, since a proof can't tell a caller's role from its type.
     tx.guard_rule(
       "only a manager changes a dish",
       is_manager
