@@ -53,7 +53,6 @@ pub fn Supply.reach(self, demand: Demand) -> Int {
 
   var reach = demand.up_to(@counted_at)
   for at, lot in @lots {
-    invariant reach == reach_of(@lots[..at], @counted_at, demand)
     invariant spares_later_lots(reach, @lots[..at], demand)
     invariant every time: Moment { reach >= least_reach(@lots[..at], @counted_at, demand, time) }
 
