@@ -10,6 +10,8 @@
   lunch at a time and one pan for each dish.
 - **When does a holding time begin?** Here it's when the cook reports the job finished, so a late
   report makes the batch look fresher than it is.
+- **Should a shorter holding time reach batches that are already out?** Here it doesn't, so if a
+  manager cuts it from 45 minutes to 20, a batch that's 30 minutes old stays available.
 
 ## Rules that must always hold
 1. Portions already cooking are counted before another refill is ordered.
@@ -31,6 +33,7 @@
   and is recorded as a correction. It's refused if they never had that many.
 - A dish is out of stock while the lunch is open and the records show no good portions. That begins
   when the pan is reported empty or its last batch expires, and never by a prediction.
+- The report rounds minutes to the nearest, and its two figures add up to the time that lunch was open.
 - If the clock is set back, a pan stays at the time of its last change until the clock catches up.
 
 ### Forecast

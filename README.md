@@ -65,23 +65,62 @@ An error has an `error` code and a `message`. Send an `Idempotency-Key` header t
 
 ## What's proved, and what isn't
 
-Proved, of the kitchen's logic:
+The numbers are those of the rules in NOTES.md. "Every change" means every route and the timer,
+including any that are added later. Those rules are also checked each time that data is saved.
+
+**1. Cooking portions are counted.** After each event in a pan, it's proved that:
+- A job is on offer only if the forecast has the pan and all that's cooking run out before a refill
+  is needed. That allows for minutes when the pan was empty, and for batches that have expired since
+  the last count. If it could be ready before the last quarter of lunch, a job is always on offer then.
+- Nothing is offered while the portions that are ready from any time on, and will keep, cover the
+  demand from that time until a refill is needed.
+
+These take the forecast as given. The forecast and the choice of batch size are only tested.
+
+**2. Expired food is never available.** It's proved that:
+- A pan's `available` has only the batches that haven't expired, and no route shows a pan or reports
+  on it as of a time before the request.
+- In every change, a new batch expires within its holding time, an old one keeps its expiry, and a
+  pan's time never goes back.
+
+That trusts the machine's clock, and stops at `pan_summary` and `outcome`, so a new view has to use
+those. A retry with the same `Idempotency-Key` gets the first reply, with its old figures.
+
+**3. Portions balance.** It's proved that:
 - Portions made equal portions served, discarded and remaining, in each batch and in a dish's report.
-- A pan's `available` has only the batches that haven't expired. A batch expires no later than its
-  holding time after it's finished, and no count, correction or change of dish extends that.
-- After each change to a pan, a job is on offer only if the forecast demand, up to when a refill is
-  needed, is more than the portions in the pan and cooking that will still be good then. Such a job
-  could also be ready before closing.
-- A pan has at most one job on offer. Only that one can be claimed, and a claimed job keeps its cook
-  and its size.
-- A pan's list of corrections only grows. Without a new entry, a batch's portions made don't change,
-  and its portions served and discarded don't fall.
+  The report's figures are its batches' sums, and its waste is what was discarded or has expired.
+- Finishing a job adds one batch, with the portions that the cook reported, or else the job's. In
+  every change, the batches added are as many as the jobs finished.
+- A discard books just its portions, out of the good ones. A count books the expired portions that
+  were pulled as discarded, leaves what was counted, and books the rest as served.
+- A pan refuses a count, a discard or a correction only if its figures are impossible, or if a count
+  doesn't say what was pulled. The limit on corrections is apart from that.
 
-Checked on every change to the data: only managers change dishes and lunches, and a pan is never
-deleted once a cook has started on it.
+That the oldest batch goes first is only tested.
 
-Only tested:
-- The forecast, `empties_at`, the choice of batch size, and that a needed refill is ordered.
-- The minutes out, the waste, and the split between served and discarded. These are compared with a
-  plain model of the counter over generated lunches.
-- The routes, roles and timer, simultaneous requests, recovery from crashes, and the limits.
+**4. Corrections are recorded, and stay.** It's proved that:
+- A manager's correction changes one batch, and adds one record with the figures before and after.
+- In every change, a pan's records stay as they were. Without a new record that names a batch, its
+  portions made don't change, and its portions served and discarded don't fall.
+- In every change, a pan keeps its lunch, its dish and its hours, a new pan has nothing cooked, and
+  one that a cook has started on isn't deleted.
+
+**5. A started job stays.** It's proved that a pan has at most one job on offer, that only that one
+can be claimed, and that it goes to whoever claims it. In every change, a started job keeps its cook
+and its size, and can only be finished or released, once, by that cook or a manager. A pan never
+refuses them that. That a job on offer can be claimed is only tested.
+
+**6. No refill is too late.** It's proved that no change saves an offer, and no job is started, unless
+it could be ready before closing. A station's list may be a minute behind.
+
+**7. Access.** It's proved that every route but `POST /login` and `GET /healthz` needs a login. That
+only managers change dishes, lunches and their menus is checked on every change, and isn't proved.
+The role that each route needs, and who may change accounts, are only tested.
+
+The proofs cover calls that don't panic, and take the server library's word for its routing and its
+store. These are only tested too:
+- That the forecast uses the dish's last ten lunches, and `empties_at`.
+- The minutes out, which are compared with a plain model of the counter over generated lunches.
+- That each route passes on what was sent, and the JSON of its reply.
+- That a revised dish reaches its pans, and that the timer plans each pan every minute.
+- Simultaneous requests, recovery from crashes, and the limits.
