@@ -1,6 +1,6 @@
 import server/scenarios { move_clock }
 import ./samples { curry }
-import ./scenes { add_dish, owner, plan_lunch, with_server }
+import ./scenes { add_dish, cook_job, owner, plan_lunch, with_server }
 
 test "a dish's name is used once" with scenarios {
   with_server(() => {
@@ -56,5 +56,27 @@ test "a revised dish reaches the lunch that's open and every later one" with sce
     for lunch in lunches {
       expect olga.get("/lunches/{lunch}").text_at("pans.0.dish") == "Korma"
     }
+  })
+}
+
+test "a shorter holding time reaches the batches that are already out" with scenarios {
+  with_server(() => {
+    olga = owner()
+    id = add_dish(olga, Dish { ..curry(), hold_minutes: 450 })
+    pan = "/pans/{plan_lunch(olga, [id], 0s).text_at("pans.0.id")}"
+    cook_job(olga, pan, 1)
+
+    // The manager mends the typo, either before or after the batch's 45 minutes are up.
+    noticed_after = each(5m, 50m)
+    move_clock(noticed_after)
+    expect olga.put("/dishes/{id}", json.encode(curry())).status() == 200
+    if noticed_after < 45m {
+      move_clock(44m - noticed_after)
+      expect olga.get(pan).int_at("available") == 24
+      move_clock(1m)
+    }
+
+    expect olga.get(pan).int_at("available") == 0 and olga.get(pan).int_at("expired") == 24
+    expect olga.get("/stations/stove/jobs").int_at("jobs.size") == 1
   })
 }
