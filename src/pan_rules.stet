@@ -63,6 +63,13 @@ pub fn keeps_holding_times(was: Pan, pan: Pan, now: Moment) -> Bool {
   }
 }
 
+// Whether each batch that's still good will expire by the age that the pan's dish now allows.
+pub fn expires_in_time(pan: Pan) -> Bool {
+  pan.stock.batches.all(batch => {
+    batch.expires_at <= max(pan.now, batch.ready_at + 1m * pan.dish.hold_minutes)
+  })
+}
+
 pub fn offers_in_time(pan: Pan) -> Bool {
   pan.now + 1m * pan.dish.cook_minutes < pan.hours.closes_at
     or not pan.jobs.all.any(job => job.progress is :open)

@@ -126,6 +126,15 @@ pub State is saved_state.Stored {
     )
     proved require kept_expiries
 
+    // A new pan has no batches, so this starts out true.
+    kept_ages = tx.keeps_rule(
+      "no good batch is older than its dish's holding time",
+      all_pan_edits(before, after, (was, pan) => {
+        pan_rules.expires_in_time(pan) or not pan_rules.expires_in_time(was)
+      }),
+    )
+    proved require kept_ages
+
     is_on_time = pans.all_changes(before.pans, (_, old_row, new_row) => {
       row = new_row else return true
       row.pan.now == max(old_row?.pan.now else now, now)

@@ -144,6 +144,13 @@ test "no batch gets more than its holding time" {
   }
 }
 
+test "no good batch is older than its dish's holding time" {
+  was = cooked_pan()
+  shortened = cooked_pan([:revise(Dish { ..curry(), hold_minutes: 44 })])
+  expect broken_rule(was, with_parts(shortened, was.stock, was.jobs), role: :manager)
+    == "no good batch is older than its dish's holding time"
+}
+
 test "a pan is saved at the time of the change, and never goes back" {
   rule = "a pan is saved at the time of the change, and never goes back"
   later = cooked_pan().as_of(minute(5))
