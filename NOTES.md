@@ -10,8 +10,6 @@
   lunch at a time and one pan for each dish.
 - **When does a holding time begin?** Here it's when the cook reports the job finished, so a late
   report makes the batch look fresher than it is.
-- **Should a shorter holding time reach batches that are already out?** Here it doesn't, so if a
-  manager cuts it from 45 minutes to 20, a batch that's 30 minutes old stays available.
 
 ## Rules that must always hold
 1. Portions already cooking are counted before another refill is ordered.
@@ -54,7 +52,8 @@
 - Claiming a job starts it. It counts as cooking, however late, until it's finished or released.
 
 ### Dishes, lunches and staff
-- Revising a dish affects each lunch that hasn't closed. Finished batches keep their expiry times.
+- Revising a dish affects each lunch that hasn't closed. A shorter holding time also cuts the batches
+  that are out, and one that's already older expires at once. A longer one gives no batch more time.
 - Dishes have different names, ignoring case, and are never deleted.
 - Lunches can't overlap, and a lunch's hours can't be changed. One can be planned after its opening
   time, and the minutes already gone then count as out of stock.

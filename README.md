@@ -80,8 +80,8 @@ These take the forecast as given. The forecast and the choice of batch size are 
 **2. Expired food is never available.** It's proved that:
 - A pan's `available` has only the batches that haven't expired, and no route shows a pan or reports
   on it as of a time before the request.
-- In every change, a new batch expires within its holding time, an old one keeps its expiry, and a
-  pan's time never goes back.
+- No change leaves a good batch older than the pan's holding time, even one that shortens that time.
+  No change puts off a batch's expiry, and a pan's time never goes back.
 
 That trusts the machine's clock, and stops at `pan_summary` and `outcome`, so a new view has to use
 those. A retry with the same `Idempotency-Key` gets the first reply, with its old figures.

@@ -54,11 +54,11 @@ fn revise(caller: Manager, request: Request, id: Str, dish: Dish) -> Response {
   })
 }
 
-fn pans_not_closed(state: State, dish_id: Str, now: Moment) -> List<Text> {
-  var ids = List<Text>()
+fn pans_not_closed(state: State, dish_id: Str, now: Moment) -> Set<Text> {
+  var ids = Set<Text>()
   for row in state.pans.all_by(it => it.dish_and_opening).under(dish_id).reversed() {
     if row.value().pan.hours.closes_at <= now { break }
-    ids.push(row.key())
+    ids.add(row.key())
   }
 
   ids

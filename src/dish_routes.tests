@@ -1,4 +1,4 @@
-import server/scenarios { move_clock }
+import server/scenarios { move_clock, wait }
 import ./samples { curry }
 import ./scenes { add_dish, cook_job, owner, plan_lunch, with_server }
 
@@ -77,6 +77,7 @@ test "a shorter holding time reaches the batches that are already out" with scen
     }
 
     expect olga.get(pan).int_at("available") == 0 and olga.get(pan).int_at("expired") == 24
+    wait(5s)
     expect olga.get("/stations/stove/jobs").int_at("jobs.size") == 1
   })
 }

@@ -82,16 +82,21 @@ pub fn Pan.apply(edit self, event: Event, by: Person, earlier: [Sales], now: Mom
   // A batch's time runs from when it's finished, for no longer than the dish may sit out.
   claim every at, batch in @stock.batches {
     if (old @stock.batches).get(at) is some(earlier_batch) {
-      batch.expires_at == earlier_batch.expires_at
+      batch.ready_at == earlier_batch.ready_at
+        and batch.expires_at <= earlier_batch.expires_at
+        and (event is :revise(_) or batch.expires_at == earlier_batch.expires_at)
     } else {
-      batch.expires_at <= @now + 1m * @dish.hold_minutes
+      batch.ready_at == @now and batch.expires_at <= @now + 1m * @dish.hold_minutes
     }
   }
 
   @advance(now)
   match event {
     :tick => {}
-    :revise(dish) => @dish = dish
+    :revise(dish) => {
+      @dish = dish
+      @stock.limit_holding(dish.hold_time(), @now)
+    }
     :count(remaining, expired) => @count(remaining, expired, by)
     :discard(portions) => @stock.discard(portions, @now)
     :correct(batch, tally, reason) => @correct(batch, tally, reason, by)
@@ -136,7 +141,8 @@ spec fn Pan.accepts(self, event: Event, by: Person, now: Moment) -> Bool {
 spec fn Pan.has_booked(self, event: Event, by: Person, before: Pan) -> Bool {
   (after, was) = (@stock, before.stock)
   match event {
-    :tick | :revise(_) | :start(_) | :release(_) => after == was
+    :tick | :start(_) | :release(_) => after == was
+    :revise(dish) => after.is_limited(was, 1m * dish.hold_minutes, @now)
     :count(remaining, expired) => {
       after.batches.size == was.batches.size
         and after.all_made() == was.all_made()

@@ -116,6 +116,14 @@ test "neither the clock nor a longer holding time revives a batch" {
   expect pan.stock.available(pan.now) == 0
 }
 
+test "a batch that a shorter holding time has passed was on the counter until then" {
+  var pan = full_pan()
+  pan.at(30, :revise(Dish { ..curry(), hold_minutes: 20 }))
+  expect pan.stock.batches[0].expires_at == minute(30)
+  pan.at(31, :revise(curry()))
+  expect pan.stock.available(pan.now) == 0 and pan.sales.stocked_time() == 30m
+}
+
 test "correcting a mistyped batch also mends the pace" {
   var pan = Pan(curry(), two_hours(), minute(-60))
   pan.at(-10, :start(1))

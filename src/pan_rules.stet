@@ -56,9 +56,10 @@ fn finished_jobs(pan: Pan) -> Int { pan.jobs.all.count(job => job.progress is :d
 pub fn keeps_holding_times(was: Pan, pan: Pan, now: Moment) -> Bool {
   every at, batch in pan.stock.batches {
     if was.stock.batches.get(at) is some(earlier) {
-      batch.expires_at == earlier.expires_at
+      batch.ready_at == earlier.ready_at and batch.expires_at <= earlier.expires_at
     } else {
-      batch.expires_at <= max(was.now, now) + 1m * was.dish.hold_minutes
+      batch.ready_at == max(was.now, now)
+        and batch.expires_at <= batch.ready_at + 1m * was.dish.hold_minutes
     }
   }
 }

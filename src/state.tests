@@ -147,6 +147,7 @@ test "no batch gets more than its holding time" {
 test "no good batch is older than its dish's holding time" {
   was = cooked_pan()
   shortened = cooked_pan([:revise(Dish { ..curry(), hold_minutes: 44 })])
+  expect broken_rule(was, shortened, role: :manager) is none
   expect broken_rule(was, with_parts(shortened, was.stock, was.jobs), role: :manager)
     == "no good batch is older than its dish's holding time"
 }

@@ -42,8 +42,9 @@ pub type Stock {
 }
   // Nothing, not even a correction, gives a batch more time.
   claim every method {
-    @batches.size >= (old @batches).size
-      and every at, batch in old @batches { @batches[at].expires_at == batch.expires_at }
+    @batches.size >= (old @batches).size and every at, batch in old @batches {
+      @batches[at].ready_at == batch.ready_at and @batches[at].expires_at <= batch.expires_at
+    }
   }
   // The record of corrections only grows.
   claim every method {
@@ -128,6 +129,26 @@ pub fn Stock.expired(self, now: Moment) -> Int {
 pub fn Stock.add_batch(edit self, portions: Portions, ready_at: Moment, expires_at: Moment) {
   tally = Tally { made: portions, served: 0, discarded: 0, remaining: portions }
   @batches.push(Batch { ready_at, expires_at, tally })
+}
+
+// Cuts each batch's time to `hold_time`. One that's already older expires now and not in the past,
+// since it has been on the counter until now.
+pub fn Stock.limit_holding(edit self, hold_time: Duration, now: Moment) {
+  claim @is_limited(old self, hold_time, now)
+
+  for edit batch in @batches {
+    batch.expires_at = min(batch.expires_at, max(batch.ready_at + hold_time, now))
+  }
+}
+
+// Whether the batches' times have been cut to `hold_time`, and nothing else has changed.
+pub spec fn Stock.is_limited(self, was: Stock, hold_time: Duration, now: Moment) -> Bool {
+  @corrections == was.corrections
+    and @batches.size == was.batches.size
+    and every at, batch in was.batches {
+      limit = max(batch.ready_at + hold_time, now)
+      @batches[at] == Batch { ..batch, expires_at: min(batch.expires_at, limit) }
+    }
 }
 
 // A server sees `remaining` good portions in the pan. The others were served, oldest first.
