@@ -104,3 +104,22 @@ test "whatever fails, an acknowledged report is kept and a retry isn't booked tw
     expect olga.get(pan).int_at("batches.0.tally.discarded") == 3
   })
 }
+
+test "all that's pulled is waste, even if the last count was too low" with scenarios {
+  with_server(() => {
+    sam = hire("sam", :server)
+    pan = curry_pan(owner())
+    cook_job(owner(), pan, 1)
+    move_clock(40m)
+    too_low = json.object().put("remaining", each(3, 0)).finish()
+    expect sam.post("{pan}/counts", too_low).status() == 200
+
+    move_clock(5m)
+    pulled = sam.post("{pan}/counts", `{"remaining":0,"expired":5}`)
+    expect pulled.status() == 200
+    expect pulled.json_at("batches.0.tally")
+      == `{"made":24,"served":19,"discarded":5,"remaining":0}`
+    expect pulled.int_at("corrections.size") == 1
+    expect pulled.int_at("corrections.0.after.served") == 19
+  })
+}
