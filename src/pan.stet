@@ -123,7 +123,7 @@ spec fn Pan.accepts(self, event: Event, by: Person, now: Moment) -> Bool {
     :count(remaining, expired) => {
       remaining <= stock.most_in_time(batches, now)
         and if expired is some(pulled) {
-          pulled <= stock.past_time(batches, now)
+          pulled <= stock.most_past_time(batches, @counted_at, now)
         } else {
           stock.past_time(batches, now) == 0
         }

@@ -110,6 +110,17 @@ pub spec fn most_in_time(batches: [Batch], now: Moment) -> Int {
     + batches.sum(batch => if now < batch.expires_at { batch.tally.served } else { 0 })
 }
 
+// What's left of the expired batches, and what the last count may have missed of those that were
+// still good then. No more can be pulled, so a batch that has been pulled once can't be wasted
+// again.
+pub spec fn most_past_time(batches: [Batch], counted_at: Moment, now: Moment) -> Int {
+  past_time(batches, now) + batches.sum(batch => if counted_at < batch.expires_at <= now {
+    batch.tally.served
+  } else {
+    0
+  })
+}
+
 pub fn Stock.available(self, now: Moment) -> Int {
   claim result == in_time(@batches, now)
   claim if result > 0 {
