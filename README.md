@@ -93,8 +93,9 @@ those. A retry with the same `Idempotency-Key` gets the first reply, with its ol
   every change, the batches added are as many as the jobs finished.
 - A discard books just its portions, out of the good ones. A count books the expired portions that
   were pulled as discarded, leaves what was counted, and books the rest as served.
-- A pan refuses a count, a discard or a correction only if its figures are impossible, or if a count
-  doesn't say what was pulled. The limit on corrections is apart from that.
+- A count is refused only if it has more good or pulled portions than the batches could have had, or
+  doesn't say what was pulled. A discard is refused only if the records have fewer good portions, and a
+  correction only if there's no such batch. The limit on corrections is apart from that.
 
 That the oldest batch goes first is only tested.
 

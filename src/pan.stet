@@ -293,7 +293,7 @@ fn Pan.count(edit self, remaining: Portions, expired: Portions?, by: Person) {
   if expired is none and @stock.expired(@now) > 0 { fail Refusal.expired_not_counted }
 
   served_before = @stock.totals().served
-  @stock.pull_expired(expired else 0, @now)
+  @stock.pull_expired(expired else 0, @counted_at, by.id, @now)
   @stock.count(remaining, by.id, @now)
   @sales.add_count(@stock.totals().served - served_before)
   @counted_at = @now

@@ -171,7 +171,9 @@ pub fn Stock.count(edit self, remaining: Portions, by: Str, now: Moment) {
   claim @all_made() == (old self).all_made() and @all_discarded() == (old self).all_discarded()
   claim if remaining <= in_time(old @batches, now) { @corrections == old @corrections }
 
-  if remaining > @available(now) { return @take_back(remaining - @available(now), by, now) }
+  surplus = remaining - @available(now)
+  if surplus > @returnable(:good, now) { fail Refusal.more_than_made }
+  if surplus > 0 { return @take_back(surplus, :good, by, now) }
   var gone = @available(now) - remaining
   for at, edit batch in @batches {
     invariant gone == in_time(@batches, now) - remaining
@@ -184,28 +186,49 @@ pub fn Stock.count(edit self, remaining: Portions, by: Str, now: Moment) {
   }
 }
 
-// A count that's higher than the last means that the last was too low, so this takes the surplus
-// back from what was served most recently.
-fn Stock.take_back(edit self, surplus: Portions, by: Str, now: Moment) {
-  claim if succeeds {
-    in_time(@batches, now) == in_time(old @batches, now) + surplus
+// The batches that one figure of a count is about.
+type Counted = good | expired_since(Moment)
+
+// Finding more than the records have means that the last count was too low, so this takes the
+// surplus back from what was served most recently.
+fn Stock.take_back(edit self, surplus: Portions, from: Counted, by: Str, now: Moment) {
+  proved require surplus <= @batches.sum(batch => batch.returnable(from, now))
+  claim in_time(@batches, now) + past_time(@batches, now)
+    == in_time(old @batches, now) + past_time(old @batches, now) + surplus
+  claim if from is :good {
+    past_time(@batches, now) == past_time(old @batches, now)
+  } else {
+    in_time(@batches, now) == in_time(old @batches, now)
+      and most_in_time(@batches, now) == most_in_time(old @batches, now)
   }
 
-  if surplus > @batches.sum(batch => batch.returnable(now)) { fail Refusal.more_than_made }
+  claim @batches.size == (old @batches).size
+  claim @all_made() == (old self).all_made() and @all_discarded() == (old self).all_discarded()
+
   var left: Int = surplus
   for at in reverse 0..@batches.size {
-    invariant in_time(@batches, now) + left == in_time(old @batches, now) + surplus
-    invariant 0 <= left <= @batches[..at].sum(batch => batch.returnable(now))
+    invariant in_time(@batches, now) + past_time(@batches, now) + left
+      == in_time(old @batches, now) + past_time(old @batches, now) + surplus
+    invariant 0 <= left <= @batches[..at].sum(batch => batch.returnable(from, now))
 
-    returned = min(left, @batches[at].returnable(now))
+    returned = min(left, @batches[at].returnable(from, now))
     if returned == 0 { continue }
     @amend(at, @batches[at].tally.after(served: -returned), "a later count was higher", by, now)
     left -= returned
   }
 }
 
-fn Batch.returnable(self, now: Moment) -> Portions {
-  if @is_fresh(now) { @tally.served } else { 0 }
+fn Stock.returnable(self, from: Counted, now: Moment) -> Int {
+  @batches.sum(batch => batch.returnable(from, now))
+}
+
+fn Batch.returnable(self, from: Counted, now: Moment) -> Portions {
+  is_counted = match from {
+    :good => @is_fresh(now)
+    :expired_since(counted_at) => @is_fresh(counted_at) and not @is_fresh(now)
+  }
+
+  if is_counted { @tally.served } else { 0 }
 }
 
 // A manager gives a batch's true figures. Batches are numbered from 1.
@@ -273,16 +296,18 @@ pub fn Stock.discard(edit self, portions: Portions, now: Moment) {
 }
 
 // A server pulls the expired batches, and throws away the `portions` that were left of them. The
-// others were served since the last count.
-pub fn Stock.pull_expired(edit self, portions: Portions, now: Moment) {
-  claim fails == (portions > past_time(old @batches, now))
+// others were served since the last count, which was at `counted_at`.
+pub fn Stock.pull_expired(edit self, portions: Portions, counted_at: Moment, by: Str, now: Moment) {
+  claim fails == (portions > most_past_time(old @batches, counted_at, now))
   claim if succeeds { @all_discarded() == (old self).all_discarded() + portions }
   claim if succeeds { past_time(@batches, now) == 0 }
   claim @batches.size == (old @batches).size and @all_made() == (old self).all_made()
   claim in_time(@batches, now) == in_time(old @batches, now)
   claim most_in_time(@batches, now) == most_in_time(old @batches, now)
 
-  if portions > @expired(now) { fail Refusal.more_than_expired }
+  surplus = portions - @expired(now)
+  if surplus > @returnable(:expired_since(counted_at), now) { fail Refusal.more_than_expired }
+  if surplus > 0 { @take_back(surplus, :expired_since(counted_at), by, now) }
   var left: Int = portions
   for at, edit batch in reverse @batches {
     invariant 0 <= left <= past_time(@batches[..at], now)

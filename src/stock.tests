@@ -25,9 +25,19 @@ test "the oldest batch is served and discarded first" {
 
 test "only what's pulled from an expired batch is waste" {
   var stock = two_batches()
-  expect stock.pull_expired(7, minute(25)) fails :more_than_expired
-  stock.pull_expired(2, minute(25))
+  expect stock.pull_expired(7, minute(0), "sam", minute(25)) fails :more_than_expired
+  stock.pull_expired(2, minute(0), "sam", minute(25))
   expect stock.totals() == Totals { made: 18, served: 4, discarded: 2, remaining: 12 }
+}
+
+test "a pull can undo what the last count booked to a batch, but not an earlier pull" {
+  var stock = two_batches()
+  stock.count(10, "sam", minute(15))
+  expect stock.pull_expired(7, minute(15), "sue", minute(25)) fails :more_than_expired
+  stock.pull_expired(4, minute(15), "sue", minute(25))
+  expect stock.totals() == Totals { made: 18, served: 4, discarded: 4, remaining: 10 }
+  expect stock.corrections.map(it => (it.batch, it.before.served, it.after.served)) == [(1, 6, 2)]
+  expect stock.pull_expired(1, minute(25), "sam", minute(26)) fails :more_than_expired
 }
 
 test "a higher count undoes a mistaken one, and is recorded as a correction" {
