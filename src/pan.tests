@@ -135,6 +135,17 @@ test "correcting a mistyped batch also mends the pace" {
   expect pan.on_offer() is none
 }
 
+test "a correction sets the pace even if no portions had been served" {
+  var pan = full_pan()
+  is_counted = each(true, false)
+  if is_counted { pan.at(20, :count(24, none)) }
+  tally = json.decode<Tally>(`{"made":44,"served":20,"discarded":0,"remaining":24}`)
+  pan.at(20, :correct(1, tally, "the tray was larger"))
+  if not is_counted { pan.at(20, :count(24, none)) }
+  expect pan.empties_at() == minute(44)
+  expect forecast.usual_paces(0, two_hours(), [pan.sales])[..4] == [1.0, 1.0, 1.0, 1.0]
+}
+
 type Number = Int where 1 <= it <= 4
 type Seconds = Int where -600 <= it <= 1_800
 
