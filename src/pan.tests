@@ -190,3 +190,22 @@ test "no reports, however odd, stop the forecast on that day or the next" (misha
     earlier.push(pan.sales)
   }
 }
+
+// Portions that the forecast never hears of would make the dish look unpopular.
+test "after a count, the day's sales add up to the portions served" (mishaps: List<Mishap>) {
+  var pan = full_pan(), now = minute(1)  // What goes before opening sets no pace.
+  for mishap in mishaps {
+    if mishap is :move_clock(seconds) { now += 1s * seconds }
+    for event in [Event.tick] + pan.events_for(mishap) {
+      var changed = copy pan
+      changed.apply(event, person("cy"), [], max(now, minute(1))) catch _ { break }
+      pan = changed
+    }
+
+    var counted = copy pan
+    counted.apply(:count(0, 0), person("cy"), [], now)
+    slots = List.filled_by(sales.slot_count(two_hours()), at => counted.sales.sample(at))
+    sold = slots.sum(sample => sample?.portions else 0.0)
+    expect (sold - F64(counted.stock.totals().served)).abs() < 0.001
+  }
+}
