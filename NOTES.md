@@ -42,7 +42,8 @@
 - Between counts, food is assumed to go as forecast, so refills are ordered even if nobody counts.
 - `empties_at` leaves out what's cooking. It's the present time if the pan is or should be empty, and
   null if the pan will last until closing or the lunch is over.
-- A correction to the portions served scales that day's pace to match.
+- A correction to the portions served scales that day's pace to match. If none had been served, they're
+  spread evenly over the time that the pan had food.
 
 ### Jobs
 - A pan is planned again at each change, and each minute.

@@ -71,11 +71,21 @@ fn Sales.take_back(edit self, portions: F64) {
 
 // A manager's correction says how many were served but not when, so the day keeps its shape.
 pub fn Sales.scale(edit self, served_before: Int, served_after: Int) {
-  if served_before == 0 { return }
+  if served_before == 0 { return @spread_evenly(F64(served_after)) }
 
   // Rounding can put the slots' sum a little over what was served, and that mustn't be scaled up.
   factor = F64(served_after) / max(F64(served_before), @slots.sum(slot => slot.sold))
   for edit slot in @slots { slot.sold *= factor }
+}
+
+// A day that had sold nothing has no shape to keep. If it hasn't been counted either, the portions
+// wait for its first count.
+fn Sales.spread_evenly(edit self, portions: F64) {
+  counted_ms = @slots.sum(slot => slot.counted_ms)
+  if counted_ms == 0 { return @spread(portions) }
+  for edit slot in @slots {
+    slot.sold += portions * F64(slot.counted_ms) / F64(counted_ms)
+  }
 }
 
 // Returns none if no count covers any stocked time in the slot.

@@ -28,13 +28,13 @@ test "portions that go before opening set no pace" {
   expect sales == Sales(two_hours())
 }
 
-test "a correction scales the day's sales, unless none had been counted" {
+test "a correction scales the day's sales, or spreads its portions if there were none" {
   var sales = Sales(two_hours())
   sales.add_stocked_time(0m, 10m)
   sales.add_count(0)
   sales.scale(0, 8)
-  expect sales.sample(0)?.portions == 0.0
+  expect sales.sample(0)?.portions == 4.0
   sales.add_count(8)
-  sales.scale(8, 4)
-  expect sales.sample(1)?.portions == 4.0
+  sales.scale(16, 8)
+  expect sales.sample(0)?.portions == 2.0 and sales.sample(1)?.portions == 6.0
 }
