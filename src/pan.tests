@@ -36,6 +36,14 @@ test "the time at which a pan will empty leaves out what's cooking, and is never
   expect Pan(curry(), two_hours(), minute(-60)).empties_at() == minute(-60)
 }
 
+test "a pan that won't sell out empties as its last batch expires, and not a minute later" {
+  var pan = Pan(curry(), two_hours(), minute(0))
+  ready_at = minute(each(0, 74)) + 5s  // The second expires in lunch's last minute.
+  pan.at(0, :start(1))
+  pan.apply(:finish(1, 500), person("cy"), [], ready_at)
+  expect pan.empties_at() == ready_at + 45m
+}
+
 test "a pan is planned each minute, from when its first job could be due until closing" {
   pan = Pan(curry(), two_hours(), minute(-60))
   expect pan.next_tick() == minute(-15)
