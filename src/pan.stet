@@ -368,6 +368,12 @@ pub fn Pan.cooking(self) -> Int { @lots_cooking().sum(lot => lot.portions) }
 // When what's in the pan will have been served or have expired. It's none if it lasts until
 // closing.
 pub fn Pan.empties_at(self) -> Moment? {
+  // The pan is never said to last past its food's holding time.
+  spec lasts_until = result else @hours.closes_at
+  claim lasts_until <= @now or any batch in @stock.batches {
+    batch.tally.remaining > 0 and batch.expires_at >= lasts_until
+  }
+
   if @now >= @hours.closes_at { return none }
   if @stock.available(@now) == 0 { return @now }
   demand = @demand()
