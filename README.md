@@ -80,6 +80,7 @@ These take the forecast as given. The forecast and the choice of batch size are 
 **2. Expired food is never available.** It's proved that:
 - A pan's `available` has only the batches that haven't expired, and no route shows a pan or reports
   on it as of a time before the request.
+- `empties_at` is never later than the expiry of the pan's last good portions.
 - No change leaves a good batch older than the pan's holding time, even one that shortens that time.
   No change puts off a batch's expiry, and a pan's time never goes back.
 
@@ -120,7 +121,7 @@ The role that each route needs, and who may change accounts, are only tested.
 
 The proofs cover calls that don't panic, and take the server library's word for its routing and its
 store. These are only tested too:
-- That the forecast uses the dish's last ten lunches, and `empties_at`.
+- That the forecast uses the dish's last ten lunches, and when it has a pan sell out.
 - The minutes out, which are compared with a plain model of the counter over generated lunches.
 - That each route passes on what was sent, and the JSON of its reply.
 - That a revised dish reaches its pans, and that the timer plans each pan every minute.

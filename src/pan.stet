@@ -260,8 +260,7 @@ fn Pan.advance(edit self, now: Moment) {
   claim @now == max(old @now, now)
 
   if now <= @now { return }
-  left = @stock.batches.filter(batch => batch.tally.remaining > 0)
-  if left.map(batch => batch.expires_at).max() is some(last_expiry) {
+  if @stock.last_expiry() is some(last_expiry) {
     @sales.add_stocked_time(@hours.elapsed(@now), @hours.elapsed(min(last_expiry, now)))
   }
 
@@ -375,8 +374,11 @@ pub fn Pan.empties_at(self) -> Moment? {
   }
 
   if @now >= @hours.closes_at { return none }
-  if @stock.available(@now) == 0 { return @now }
+  last_expiry = @stock.last_expiry() else return @now
   demand = @demand()
   reach = Supply { counted_at: @counted_at, lots: @lots_in_pan() }.reach(demand)
-  max(try demand.exhausts(reach), @now)
+
+  // Demand goes by whole minutes, and an expiry doesn't.
+  gone_at = min(demand.exhausts(reach) else @hours.closes_at, last_expiry)
+  if gone_at < @hours.closes_at { max(gone_at, @now) } else { none }
 }

@@ -137,6 +137,11 @@ pub fn Stock.expired(self, now: Moment) -> Int {
   @batches.sum(batch => if batch.is_fresh(now) { 0 } else { batch.tally.remaining })
 }
 
+// When the last of the remaining portions expires, or did. It's none if there are none.
+pub fn Stock.last_expiry(self) -> Moment? {
+  @batches.filter(batch => batch.tally.remaining > 0).map(batch => batch.expires_at).max()
+}
+
 pub fn Stock.add_batch(edit self, portions: Portions, ready_at: Moment, expires_at: Moment) {
   tally = Tally { made: portions, served: 0, discarded: 0, remaining: portions }
   @batches.push(Batch { ready_at, expires_at, tally })
