@@ -1,6 +1,9 @@
+import json
+import ./access { Role }
 import ./forecast { per_portion }
 import ./hours { Hours }
 import ./samples { curry, minute, person }
+import ./stock { Tally }
 
 fn opening(day: Int) -> Moment { minute(0) + 24h * day }
 
@@ -30,4 +33,30 @@ test "the forecast averages the dish's last ten lunches, and no others" {
 
   // Days 3 to 12 sold from 150 to 600.
   expect pan.demand().up_to(opening(13) + 5m) == 375 * per_portion
+}
+
+fn State.tell(edit self, role: Role, event: Event) {
+  _ = apply(edit self, saved_state.fake_tx(role.name, opening(1), role.rank), "curry 1", event)
+}
+
+test "a server's counts can't use up the room for a manager's corrections" {
+  var state = State {}
+  state.add_lunch("curry", 1, 1_000)
+  for remaining in 1..=1_000 {
+    state.tell(:server, :count(remaining, none)) catch error.Error { status: 409, .. } { break }
+  }
+
+  tally = json.decode<Tally>(`{"made":24,"served":4,"discarded":0,"remaining":20}`)
+  for _ in 0..100 {
+    state.tell(:manager, :correct(1, tally, "those counts were wrong"))
+  }
+
+  expect state.pans.get("curry 1")?.pan.stock.corrections.size == 1_000
+
+  // The pan is full of corrections, and still takes every report that adds none.
+  state.tell(:server, :count(19, none))
+  expect state.tell(each(Role.server, :manager), :count(20, none)) fails error.Error {
+    status: 409,
+    ..,
+  }
 }
