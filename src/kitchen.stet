@@ -5,6 +5,7 @@ import server/jobs
 import server/saved_state { Tx }
 import ./access
 import ./pan { Event, Pan }
+import ./pan_rules { max_entries }
 import ./sales { Sales }
 import ./state { PanRow, State, database }
 
@@ -19,9 +20,6 @@ pub fn apply(edit state: State, tx: Tx, pan_id: Str, event: Event) -> Pan {
   state.pans.put(pan_id, row)
   row.pan
 }
-
-// Every change rewrites its pan's row, so the lists that a client can lengthen have a limit.
-const max_entries = 1_000
 
 fn check_quota(pan: Pan) {
   started_jobs = pan.jobs.all.count(job => job.start() is not none)

@@ -15,6 +15,17 @@ pub fn keeps_corrections(was: Stock, stock: Stock) -> Bool {
     and every at, correction in was.corrections { stock.corrections[at] == correction }
 }
 
+// Every change rewrites its pan's row, so the lists that a client can lengthen have a limit.
+pub const max_entries = 1_000
+
+// Anyone's count can add a correction, so this many are kept for managers.
+pub const managers_corrections = 100
+
+pub fn leaves_room_to_correct(was: Stock, stock: Stock, by: Person) -> Bool {
+  by.is_manager
+    or stock.corrections.size <= max(was.corrections.size, max_entries - managers_corrections)
+}
+
 // Each batch's figures go on from what they were, or from what a new correction of that batch says.
 pub fn records_amendments(was: Stock, stock: Stock) -> Bool {
   stock.batches.size >= was.batches.size and every at, batch in was.batches {

@@ -94,6 +94,16 @@ pub State is saved_state.Stored {
     )
     proved require kept_corrections
 
+    kept_room = tx.keeps_rule(
+      "only a manager adds a pan's last corrections",
+      all_pan_edits(
+        before,
+        after,
+        (was, pan) => pan_rules.leaves_room_to_correct(was.stock, pan.stock, by),
+      ),
+    )
+    proved require kept_room
+
     kept_figures = tx.keeps_rule(
       "a batch's figures are only amended by a recorded correction",
       all_pan_edits(

@@ -89,6 +89,17 @@ test "a correction's record is never changed" {
   ) == "a correction's record is never changed"
 }
 
+test "only a manager adds a pan's last corrections" {
+  var pan = cooked_pan()
+  for _ in 0..899 { pan.apply(recount(1, 20), person("max"), [], minute(0)) }
+  for rule in ["", "only a manager adds a pan's last corrections"] {
+    was = copy pan
+    pan.apply(recount(1, 20), person("max"), [], minute(0))
+    expect broken_rule(was, pan, role: :manager) is none
+    expect (broken_rule(was, pan) else "") == rule
+  }
+}
+
 test "a batch's figures are only amended by a recorded correction" {
   rule = "a batch's figures are only amended by a recorded correction"
   was = cooked_pan([:discard(2), :count(10, none)])
