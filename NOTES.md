@@ -67,4 +67,4 @@
 - A dish has up to 20 batch sizes. A batch, a count or a guess is up to 100,000 portions.
 - A lunch, a cooking time and a holding time each last from a minute to 24 hours.
 - A lunch has up to 200 dishes, and up to 400 lunches can be planned ahead.
-- A pan has up to 1,000 claimed jobs and 1,000 corrections.
+- A pan has up to 1,000 claimed jobs and 1,000 corrections. Only a manager can add the last 100.

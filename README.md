@@ -104,6 +104,7 @@ That the oldest batch goes first is only tested.
 - A manager's correction changes one batch, and adds one record with the figures before and after.
 - In every change, a pan's records stay as they were. Without a new record that names a batch, its
   portions made don't change, and its portions served and discarded don't fall.
+- No change by a server or a cook uses the room for a pan's last 100 corrections.
 - In every change, a pan keeps its lunch, its dish and its hours, a new pan has nothing cooked, and
   one that a cook has started on isn't deleted.
 

@@ -4,6 +4,7 @@ import server/http
 import server/jobs
 import server/saved_state { Tx }
 import ./access
+import ./job_list { Person }
 import ./pan { Event, Pan }
 import ./pan_rules { max_entries }
 import ./sales { Sales }
@@ -11,21 +12,30 @@ import ./state { PanRow, State, database }
 
 // Returns the pan as it's saved.
 pub fn apply(edit state: State, tx: Tx, pan_id: Str, event: Event) -> Pan {
-  var row = error.found(state.pans.get(pan_id))
-  row.pan.apply(event, access.person_for(tx), earlier_sales(state, row), tx.now) catch refusal {
+  saved = error.found(state.pans.get(pan_id))
+  by = access.person_for(tx)
+  var row = copy saved
+  row.pan.apply(event, by, earlier_sales(state, row), tx.now) catch refusal {
     fail error.new(refusal.status, refusal.message, code: "{refusal}")
   }
 
-  check_quota(row.pan)
+  check_quota(saved.pan, row.pan, by)
   state.pans.put(pan_id, row)
   row.pan
 }
 
-fn check_quota(pan: Pan) {
+fn check_quota(was: Pan, pan: Pan, by: Person) {
   started_jobs = pan.jobs.all.count(job => job.start() is not none)
   if max(started_jobs, pan.stock.corrections.size) > max_entries {
     fail error.conflict(
       "A pan has at most {max_entries} claimed jobs, and as many corrections.",
+      code: "too_many_entries",
+    )
+  }
+
+  if not pan_rules.leaves_room_to_correct(was.stock, pan.stock, by) {
+    fail error.conflict(
+      "This pan has been corrected so often that only a manager can do it again.",
       code: "too_many_entries",
     )
   }
