@@ -9,7 +9,23 @@
 - **Does the caterer need several sites in one service?** Here a service is one cafeteria, with one
   lunch at a time and one pan for each dish.
 - **When does a holding time begin?** Here it's when the cook reports the job finished, so a late
-  report makes the batch look fresher than it is.
+  report makes the batch look fresher than it is. It could begin when the job was due instead.
+- **Should a report be able to name its batch?** Here portions are served and discarded from the
+  oldest. If a fresh tray is dropped, the old food that's left takes the fresh tray's expiry.
+- **What should happen when a fast clock is put right?** Here a pan waits for the clock to catch up,
+  so its food stays available that much longer. If the clock had passed closing, the lunch is over.
+- **Should a job that's long overdue stop counting as cooking?** Here a cook who leaves can hold off
+  all of a pan's refills, and stays on the station's list on later days, until a manager releases it.
+- **Is a correction as of now, or as of the last count?** Here it's the last count. One that gives
+  what's in the pan now can bring on a needless job, until someone counts the pan.
+- **Should undoing a mistaken count of 0 give back its minutes?** Here they stay out of stock, and
+  the pace comes out too high.
+- **May a cook make a batch that no job asked for, or a manager take a dish off a lunch?** Here neither
+  can be recorded.
+- **Should a signed-in person's requests be limited?** Here they aren't, and each reply to a request
+  with an `Idempotency-Key` is kept for a day. For a pan at its limits, 1,500 of them took 900 MB.
+- **Should the records outlast the people in them?** Here a correction has only its author's id, which
+  names nobody once they're removed. Accounts that a removed manager made still work.
 
 ## Rules that must always hold
 1. Portions already cooking are counted before another refill is ordered.
@@ -38,7 +54,7 @@
 ### Forecast
 - The usual pace is the average of the dish's last ten lunches, for each five minutes from opening.
   Time out of stock is left out, and the manager's guess fills any gaps.
-- Today's last 20 counted minutes scale that down on a slow day, and add to it on a busy one.
+- Today's last four counted five-minute slots scale that down on a slow day, and add to it on a busy one.
 - Between counts, food is assumed to go as forecast, so refills are ordered even if nobody counts.
 - `empties_at` leaves out what's cooking. It's the present time if the pan is or should be empty, and
   null if the pan will last until closing or the lunch is over.
@@ -48,7 +64,8 @@
 ### Jobs
 - A pan is planned again at each change, and each minute.
 - A refill is ordered the cooking time plus five minutes before it's needed, also for opening. The
-  margin is half of the holding time if that's less.
+  margin is half of the holding time if that's less. Planning goes by whole minutes, which can take up
+  to two of them off the margin.
 - The batch is the largest size that should sell before it expires, or else the smallest. If it would
   be ready in the last quarter of lunch, none is ordered unless half of the smallest should sell.
 - Claiming a job starts it. It counts as cooking, however late, until it's finished or released.
@@ -58,7 +75,8 @@
   that are out, and one that's already older expires at once. A longer one gives no batch more time.
 - Dishes have different names, ignoring case, and are never deleted.
 - Lunches can't overlap, and a lunch's hours can't be changed. One can be planned after its opening
-  time, and the minutes already gone then count as out of stock.
+  time, and the minutes already gone then count as out of stock. So do those before a dish was added.
+- Canceling a lunch that nobody cooked for also removes its report, even after it has closed.
 - A manager can add people up to their own role, and remove only those below it. They choose the first
   password, and so can act as that person until it's changed. To replace a forgotten password or
   change a role, remove the person and add them again.

@@ -53,7 +53,7 @@ The roles are `server`, `cook`, `manager` and `owner`, and each may do all that 
 | `GET /pans/:id` | server | The pan with its batches, jobs and corrections |
 | `POST /pans/:id/counts` | server | `remaining` good portions. If a batch has expired or lunch has closed, also `expired`: how many were pulled and thrown away |
 | `POST /pans/:id/discards` | server | `portions` of good food thrown away, as after a spill |
-| `POST /pans/:id/corrections` | manager | `batch`, `reason`, and the true `tally`: `made`, `served`, `discarded`, `remaining` |
+| `POST /pans/:id/corrections` | manager | `batch`, `reason`, and the true `tally`: `made`, `served`, `discarded`, `remaining`, as of the last count |
 | `GET /stations/:station/jobs` | server | The open and cooking jobs, oldest first |
 | `POST /pans/:id/jobs/:number/claim` | cook | Starts the job. The reply has the size to cook |
 | `POST /pans/:id/jobs/:number/finish` | its cook, or a manager | `{}`, or the `portions` really made |
@@ -84,8 +84,9 @@ These take the forecast as given. The forecast and the choice of batch size are 
 - No change leaves a good batch older than the pan's holding time, even one that shortens that time.
   No change puts off a batch's expiry, and a pan's time never goes back.
 
-That trusts the machine's clock, and stops at `pan_summary` and `outcome`, so a new view has to use
-those. A retry with the same `Idempotency-Key` gets the first reply, with its old figures.
+That's about the records. It trusts the machine's clock, the time that a cook reports a job finished,
+and that the oldest food really goes first. It stops at `pan_summary` and `outcome`, so a new view has
+to use those. A retry with the same `Idempotency-Key` gets the first reply, with its old figures.
 
 **3. Portions balance.** It's proved that:
 - Portions made equal portions served, discarded and remaining, in each batch and in a dish's report.
@@ -108,6 +109,8 @@ That the oldest batch goes first is only tested.
 - In every change, a pan keeps its lunch, its dish and its hours, a new pan has nothing cooked, and
   one that a cook has started on isn't deleted.
 
+When a count amends a batch, the record's author and its figures from before are only tested.
+
 **5. A started job stays.** It's proved that a pan has at most one job on offer, that only that one
 can be claimed, and that it goes to whoever claims it. In every change, a started job keeps its cook
 and its size, and can only be finished or released, once, by that cook or a manager. A pan never
@@ -123,6 +126,7 @@ The role that each route needs, and who may change accounts, are only tested.
 The proofs cover calls that don't panic, and take the server library's word for its routing and its
 store. These are only tested too:
 - That the forecast uses the dish's last ten lunches, and when it has a pan sell out.
+- That the sales behind the forecast add up to the portions served.
 - The minutes out, which are compared with a plain model of the counter over generated lunches.
 - That each route passes on what was sent, and the JSON of its reply.
 - That a revised dish reaches its pans, and that the timer plans each pan every minute.
