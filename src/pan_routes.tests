@@ -1,7 +1,9 @@
 import tasks
 import server/scenarios { Reply, TestClient, move_clock, power_loss, start, wait }
 import ./samples { curry }
-import ./scenes { add_dish, cook_job, curry_pan, hire, owner, plan_lunch, with_server }
+import ./scenes {
+  Shift, add_dish, cook_job, curry_pan, hire, open_shift, owner, plan_lunch, refusal, with_server,
+}
 
 test "a lunch is counted, corrected and reported" with scenarios {
   with_server(() => {
@@ -121,5 +123,39 @@ test "all that's pulled is waste, even if the last count was too low" with scena
       == `{"made":24,"served":19,"discarded":5,"remaining":0}`
     expect pulled.int_at("corrections.size") == 1
     expect pulled.int_at("corrections.0.after.served") == 19
+  })
+}
+
+// At minute 31, six portions are left that expire at minute 45, beside a fresh tray of 24.
+fn old_food_and_fresh_tray() -> Shift {
+  shift = open_shift()
+  shift.go_to(18)
+  expect shift.count(shift.cy, 6).status() == 200
+  shift.go_to(20)
+  expect shift.cy.post("{shift.pan}/jobs/2/claim", "").int_at("portions") == 24
+  shift.go_to(30)
+  expect shift.cy.post("{shift.pan}/jobs/2/finish", `{}`).status() == 200
+  shift.go_to(31)
+  shift
+}
+
+test "dropping a fresh tray gives the old food no more time" with scenarios {
+  with_server(() => {
+    shift = old_food_and_fresh_tray()
+    expect shift.cy.post("{shift.pan}/discards", `{"portions":24}`).status() == 200
+    shift.go_to(50)
+    expect shift.portions() == (0, 6)
+  })
+}
+
+test "a discard that names a batch comes from that alone" with scenarios {
+  with_server(() => {
+    shift = old_food_and_fresh_tray()
+    discards = "{shift.pan}/discards"
+    expect refusal(shift.cy.post(discards, `{"portions":7,"batch":1}`)) == "409 more_than_available"
+    expect refusal(shift.cy.post(discards, `{"portions":1,"batch":3}`)) == "404 no_such_batch"
+    expect shift.cy.post(discards, `{"portions":6,"batch":1}`).status() == 200
+    shift.go_to(50)
+    expect shift.portions() == (24, 0)
   })
 }

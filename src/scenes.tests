@@ -1,6 +1,6 @@
 // Helpers for the tests that run the real server on a simulated network, disk and clock.
 import json
-import server/scenarios { Reply, TestClient, anonymous, as_user, checkpoint }
+import server/scenarios { Reply, TestClient, anonymous, as_user, checkpoint, move_clock }
 import ./access { Role }
 import ./dish { Dish }
 import ./main
@@ -51,3 +51,47 @@ pub fn cook_job(cook: TestClient, pan: Str, number: Int) {
   expect cook.post("{pan}/jobs/{number}/claim", "").status() == 200
   expect cook.post("{pan}/jobs/{number}/finish", `{}`).status() == 200
 }
+
+// A two-hour lunch of one dish. `pan` and `report` are paths, and Cy is a cook.
+pub data Shift { opens_at: Moment, pan: Text, report: Text, cy: TestClient }
+
+// Cy has claimed job 1, for 24 portions, ten minutes before opening.
+pub fn begin_shift(dish: Dish = curry()) -> Shift {
+  (olga, cy) = (owner(), hire("cy", :cook))
+  lunch = plan_lunch(olga, [add_dish(olga, dish)], 10m)
+  pan = "/pans/{lunch.text_at("pans.0.id")}"
+  expect cy.post("{pan}/jobs/1/claim", "").status() == 200
+  Shift {
+    opens_at: moment_at(lunch, "opens_at"),
+    pan,
+    report: "/lunches/{lunch.text_at("id")}/report",
+    cy,
+  }
+}
+
+// Cy has also finished that job, at opening.
+pub fn open_shift() -> Shift {
+  shift = begin_shift()
+  shift.go_to(0)
+  expect shift.cy.post("{shift.pan}/jobs/1/finish", `{}`).int_at("portions") == 24
+  shift
+}
+
+// Moves the clock to this many minutes after opening.
+pub fn Shift.go_to(self, minute: Int) {
+  move_clock(@opens_at + 1m * minute - Moment.from_ms(checkpoint().at))
+}
+
+pub fn Shift.count(self, by: TestClient, remaining: Int) -> Reply {
+  by.post("{@pan}/counts", json.object().put("remaining", remaining).finish())
+}
+
+// The pan's available and expired portions.
+pub fn Shift.portions(self) -> (Int, Int) {
+  pan = @cy.get(@pan)
+  (pan.int_at("available"), pan.int_at("expired"))
+}
+
+pub fn moment_at(reply: Reply, path: Str) -> Moment { json.decode<Moment>(reply.json_at(path)) }
+
+pub fn refusal(reply: Reply) -> Text { "{reply.status()} {reply.text_at("error")}" }
