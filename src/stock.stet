@@ -285,6 +285,7 @@ pub fn Stock.discard(edit self, portions: Portions, now: Moment) {
   claim @batches.size == (old @batches).size
   claim past_time(@batches, now) == past_time(old @batches, now)
   claim @all_made() == (old self).all_made() and @all_served() == (old self).all_served()
+  claim if succeeds { @has_lost_freshest(old self, portions, now) }
 
   if portions > @available(now) { fail Refusal.more_than_available }
   var left: Int = portions
@@ -297,6 +298,14 @@ pub fn Stock.discard(edit self, portions: Portions, now: Moment) {
     discarded = min(left, batch.tally.remaining)
     batch.tally = batch.tally.after(discarded: discarded)
     left -= discarded
+  }
+}
+
+// Whichever good portions really went, at no later time do the records have more good ones than the
+// pan would.
+pub spec fn Stock.has_lost_freshest(self, was: Stock, portions: Int, now: Moment) -> Bool {
+  every later: Moment {
+    later < now or in_time(@batches, later) == max(in_time(was.batches, later) - portions, 0)
   }
 }
 
