@@ -10,8 +10,6 @@
   lunch at a time and one pan for each dish.
 - **When does a holding time begin?** Here it's when the cook reports the job finished, so a late
   report makes the batch look fresher than it is. It could begin when the job was due instead.
-- **Should a report be able to name its batch?** Here portions are served and discarded from the
-  oldest. If a fresh tray is dropped, the old food that's left takes the fresh tray's expiry.
 - **What should happen when a fast clock is put right?** Here a pan waits for the clock to catch up,
   so its food stays available that much longer. If the clock had passed closing, the lunch is over.
 - **Should a job that's long overdue stop counting as cooking?** Here a cook who leaves can hold off
@@ -35,11 +33,14 @@
 5. A job goes to one cook, and the service never withdraws or resizes it once it's started.
 6. No refill is ordered that couldn't be ready before closing.
 7. Only staff see anything, and only managers change dishes, lunches and accounts.
+8. A discard that names a batch changes no other.
 
 ## Other rules
 
 ### Stock
 - A pan's oldest batch is taken to be served first.
+- A discard that names no batch comes from the good batches that expire last, the later one first on a
+  tie. One that names a batch is refused unless that batch has as many good portions.
 - A batch expires at the end of its holding time, or at closing if that's sooner.
 - Expired portions count as both remaining and wasted until a count says how many were pulled. Those
   are then discarded, and the rest served. A count that doesn't say is refused.

@@ -52,7 +52,7 @@ The roles are `server`, `cook`, `manager` and `owner`, and each may do all that 
 | `GET /lunches/:id/report` | server | Each dish's minutes out of stock and on the counter, waste and balance |
 | `GET /pans/:id` | server | The pan with its batches, jobs and corrections |
 | `POST /pans/:id/counts` | server | `remaining` good portions. If a batch has expired or lunch has closed, also `expired`: how many were pulled and thrown away |
-| `POST /pans/:id/discards` | server | `portions` of good food thrown away, as after a spill |
+| `POST /pans/:id/discards` | server | `portions` of good food thrown away, as after a spill, and their `batch` if it's known |
 | `POST /pans/:id/corrections` | manager | `batch`, `reason`, and the true `tally`: `made`, `served`, `discarded`, `remaining`, as of the last count |
 | `GET /stations/:station/jobs` | server | The open and cooking jobs, oldest first |
 | `POST /pans/:id/jobs/:number/claim` | cook | Starts the job. The reply has the size to cook |

@@ -42,7 +42,7 @@ pub type Event =
   | tick
   | revise(Dish)
   | count(remaining: Portions, expired: Portions?)
-  | discard(Portions)
+  | discard(portions: Portions, batch: Int?)
   | correct(batch: Int, tally: Tally, reason: Reason)
   | start(job: Int)
   | finish(job: Int, portions: BatchSize?)
@@ -98,7 +98,8 @@ pub fn Pan.apply(edit self, event: Event, by: Person, earlier: [Sales], now: Mom
       @stock.limit_holding(dish.hold_time(), @now)
     }
     :count(remaining, expired) => @count(remaining, expired, by)
-    :discard(portions) => @stock.discard(portions, @now)
+    :discard(portions, none) => @stock.discard(portions, @now)
+    :discard(portions, some(batch)) => @stock.discard_from(batch, portions, @now)
     :correct(batch, tally, reason) => @correct(batch, tally, reason, by)
     :start(job) => {
       @plan()  // Time has passed since the job was offered.
@@ -128,7 +129,8 @@ spec fn Pan.accepts(self, event: Event, by: Person, now: Moment) -> Bool {
           stock.past_time(batches, now) == 0
         }
     }
-    :discard(portions) => portions <= stock.in_time(batches, now)
+    :discard(portions, none) => portions <= stock.in_time(batches, now)
+    :discard(portions, some(batch)) => @stock.has_good(batch, portions, now)
     :correct(batch, _, _) => 1 <= batch <= batches.size
     :finish(job, _) | :release(job) => {
       @jobs.all.get(job - 1)?.progress is some(:cooking(start))
@@ -150,12 +152,17 @@ spec fn Pan.has_booked(self, event: Event, by: Person, before: Pan) -> Bool {
         and stock.in_time(after.batches, @now) == remaining
         and stock.past_time(after.batches, @now) == 0
     }
-    :discard(portions) => {
+    :discard(portions, batch) => {
       after.batches.size == was.batches.size
         and after.all_made() == was.all_made()
         and after.all_served() == was.all_served()
         and after.all_discarded() == was.all_discarded() + portions
         and stock.in_time(after.batches, @now) == stock.in_time(was.batches, @now) - portions
+        and if batch is some(number) {
+          after.has_lost_only(was, number)
+        } else {
+          after.has_lost_freshest(was, portions, @now)
+        }
     }
     :correct(batch, tally, reason) => after.is_corrected(was, batch, tally, reason, by.id, @now)
     :finish(number, portions) => {

@@ -162,7 +162,7 @@ type Mishap =
   | move_clock(Seconds)
   | cook(BatchSize)
   | count(Portions)
-  | discard(Portions)
+  | discard(Portions, Number?)
   | correct(Number, Tally)
   | revise(Dish)
 
@@ -171,7 +171,7 @@ fn Pan.events_for(self, mishap: Mishap) -> List<Event> {
     :move_clock(_) => [:tick]
     :cook(portions) => [:start(@jobs.all.size), :finish(@jobs.all.size, portions)]
     :count(remaining) => [:count(remaining, 0)]
-    :discard(portions) => [:discard(portions)]
+    :discard(portions, batch) => [:discard(portions, batch)]
     :correct(batch, tally) => [:correct(batch, tally, "a typo")]
     :revise(dish) => [:revise(dish)]
   }

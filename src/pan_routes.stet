@@ -38,13 +38,13 @@ fn count(caller: Employee, request: Request, id: Str, sent: Count) -> Response {
   )
 }
 
-data Discard is Json { portions: BatchSize }
+data Discard is Json { portions: BatchSize, batch: Int? }
 
 fn discard(caller: Employee, request: Request, id: Str, sent: Discard) -> Response {
   database.write(
     request,
     caller,
-    (state, tx) => change(edit state, tx, id, :discard(sent.portions)),
+    (state, tx) => change(edit state, tx, id, :discard(sent.portions, sent.batch)),
   )
 }
 

@@ -1,15 +1,17 @@
 // These play whole lunches against a plain model of the real counter, which holds each portion's
-// expiry time, and compare the service's report with what happened there.
+// batch and expiry, and compare the service's report with what happened there.
 import ./dish { BatchSize, Dish }
 import ./pan { Event }
 import ./sales { Sales }
 import ./samples { curry, minute, person, two_hours }
 
+data Portion { batch: Int, expiry: Int }
+
 type Lunch {
   pan: Pan,
   earlier: List<Sales>,
   now: Int = -30,
-  counter: List<Int> = [],  // the minute at which each good portion expires, oldest first
+  counter: List<Portion> = [],  // the good portions, in the order reported
   expired: Int = 0,
   made: Int = 0,
   served: Int = 0,
@@ -27,19 +29,27 @@ fn Lunch.pass_a_minute(edit self) {
   if 0 <= @now < 120 and @counter.is_empty() { @minutes_out += 1 }
   @now += 1
   now = @now
-  @expired += @counter.count(expiry => expiry <= now)
-  @counter.retain(expiry => expiry > now)
-}
-
-fn Lunch.remove_up_to(edit self, wanted: Int) -> Int {
-  portions = min(wanted, @counter.size)
-  @counter.remove_range(0, portions)
-  portions
+  @expired += @counter.count(portion => portion.expiry <= now)
+  @counter.retain(portion => portion.expiry > now)
 }
 
 fn Lunch.serve(edit self, diners: Int) {
-  portions = @remove_up_to(diners)
+  portions = min(diners, @counter.size)
+  @counter.remove_range(0, portions)
   @served += portions
+}
+
+fn Lunch.spill(edit self, most: Int, batch: Int?) {
+  var portions = 0
+  while portions < most {
+    within_reach = @counter.filter(portion => portion.batch == (batch else portion.batch))
+    freshest = within_reach.max_by(portion => (portion.expiry, portion.batch)) else break
+    _ = @counter.remove(@counter.find(freshest) else panic("it's on the counter"))
+    portions += 1
+  }
+
+  @discarded += portions
+  @tell(:discard(portions, batch))
 }
 
 fn Lunch.count(edit self) {
@@ -55,12 +65,22 @@ fn Lunch.finish(edit self, job: Int, portions: BatchSize) {
   if @now >= 120 {
     @expired += portions
   } else {
-    @counter.grow_by(portions, min(@now + @pan.dish.hold_minutes, 120))
+    expiry = min(@now + @pan.dish.hold_minutes, 120)
+    @counter.grow_by(portions, Portion { batch: @pan.stock.batches.size, expiry })
   }
 }
 
 type Few = Int where 1 <= it <= 25
-type Step = wait(Few) | serve(Few) | spill(Few) | miscount | start | finish(Few) | release
+
+type Step =
+  | wait(Few)
+  | serve(Few)
+  | spill(Few)
+  | spill_oldest(Few)
+  | miscount
+  | start
+  | finish(Few)
+  | release
 
 fn Lunch.take_step(edit self, step: Step) {
   cooking = @pan.jobs.all.find_where(job => job.progress is :cooking(_))
@@ -70,11 +90,8 @@ fn Lunch.take_step(edit self, step: Step) {
       @serve(diners)
       @count()
     }
-    :spill(most) => {
-      portions = @remove_up_to(most)
-      @discarded += portions
-      @tell(:discard(portions))
-    }
+    :spill(most) => @spill(most, none)
+    :spill_oldest(most) => @spill(most, @counter.first()?.batch)
     :miscount => {
       @count()
       @tell(:count(0, none))

@@ -102,11 +102,12 @@ test "only a manager adds a pan's last corrections" {
 
 test "a batch's figures are only amended by a recorded correction" {
   rule = "a batch's figures are only amended by a recorded correction"
-  was = cooked_pan([:discard(2), :count(10, none)])
-  expect broken_rule(was, cooked_pan([:discard(3), :count(9, none)])) is none
-  expect broken_rule(was, cooked_pan([:discard(2), :count(10, none), :count(11, none)])) is none
-  expect broken_rule(was, cooked_pan([:discard(1), :count(10, none)])) == rule
-  expect broken_rule(was, cooked_pan([:discard(2), :count(11, none)])) == rule
+  was = cooked_pan([:discard(2, none), :count(10, none)])
+  expect broken_rule(was, cooked_pan([:discard(3, none), :count(9, none)])) is none
+  expect broken_rule(was, cooked_pan([:discard(2, none), :count(10, none), :count(11, none)]))
+    is none
+  expect broken_rule(was, cooked_pan([:discard(1, none), :count(10, none)])) == rule
+  expect broken_rule(was, cooked_pan([:discard(2, none), :count(11, none)])) == rule
   expect broken_rule(cooked_pan(), pan_after([:start(1), :finish(1, 30)])) == rule
   expect broken_rule(cooked_pan(), pan_after([])) == rule
 
@@ -168,8 +169,8 @@ test "a pan is saved at the time of the change, and never goes back" {
   later = cooked_pan().as_of(minute(5))
   expect broken_rule(cooked_pan(), later, at: 5) is none
   expect broken_rule(cooked_pan(), later, at: each(4, 6)) == rule
-  expect broken_rule(later, cooked_pan([:discard(1)]).as_of(minute(5)), at: 0) is none
-  expect broken_rule(later, cooked_pan([:discard(1)]), at: 0) == rule
+  expect broken_rule(later, cooked_pan([:discard(1, none)]).as_of(minute(5)), at: 0) is none
+  expect broken_rule(later, cooked_pan([:discard(1, none)]), at: 0) == rule
 }
 
 test "a pan keeps its lunch, its dish and its hours" {

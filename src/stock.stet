@@ -241,8 +241,12 @@ pub fn Stock.correct(edit self, batch: Int, tally: Tally, reason: Reason, by: St
   claim fails == not (1 <= batch <= (old @batches).size)
   claim if succeeds { @is_corrected(old self, batch, tally, reason, by, now) }
 
+  @amend(@position(batch), tally, reason, by, now)
+}
+
+fn Stock.position(self, batch: Int) -> Size {
   if not (1 <= batch <= @batches.size) { fail Refusal.no_such_batch }
-  @amend(batch - 1, tally, reason, by, now)
+  batch - 1
 }
 
 // Whether just this batch's figures have changed, and one correction says from what and to what.
@@ -274,7 +278,8 @@ fn Stock.amend(edit self, at: Size, after: Tally, reason: Reason, by: Str, now: 
   @batches[at].tally = after
 }
 
-// A server throws away portions that were still in time, as after a spill.
+// A server throws away portions that were still in time, as after a spill, and doesn't say from
+// which batch. Taking those that expire last means that old food is never left to look fresh.
 pub fn Stock.discard(edit self, portions: Portions, now: Moment) {
   claim fails == (portions > in_time(old @batches, now))
   claim if succeeds { @all_discarded() == (old self).all_discarded() + portions }
@@ -289,16 +294,23 @@ pub fn Stock.discard(edit self, portions: Portions, now: Moment) {
 
   if portions > @available(now) { fail Refusal.more_than_available }
   var left: Int = portions
-  for at, edit batch in @batches {
-    invariant 0 <= left <= in_time(@batches[at..], now)
+  while left > 0 {
+    invariant 0 <= left <= in_time(@batches, now)
     invariant @all_discarded() + left == (old self).all_discarded() + portions
-    invariant in_time(@batches, now) - left == in_time(old @batches, now) - portions
+    invariant past_time(@batches, now) == past_time(old @batches, now)
+    invariant @has_lost_freshest(old self, portions - left, now)
 
-    if not batch.is_fresh(now) { continue }
+    edit batch = @batches[@last_to_expire() else panic("enough good portions are left")]
     discarded = min(left, batch.tally.remaining)
     batch.tally = batch.tally.after(discarded: discarded)
     left -= discarded
   }
+}
+
+// The position of the batch whose remaining portions expire last, or the later one on a tie.
+fn Stock.last_to_expire(self) -> Size? {
+  expiry = try @last_expiry()
+  @batches.find_last_where(batch => batch.tally.remaining > 0 and batch.expires_at == expiry)
 }
 
 // Whichever good portions really went, at no later time do the records have more good ones than the
@@ -307,6 +319,30 @@ pub spec fn Stock.has_lost_freshest(self, was: Stock, portions: Int, now: Moment
   every later: Moment {
     later < now or in_time(@batches, later) == max(in_time(was.batches, later) - portions, 0)
   }
+}
+
+// A server throws away good portions of one batch.
+pub fn Stock.discard_from(edit self, batch: Int, portions: Portions, now: Moment) {
+  claim succeeds == (old self).has_good(batch, portions, now)
+  claim if succeeds { @has_lost_only(old self, batch) }
+
+  edit named = @batches[@position(batch)]
+  if not named.is_fresh(now) or portions > named.tally.remaining {
+    fail Refusal.more_than_available
+  }
+
+  named.tally = named.tally.after(discarded: portions)
+}
+
+pub spec fn Stock.has_good(self, number: Int, portions: Int, now: Moment) -> Bool {
+  @batches.get(number - 1) is some(batch)
+    and now < batch.expires_at
+    and portions <= batch.tally.remaining
+}
+
+// Whether every other batch is as it was.
+pub spec fn Stock.has_lost_only(self, was: Stock, number: Int) -> Bool {
+  every at, batch in was.batches { at + 1 == number or @batches.get(at) == batch }
 }
 
 // A server pulls the expired batches, and throws away the `portions` that were left of them. The

@@ -14,13 +14,31 @@ test "a batch stops being available at the instant that its holding time ends" {
   expect two_batches().expired(minute(20)) == 6
 }
 
-test "the oldest batch is served and discarded first" {
+test "the oldest batch is served first, and the freshest is discarded first" {
   var stock = two_batches()
   stock.count(14, "sam", minute(15))
   stock.discard(3, minute(15))
-  expect stock.batches.map(batch => batch.tally.remaining) == [0, 11]
+  expect stock.batches.map(batch => batch.tally.remaining) == [2, 9]
   expect stock.totals() == Totals { made: 18, served: 4, discarded: 3, remaining: 11 }
   expect stock.discard(12, minute(15)) fails :more_than_available
+}
+
+test "a discard goes by expiry and not by order, and takes the later batch on a tie" {
+  var stock = Stock()
+  for expiry in [40, 40, 30] { stock.add_batch(6, minute(0), minute(expiry)) }
+  for remaining in [[6, 1, 6], [2, 0, 6], [0, 0, 3]] {
+    stock.discard(5, minute(15))
+    expect stock.batches.map(batch => batch.tally.remaining) == remaining
+  }
+}
+
+test "a discard can only name a batch that has that many good portions" {
+  var stock = two_batches()
+  expect stock.discard_from(each(Int.min_value(), 0, 3), 1, minute(15)) fails :no_such_batch
+  expect stock.discard_from(1, 7, minute(15)) fails :more_than_available
+  expect stock.discard_from(1, 1, minute(20)) fails :more_than_available
+  stock.discard_from(1, 6, minute(15))
+  expect stock.batches.map(batch => batch.tally.remaining) == [0, 12]
 }
 
 test "only what's pulled from an expired batch is waste" {
