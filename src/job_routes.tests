@@ -1,8 +1,11 @@
+import json
 import tasks
 import server/scenarios { kill, move_clock, wait }
 import ./dish { Dish }
 import ./samples { curry }
-import ./scenes { add_dish, curry_pan, hire, owner, plan_lunch, with_server }
+import ./scenes {
+  add_dish, begin_shift, curry_pan, hire, moment_at, owner, plan_lunch, refusal, with_server,
+}
 
 test "a job appears by itself at its station, and is gone after closing" with scenarios {
   with_server(() => {
@@ -65,5 +68,37 @@ test "a manager can release an absent cook's job, so that another makes it" with
     lunch = "/lunches/{max.get("/lunches").text_at("items.0.id")}"
     expect max.get(lunch).int_at("pans.0.available") == 22
     expect max.delete(lunch).text_at("error") == "lunch_started"
+  })
+}
+
+test "a batch that's reported late keeps for its holding time from when it was ready"
+    with scenarios {
+  with_server(() => {
+    shift = begin_shift()
+    (cy, finish) = (shift.cy, "{shift.pan}/jobs/1/finish")
+    shift.go_to(20)
+    for ago in [31, Int.max_value()] {
+      expect refusal(cy.post(finish, json.object().put("ready_minutes_ago", ago).finish()))
+        == "409 before_claim"
+    }
+
+    expect cy.post(finish, `{"ready_minutes_ago":-1}`).status() == 400
+    expect cy.post(finish, `{"ready_minutes_ago":1.5}`).status() == 400
+    expect cy.get(shift.pan).text_at("jobs.0.status") == "cooking"
+
+    expect cy.post(finish, `{"ready_minutes_ago":20}`).status() == 200
+    expect moment_at(cy.get(shift.pan), "batches.0.ready_at") == shift.opens_at
+    expect moment_at(cy.get(shift.pan), "batches.0.expires_at") == shift.opens_at + 45m
+    expect cy.get(shift.report).int_at("dishes.0.minutes_out_of_stock") == 20
+  })
+}
+
+test "a batch that's reported after its holding time arrives expired" with scenarios {
+  with_server(() => {
+    shift = begin_shift(Dish { ..curry(), hold_minutes: 15 })
+    shift.go_to(20)
+    made = `{"portions":24,"ready_minutes_ago":20}`
+    expect shift.cy.post("{shift.pan}/jobs/1/finish", made).status() == 200
+    expect shift.portions() == (0, 24)
   })
 }

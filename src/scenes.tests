@@ -55,7 +55,7 @@ pub fn cook_job(cook: TestClient, pan: Str, number: Int) {
 // A two-hour lunch of one dish. `pan` and `report` are paths, and Cy is a cook.
 pub data Shift { opens_at: Moment, pan: Text, report: Text, cy: TestClient }
 
-// Cy has claimed job 1, for 24 portions, ten minutes before opening.
+// Cy has claimed job 1 ten minutes before opening.
 pub fn begin_shift(dish: Dish = curry()) -> Shift {
   (olga, cy) = (owner(), hire("cy", :cook))
   lunch = plan_lunch(olga, [add_dish(olga, dish)], 10m)
