@@ -41,7 +41,7 @@ fn start(cook: Cook, request: Request, id: Str, number: Int) -> Response {
 data Made is Json { portions: BatchSize? }  // none if it's what the job asked for
 
 fn finish(cook: Cook, request: Request, id: Str, number: Int, made: Made) -> Response {
-  change_job(cook, request, id, number, :finish(number, made.portions))
+  change_job(cook, request, id, number, :finish(number, made.portions, 0))
 }
 
 fn release(cook: Cook, request: Request, id: Str, number: Int) -> Response {

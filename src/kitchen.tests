@@ -16,7 +16,7 @@ fn planned(dish_id: Str, day: Int) -> PanRow {
 fn State.add_lunch(edit self, dish_id: Str, day: Int, sold: Int) {
   var row = planned(dish_id, day)
   row.pan.apply(:start(1), person("cy"), [], opening(day))
-  row.pan.apply(:finish(1, 1_000), person("cy"), [], opening(day))
+  row.pan.apply(:finish(1, 1_000, 0), person("cy"), [], opening(day))
   row.pan.apply(:count(1_000 - sold, none), person("cy"), [], opening(day) + 5m)
   @pans.put("{dish_id} {day}", row)
 }

@@ -38,6 +38,8 @@ pub fn Pan.new(dish: Dish, hours: Hours, now: Moment) -> Pan {
   }
 }
 
+pub type MinutesAgo = Int where it >= 0
+
 pub type Event =
   | tick
   | revise(Dish)
@@ -45,7 +47,7 @@ pub type Event =
   | discard(portions: Portions, batch: Int?)
   | correct(batch: Int, tally: Tally, reason: Reason)
   | start(job: Int)
-  | finish(job: Int, portions: BatchSize?)
+  | finish(job: Int, portions: BatchSize?, ready: MinutesAgo)
   | release(job: Int)
 
 // `earlier` has the dish's sales at earlier lunches. A failure may leave the event half applied, so
@@ -79,14 +81,16 @@ pub fn Pan.apply(edit self, event: Event, by: Person, earlier: [Sales], now: Mom
   claim if succeeds and @has_open_job() { @now + 1m * @dish.cook_minutes < @hours.closes_at }
   claim if succeeds and event is :start(_) { @now + 1m * @dish.cook_minutes < @hours.closes_at }
 
-  // A batch's time runs from when it's finished, for no longer than the dish may sit out.
+  // A batch's time runs from when its cook says it was ready, for no longer than it may sit out.
   claim every at, batch in @stock.batches {
     if (old @stock.batches).get(at) is some(earlier_batch) {
       batch.ready_at == earlier_batch.ready_at
         and batch.expires_at <= earlier_batch.expires_at
         and (event is :revise(_) or batch.expires_at == earlier_batch.expires_at)
     } else {
-      batch.ready_at == @now and batch.expires_at <= @now + 1m * @dish.hold_minutes
+      event is :finish(_, _, minutes_ago)
+        and batch.ready_at == @now - 1m * minutes_ago
+        and batch.expires_at <= batch.ready_at + 1m * @dish.hold_minutes
     }
   }
 
@@ -105,7 +109,7 @@ pub fn Pan.apply(edit self, event: Event, by: Person, earlier: [Sales], now: Mom
       @plan()  // Time has passed since the job was offered.
       @jobs.start(job, by, @now)
     }
-    :finish(job, portions) => {
+    :finish(job, portions, _) => {
       ordered = @jobs.finish(job, by)
       @stock.add_batch(portions else ordered, @now, @expiry(@now))
     }
@@ -132,11 +136,16 @@ spec fn Pan.accepts(self, event: Event, by: Person, now: Moment) -> Bool {
     :discard(portions, none) => portions <= stock.in_time(batches, now)
     :discard(portions, some(batch)) => @stock.has_good(batch, portions, now)
     :correct(batch, _, _) => 1 <= batch <= batches.size
-    :finish(job, _) | :release(job) => {
-      @jobs.all.get(job - 1)?.progress is some(:cooking(start))
-        and (start.cook == by.id or by.is_manager)
+    :finish(job, _, minutes_ago) => {
+      @start_if_may_end(job, by) is some(start) and 1m * minutes_ago <= now - start.at
     }
+    :release(job) => @start_if_may_end(job, by) is not none
   }
+}
+
+spec fn Pan.start_if_may_end(self, number: Int, by: Person) -> Start? {
+  some(:cooking(start)) = @jobs.all.get(number - 1)?.progress else return none
+  if start.cook == by.id or by.is_manager { start } else { none }
 }
 
 // What each event does to the stock. Only a finished job adds a batch.
@@ -165,15 +174,15 @@ spec fn Pan.has_booked(self, event: Event, by: Person, before: Pan) -> Bool {
         }
     }
     :correct(batch, tally, reason) => after.is_corrected(was, batch, tally, reason, by.id, @now)
-    :finish(number, portions) => {
+    :finish(number, portions, minutes_ago) => {
       before.jobs.all.get(number - 1) is some(job)
         and after.batches.last() is some(batch)
         and after.batches == was.batches + [batch]
         and after.corrections == was.corrections
         and batch.tally.made == (portions else job.portions)
         and batch.tally.remaining == batch.tally.made
-        and batch.ready_at == @now
-        and batch.expires_at == min(@now + 1m * @dish.hold_minutes, @hours.closes_at)
+        and batch.ready_at == @now - 1m * minutes_ago
+        and batch.expires_at == min(batch.ready_at + 1m * @dish.hold_minutes, @hours.closes_at)
     }
   }
 }
@@ -187,7 +196,7 @@ spec fn Pan.has_moved_jobs(self, event: Event, by: Person, before: Pan) -> Bool 
       :start(number) if number == at + 1 => {
         was?.start() is none and job.progress == :cooking(Start { cook: by.id, at: @now })
       }
-      :finish(number, _) if number == at + 1 => {
+      :finish(number, _, _) if number == at + 1 => {
         job.progress is :done(start) and was == Job { ..job, progress: :cooking(start) }
       }
       :release(number) if number == at + 1 => {

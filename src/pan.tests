@@ -14,7 +14,7 @@ pub fn with_parts(pan: Pan, stock: Stock, jobs: JobList) -> Pan { Pan { ..pan, s
 fn full_pan() -> Pan {
   var pan = Pan(curry(), two_hours(), minute(-60))
   pan.at(-10, :start(1))
-  pan.at(0, :finish(1, none))
+  pan.at(0, :finish(1, none, 0))
   pan
 }
 
@@ -40,7 +40,7 @@ test "a pan that won't sell out empties as its last batch expires, and not a min
   var pan = Pan(curry(), two_hours(), minute(0))
   ready_at = minute(each(0, 74)) + 5s  // The second expires in lunch's last minute.
   pan.at(0, :start(1))
-  pan.apply(:finish(1, 500), person("cy"), [], ready_at)
+  pan.apply(:finish(1, 500, 0), person("cy"), [], ready_at)
   expect pan.empties_at() == ready_at + 45m
 }
 
@@ -93,9 +93,9 @@ test "a first batch that's claimed late isn't ordered again for the diners who w
 test "a batch that has expired since the last count leaves the next one to last longer" {
   var pan = Pan(Dish { ..curry(), hold_minutes: 30 }, two_hours(), minute(-60))
   pan.at(-10, :start(1))
-  pan.at(0, :finish(1, 100))
+  pan.at(0, :finish(1, 100, 0))
   pan.at(16, :start(2))
-  pan.at(26, :finish(2, 24))
+  pan.at(26, :finish(2, 24, 0))
 
   // The second batch takes over at minute 30, and is gone 24 minutes later.
   pan.at(39, :tick)
@@ -135,7 +135,7 @@ test "a batch that a shorter holding time has passed was on the counter until th
 test "correcting a mistyped batch also mends the pace" {
   var pan = Pan(curry(), two_hours(), minute(-60))
   pan.at(-10, :start(1))
-  pan.at(0, :finish(1, 240))
+  pan.at(0, :finish(1, 240, 0))
   pan.at(5, :count(19, none))
   expect pan.on_offer() == 24
   tally = json.decode<Tally>(`{"made":24,"served":5,"discarded":0,"remaining":19}`)
@@ -169,7 +169,7 @@ type Mishap =
 fn Pan.events_for(self, mishap: Mishap) -> List<Event> {
   match mishap {
     :move_clock(_) => [:tick]
-    :cook(portions) => [:start(@jobs.all.size), :finish(@jobs.all.size, portions)]
+    :cook(portions) => [:start(@jobs.all.size), :finish(@jobs.all.size, portions, 0)]
     :count(remaining) => [:count(remaining, 0)]
     :discard(portions, batch) => [:discard(portions, batch)]
     :correct(batch, tally) => [:correct(batch, tally, "a typo")]

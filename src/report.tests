@@ -11,7 +11,8 @@ type Lunch {
   pan: Pan,
   earlier: List<Sales>,
   now: Int = -30,
-  counter: List<Portion> = [],  // the good portions, in the order reported
+  counter: List<Portion> = [],        // the good portions, in the order reported
+  claimed_at: Map<Int, Int> = Map(),  // by job
   expired: Int = 0,
   made: Int = 0,
   served: Int = 0,
@@ -23,7 +24,12 @@ fn Lunch.new(dish: Dish, earlier: [Sales] = []) -> Lunch {
   Lunch { pan: Pan(dish, two_hours(), minute(-30)), earlier }
 }
 
-fn Lunch.tell(edit self, event: Event) { @pan.apply(event, person("cy"), @earlier, minute(@now)) }
+// Like the store, this keeps nothing of an event that's refused.
+fn Lunch.tell(edit self, event: Event) {
+  var pan = copy @pan
+  pan.apply(event, person("cy"), @earlier, minute(@now))
+  @pan = pan
+}
 
 fn Lunch.pass_a_minute(edit self) {
   if 0 <= @now < 120 and @counter.is_empty() { @minutes_out += 1 }
@@ -59,13 +65,13 @@ fn Lunch.count(edit self) {
 
 fn Lunch.has_offer(self) -> Bool { @pan.jobs.all.last()?.progress == :open }
 
-fn Lunch.finish(edit self, job: Int, portions: BatchSize) {
-  @tell(:finish(job, portions))
+fn Lunch.finish(edit self, job: Int, portions: BatchSize, minutes_ago: Int = 0) {
+  @tell(:finish(job, portions, minutes_ago))
   @made += portions
-  if @now >= 120 {
+  expiry = min(@now - minutes_ago + @pan.dish.hold_minutes, 120)
+  if expiry <= @now {
     @expired += portions
   } else {
-    expiry = min(@now + @pan.dish.hold_minutes, 120)
     @counter.grow_by(portions, Portion { batch: @pan.stock.batches.size, expiry })
   }
 }
@@ -80,6 +86,7 @@ type Step =
   | miscount
   | start
   | finish(Few)
+  | finish_late(Few, Few)  // the portions, and how many minutes ago they were ready
   | release
 
 fn Lunch.take_step(edit self, step: Step) {
@@ -97,8 +104,18 @@ fn Lunch.take_step(edit self, step: Step) {
       @tell(:count(0, none))
       @count()
     }
-    :start => if @has_offer() { @tell(:start(@pan.jobs.all.size)) }
+    :start => if @has_offer() {
+      @claimed_at[@pan.jobs.all.size] = @now
+      @tell(:start(@pan.jobs.all.size))
+    }
     :finish(portions) => if cooking is some(at) { @finish(at + 1, portions) }
+    :finish_late(portions, minutes_ago) => if cooking is some(at) {
+      if minutes_ago <= @now - @claimed_at[at + 1] {
+        @finish(at + 1, portions, minutes_ago)
+      } else {
+        expect @tell(:finish(at + 1, portions, minutes_ago)) fails :before_claim
+      }
+    }
     :release => if cooking is some(at) { @tell(:release(at + 1)) }
   }
 
@@ -134,7 +151,7 @@ test "minutes are rounded to the nearest, and add up to the time since opening" 
   var pan = Pan(curry(), two_hours(), minute(0))
   ready_after = each(89s, 90s)
   pan.apply(:start(1), person("cy"), [], minute(0))
-  pan.apply(:finish(1, none), person("cy"), [], minute(0) + ready_after)
+  pan.apply(:finish(1, none, 0), person("cy"), [], minute(0) + ready_after)
   report = outcome(pan.as_of(minute(10)))
   expect (report.minutes_out_of_stock, report.minutes_on_counter)
     == if ready_after < 90s { (1, 9) } else { (2, 8) }

@@ -52,7 +52,7 @@ fn pan_after(events: [Event], cook: Str = "cy", dish: Dish = curry()) -> Pan {
 
 // A pan whose first batch had been cooked before these events.
 fn cooked_pan(events: [Event] = []) -> Pan {
-  first: List<Event> = [:start(1), :finish(1, none)]
+  first: List<Event> = [:start(1), :finish(1, none, 0)]
   pan_after(first + events)
 }
 
@@ -108,16 +108,16 @@ test "a batch's figures are only amended by a recorded correction" {
     is none
   expect broken_rule(was, cooked_pan([:discard(1, none), :count(10, none)])) == rule
   expect broken_rule(was, cooked_pan([:discard(2, none), :count(11, none)])) == rule
-  expect broken_rule(cooked_pan(), pan_after([:start(1), :finish(1, 30)])) == rule
+  expect broken_rule(cooked_pan(), pan_after([:start(1), :finish(1, 30, 0)])) == rule
   expect broken_rule(cooked_pan(), pan_after([])) == rule
 
   // A correction of one batch doesn't excuse a change to another.
-  two_batches = pan_after([:start(1), :finish(1, 2), :start(2), :finish(2, 2)])
+  two_batches = pan_after([:start(1), :finish(1, 2, 0), :start(2), :finish(2, 2, 0)])
   expect broken_rule(two_batches, pan_after([
     :start(1),
-    :finish(1, 3),
+    :finish(1, 3, 0),
     :start(2),
-    :finish(2, 2),
+    :finish(2, 2, 0),
     recount(2, 3),
   ])) == rule
 }
@@ -150,7 +150,7 @@ test "each finished job adds one batch, and nothing else adds any" {
 
 test "no batch gets more than its holding time" {
   rule = "no batch gets more than its holding time"
-  longer = pan_after([:start(1), :finish(1, none)], dish: Dish { ..curry(), hold_minutes: 46 })
+  longer = pan_after([:start(1), :finish(1, none, 0)], dish: Dish { ..curry(), hold_minutes: 46 })
   for was in [pan_after([:start(1)]), cooked_pan()] {
     expect broken_rule(was, with_parts(was, longer.stock, longer.jobs)) == rule
   }

@@ -6,7 +6,7 @@ fn Pan.at(edit self, number: Int, event: Event) { @apply(event, person("cy"), []
 test "a pan is shown with its batches, its jobs in each state and its corrections" {
   var pan = Pan(curry(), two_hours(), minute(-10))
   pan.at(-10, :start(1))
-  pan.at(0, :finish(1, 20))
+  pan.at(0, :finish(1, 20, 0))
   pan.at(4, :count(4, none))
   pan.at(4, :count(16, none))  // The last count was a slip, so the job that it caused is withdrawn.
   pan.at(10, :start(3))
