@@ -8,8 +8,6 @@
   of its own, with the figures before and after.
 - **Does the caterer need several sites in one service?** Here a service is one cafeteria, with one
   lunch at a time and one pan for each dish.
-- **When does a holding time begin?** Here it's when the cook reports the job finished, so a late
-  report makes the batch look fresher than it is. It could begin when the job was due instead.
 - **What should happen when a fast clock is put right?** Here a pan waits for the clock to catch up,
   so its food stays available that much longer. If the clock had passed closing, the lunch is over.
 - **Should a job that's long overdue stop counting as cooking?** Here a cook who leaves can hold off
@@ -27,7 +25,8 @@
 
 ## Rules that must always hold
 1. Portions already cooking are counted before another refill is ordered.
-2. A batch past its holding time never counts as available.
+2. A batch past its holding time never counts as available. That time runs from when its cook says
+   it was ready.
 3. For every dish, portions made equal portions served, discarded and remaining.
 4. Every correction is recorded separately, and that record is never changed.
 5. A job goes to one cook, and the service never withdraws or resizes it once it's started.
@@ -38,7 +37,9 @@
 ## Other rules
 
 ### Stock
-- A pan's oldest batch is taken to be served first.
+- A pan's batches are taken to be served in the order that they were reported.
+- A batch can be reported as ready at any whole minute back to its job's claim, and may arrive expired.
+  For the minutes out of stock and the forecast, it's on the counter only from the report.
 - A discard that names no batch comes from the good batches that expire last, the later one first on a
   tie. One that names a batch is refused unless that batch has as many good portions.
 - A batch expires at the end of its holding time, or at closing if that's sooner.

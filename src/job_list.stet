@@ -89,14 +89,16 @@ pub fn JobList.start(edit self, number: Int, cook: Person, now: Moment) {
 }
 
 // Returns the portions that the job was for.
-pub fn JobList.finish(edit self, number: Int, by: Person) -> BatchSize {
+pub fn JobList.finish(edit self, number: Int, by: Person, ready_at: Moment) -> BatchSize {
   claim if succeeds {
     (old @all).get(number - 1)?.progress is some(:cooking(start))
       and @has_moved(old self, number, :done(start))
   }
 
   edit job = @all[@position(number)]
-  job.progress = :done(job.start_to_end(by))
+  start = job.start_to_end(by)
+  if ready_at < start.at { fail Refusal.before_claim }
+  job.progress = :done(start)
   job.portions
 }
 

@@ -21,14 +21,14 @@ test "a started job stays with its cook, whatever demand does" {
   jobs.offer(each(none, some(6)), minute(2))
   expect jobs.all[0] == started_by_cy().all[0]
   expect jobs.start(1, person("di"), minute(3)) fails :job_taken
-  expect jobs.finish(1, person("di")) fails :not_your_job
+  expect jobs.finish(1, person("di"), minute(3)) fails :not_your_job
   expect jobs.release(1, person("di")) fails :not_your_job
 }
 
 test "a job ends once, by its cook or a manager" {
   var jobs = started_by_cy()
   by = each(person("cy"), Person { id: "max", is_manager: true })
-  if each(true, false) { expect jobs.finish(1, by) == 24 } else { jobs.release(1, by) }
-  expect jobs.finish(1, by) fails :not_cooking
-  expect jobs.finish(each(Int.min_value(), 0, 2), by) fails :no_such_job
+  if each(true, false) { expect jobs.finish(1, by, minute(3)) == 24 } else { jobs.release(1, by) }
+  expect jobs.finish(1, by, minute(3)) fails :not_cooking
+  expect jobs.finish(each(Int.min_value(), 0, 2), by, minute(3)) fails :no_such_job
 }

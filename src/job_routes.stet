@@ -5,7 +5,7 @@ import server/verbs { Verbs }
 import ./access { Cook, Employee }
 import ./dish { BatchSize, Station }
 import ./kitchen
-import ./pan { Event }
+import ./pan { Event, MinutesAgo }
 import ./state { database }
 import ./views { JobView }
 
@@ -38,10 +38,13 @@ fn start(cook: Cook, request: Request, id: Str, number: Int) -> Response {
   change_job(cook, request, id, number, :start(number))
 }
 
-data Made is Json { portions: BatchSize? }  // none if it's what the job asked for
+data Made is Json {
+  portions: BatchSize?,  // none if it's what the job asked for
+  ready_minutes_ago: MinutesAgo = 0,
+}
 
 fn finish(cook: Cook, request: Request, id: Str, number: Int, made: Made) -> Response {
-  change_job(cook, request, id, number, :finish(number, made.portions, 0))
+  change_job(cook, request, id, number, :finish(number, made.portions, made.ready_minutes_ago))
 }
 
 fn release(cook: Cook, request: Request, id: Str, number: Int) -> Response {

@@ -4,7 +4,8 @@ import server/scenarios { kill, move_clock, wait }
 import ./dish { Dish }
 import ./samples { curry }
 import ./scenes {
-  add_dish, begin_shift, curry_pan, hire, moment_at, owner, plan_lunch, refusal, with_server,
+  add_dish, begin_shift, curry_pan, hire, moment_at, owner, plan_lunch, refusal, scene_time,
+  with_server,
 }
 
 test "a job appears by itself at its station, and is gone after closing" with scenarios {
@@ -87,8 +88,9 @@ test "a batch that's reported late keeps for its holding time from when it was r
     expect cy.get(shift.pan).text_at("jobs.0.status") == "cooking"
 
     expect cy.post(finish, `{"ready_minutes_ago":20}`).status() == 200
-    expect moment_at(cy.get(shift.pan), "batches.0.ready_at") == shift.opens_at
-    expect moment_at(cy.get(shift.pan), "batches.0.expires_at") == shift.opens_at + 45m
+    ready_at = moment_at(cy.get(shift.pan), "batches.0.ready_at")
+    expect shift.opens_at <= ready_at <= scene_time() - 20m  // Requests take a few milliseconds.
+    expect moment_at(cy.get(shift.pan), "batches.0.expires_at") == ready_at + 45m
     expect cy.get(shift.report).int_at("dishes.0.minutes_out_of_stock") == 20
   })
 }

@@ -109,9 +109,10 @@ pub fn Pan.apply(edit self, event: Event, by: Person, earlier: [Sales], now: Mom
       @plan()  // Time has passed since the job was offered.
       @jobs.start(job, by, @now)
     }
-    :finish(job, portions, _) => {
-      ordered = @jobs.finish(job, by)
-      @stock.add_batch(portions else ordered, @now, @expiry(@now))
+    :finish(job, portions, minutes_ago) => {
+      ready_at = @now - 1m * minutes_ago
+      ordered = @jobs.finish(job, by, ready_at)
+      @stock.add_batch(portions else ordered, ready_at, @expiry(ready_at), @now - ready_at)
     }
     :release(job) => @jobs.release(job, by)
   }
@@ -137,7 +138,7 @@ spec fn Pan.accepts(self, event: Event, by: Person, now: Moment) -> Bool {
     :discard(portions, some(batch)) => @stock.has_good(batch, portions, now)
     :correct(batch, _, _) => 1 <= batch <= batches.size
     :finish(job, _, minutes_ago) => {
-      @start_if_may_end(job, by) is some(start) and 1m * minutes_ago <= now - start.at
+      @start_if_may_end(job, by) is some(start) and start.at <= now - 1m * minutes_ago
     }
     :release(job) => @start_if_may_end(job, by) is not none
   }
@@ -182,6 +183,7 @@ spec fn Pan.has_booked(self, event: Event, by: Person, before: Pan) -> Bool {
         and batch.tally.made == (portions else job.portions)
         and batch.tally.remaining == batch.tally.made
         and batch.ready_at == @now - 1m * minutes_ago
+        and batch.reported_at() == @now
         and batch.expires_at == min(batch.ready_at + 1m * @dish.hold_minutes, @hours.closes_at)
     }
   }
@@ -230,7 +232,7 @@ spec fn Pan.lots(self) -> [Lot] { @batch_lots() + @job_lots() }
 spec fn Pan.batch_lots(self) -> [Lot] {
   @stock.batches.filter(batch => batch.tally.remaining > 0).map(batch => Lot {
     portions: batch.tally.remaining,
-    ready_at: batch.ready_at,
+    ready_at: batch.reported_at(),
     expires_at: batch.expires_at,
   })
 }
@@ -352,7 +354,7 @@ fn Pan.lots_in_pan(self) -> List<Lot> {
 
   @stock.batches.filter(batch => batch.tally.remaining > 0).map(batch => Lot {
     portions: batch.tally.remaining,
-    ready_at: batch.ready_at,
+    ready_at: batch.reported_at(),
     expires_at: batch.expires_at,
   })
 }

@@ -104,6 +104,13 @@ test "a batch that has expired since the last count leaves the next one to last 
   expect pan.on_offer() == 24
 }
 
+test "a batch that's reported late isn't used up by the diners who went without" {
+  var pan = Pan(curry(), two_hours(), minute(-60))
+  pan.at(-10, :start(1))
+  pan.at(20, :finish(1, none, 20))
+  expect pan.empties_at() == minute(44) and pan.on_offer() is none
+}
+
 test "an old offer can't be claimed once it's too late to cook" {
   var pan = full_pan()
   pan.at(10, :tick)

@@ -69,7 +69,8 @@ pub fn keeps_holding_times(was: Pan, pan: Pan, now: Moment) -> Bool {
     if was.stock.batches.get(at) is some(earlier) {
       batch.ready_at == earlier.ready_at and batch.expires_at <= earlier.expires_at
     } else {
-      batch.ready_at == max(was.now, now)
+      batch.ready_at <= batch.reported_at()
+        and batch.reported_at() == max(was.now, now)
         and batch.expires_at <= batch.ready_at + 1m * was.dish.hold_minutes
     }
   }

@@ -10,6 +10,8 @@ pub fn with_server(scene: fn()) {
   scenarios.run(main.main, settings: ["OWNER_NAME=olga", "OWNER_PASSWORD=olga password"], scene)
 }
 
+pub fn scene_time() -> Moment { Moment.from_ms(checkpoint().at) }
+
 pub fn log_in_as(name: Str) -> TestClient {
   login = json.object().put("name", name).put("password", "{name} password").finish()
   as_user(name).with_login(anonymous().post("/login", login))
@@ -36,7 +38,7 @@ pub fn plan_lunch(
   opens_in: Duration,
   length: Duration = 2h,
 ) -> Reply {
-  opens_at = Moment.from_ms(checkpoint().at) + opens_in
+  opens_at = scene_time() + opens_in
   lunch = json.object().put("opens_at", opens_at).put("closes_at", opens_at + length)
   manager.post("/lunches", lunch.put("dishes", dishes).finish())
 }
@@ -78,9 +80,7 @@ pub fn open_shift() -> Shift {
 }
 
 // Moves the clock to this many minutes after opening.
-pub fn Shift.go_to(self, minute: Int) {
-  move_clock(@opens_at + 1m * minute - Moment.from_ms(checkpoint().at))
-}
+pub fn Shift.go_to(self, minute: Int) { move_clock(@opens_at + 1m * minute - scene_time()) }
 
 pub fn Shift.count(self, by: TestClient, remaining: Int) -> Reply {
   by.post("{@pan}/counts", json.object().put("remaining", remaining).finish())

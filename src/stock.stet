@@ -18,7 +18,15 @@ pub type Tally {
 
 pub Tally is Json, store.Row
 
-pub data Batch { ready_at: Moment, expires_at: Moment, tally: Tally }
+pub data Batch {
+  ready_at: Moment,
+  expires_at: Moment,
+  tally: Tally,
+  reported_after: Duration = 0s,  // how long it had been ready when its cook said so
+}
+
+// A batch counts as being on the counter from this time, though it ages from `ready_at`.
+pub fn Batch.reported_at(self) -> Moment { @ready_at + @reported_after }
 
 pub fn Batch.is_fresh(self, now: Moment) -> Bool { now < @expires_at }
 
@@ -37,7 +45,7 @@ pub data Correction {
 pub Correction is Json
 
 pub type Stock {
-  pub readonly batches: List<Batch> = [],  // oldest first
+  pub readonly batches: List<Batch> = [],  // in the order reported
   pub readonly corrections: List<Correction> = [],
 }
   // Nothing, not even a correction, gives a batch more time.
@@ -142,9 +150,15 @@ pub fn Stock.last_expiry(self) -> Moment? {
   @batches.filter(batch => batch.tally.remaining > 0).map(batch => batch.expires_at).max()
 }
 
-pub fn Stock.add_batch(edit self, portions: Portions, ready_at: Moment, expires_at: Moment) {
+pub fn Stock.add_batch(
+  edit self,
+  portions: Portions,
+  ready_at: Moment,
+  expires_at: Moment,
+  reported_after: Duration = 0s,
+) {
   tally = Tally { made: portions, served: 0, discarded: 0, remaining: portions }
-  @batches.push(Batch { ready_at, expires_at, tally })
+  @batches.push(Batch { ready_at, expires_at, tally, reported_after })
 }
 
 // Cuts each batch's time to `hold_time`. One that's already older expires now and not in the past,
@@ -167,7 +181,8 @@ pub spec fn Stock.is_limited(self, was: Stock, hold_time: Duration, now: Moment)
     }
 }
 
-// A server sees `remaining` good portions in the pan. The others were served, oldest first.
+// A server sees `remaining` good portions in the pan. The others were served, in the batches'
+// order.
 pub fn Stock.count(edit self, remaining: Portions, by: Str, now: Moment) {
   claim fails == (remaining > most_in_time(old @batches, now))
   claim if succeeds { in_time(@batches, now) == remaining }
