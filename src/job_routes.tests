@@ -4,8 +4,8 @@ import server/scenarios { kill, move_clock, wait }
 import ./dish { Dish }
 import ./samples { curry }
 import ./scenes {
-  add_dish, begin_shift, curry_pan, hire, moment_at, owner, plan_lunch, refusal, scene_time,
-  with_server,
+  add_dish, begin_shift, curry_pan, hire, moment_at, open_shift, owner, plan_lunch, refusal,
+  scene_time, with_server,
 }
 
 test "a job appears by itself at its station, and is gone after closing" with scenarios {
@@ -102,5 +102,65 @@ test "a batch that's reported after its holding time arrives expired" with scena
     made = `{"portions":24,"ready_minutes_ago":20}`
     expect shift.cy.post("{shift.pan}/jobs/1/finish", made).status() == 200
     expect shift.portions() == (0, 24)
+  })
+}
+
+test "any cook can end a job from five minutes after it's due" with scenarios {
+  with_server(() => {
+    (di, sam) = (hire("di", :cook), hire("sam", :server))
+    shift = open_shift()
+    job = "{shift.pan}/jobs/2"
+    shift.go_to(10)
+    wait(1s)  // Job 1 was finished a moment after opening, so the next is wanted a moment late.
+    cy_id = shift.cy.post("{job}/claim", "").text_at("cook")
+    shift.go_to(24)
+    expect refusal(di.post("{job}/release", "")) == "403 not_your_job"
+    not_yet = di.get(shift.pan)
+
+    shift.go_to(25)
+    wait(2s)
+    emptied = shift.count(sam, 0)
+    expect emptied.int_at("cooking") == 24 and emptied.int_at("jobs.size") == 2
+    step = each("release", "finish")
+    expect sam.post("{job}/{step}", `{}`).status() == 403
+    expect di.post("{job}/{step}", `{}`).status() == 200
+
+    ended = di.get(shift.pan)
+    expect [not_yet, emptied, ended].map(pan => pan.json_at("jobs.1.overdue")).join(" ")
+      == "false true false"
+    expect ended.text_at("jobs.1.cook") == cy_id and ended.int_at("cooking") == 0
+    if step == "release" {
+      expect ended.text_at("jobs.2.status") == "open"
+    } else {
+      expect ended.int_at("available") == 24
+    }
+  })
+}
+
+test "a station's list shows a job that becomes overdue after the pan's last change"
+    with scenarios {
+  with_server(() => {
+    shift = open_shift()
+    shift.go_to(106)
+    expect shift.cy.post("{shift.pan}/jobs/2/claim", "").status() == 200
+    shift.go_to(120)
+    wait(5s)  // Lunch has closed, so this is the timer's last visit.
+    expect shift.cy.get("/stations/stove/jobs").json_at("jobs.0.overdue") == "false"
+    shift.go_to(122)
+    expect shift.cy.get("/stations/stove/jobs").json_at("jobs.0.overdue") == "true"
+  })
+}
+
+test "when cooks end an overdue job together, its batch is booked once" with scenarios {
+  with_server(() => {
+    cooks = [hire("di", :cook), hire("ed", :cook), hire("flo", :cook)]
+    shift = begin_shift()
+    shift.go_to(6)
+    statuses = simulate(
+      only: [],
+      () => tasks.map_index(3, i => cooks[i].post("{shift.pan}/jobs/1/finish", `{}`).status()),
+    )
+    expect statuses.sorted() == [200, 409, 409]
+    expect shift.portions() == (24, 0)
   })
 }
