@@ -20,5 +20,9 @@ pub type Cook = verbs.HasRole<Text, 1>
 pub type Manager = http.Staff<Text>
 
 pub fn person_for(tx: Tx) -> Person {
-  Person { id: tx.user_id, is_manager: tx.role >= Role.manager.rank }
+  Person {
+    id: tx.user_id,
+    is_cook: tx.role >= Role.cook.rank,
+    is_manager: tx.role >= Role.manager.rank,
+  }
 }

@@ -18,8 +18,8 @@ pub fn Job.start(self) -> Start? {
 
 pub fn Job.is_pending(self) -> Bool { @progress is :open | :cooking(_) }
 
-// Who is acting.
-pub data Person { id: Text, is_manager: Bool }
+// Who is acting. A manager counts as a cook too.
+pub data Person { id: Text, is_cook: Bool, is_manager: Bool }
 
 pub type JobList { pub readonly all: List<Job> = [] }
   // Only the latest job can be open, so a pan never has two on offer.

@@ -27,7 +27,7 @@ test "a started job stays with its cook, whatever demand does" {
 
 test "a job ends once, by its cook or a manager" {
   var jobs = started_by_cy()
-  by = each(person("cy"), Person { id: "max", is_manager: true })
+  by = each(person("cy"), Person { ..person("max"), is_manager: true })
   if each(true, false) { expect jobs.finish(1, by, minute(3)) == 24 } else { jobs.release(1, by) }
   expect jobs.finish(1, by, minute(3)) fails :not_cooking
   expect jobs.finish(each(Int.min_value(), 0, 2), by, minute(3)) fails :no_such_job

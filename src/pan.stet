@@ -138,15 +138,17 @@ spec fn Pan.accepts(self, event: Event, by: Person, now: Moment) -> Bool {
     :discard(portions, some(batch)) => @stock.has_good(batch, portions, now)
     :correct(batch, _, _) => 1 <= batch <= batches.size
     :finish(job, _, minutes_ago) => {
-      @start_if_may_end(job, by) is some(start) and start.at <= now - 1m * minutes_ago
+      @start_if_may_end(job, by, now) is some(start) and start.at <= now - 1m * minutes_ago
     }
-    :release(job) => @start_if_may_end(job, by) is not none
+    :release(job) => @start_if_may_end(job, by, now) is not none
   }
 }
 
-spec fn Pan.start_if_may_end(self, number: Int, by: Person) -> Start? {
+// No cook can hold a pan up for more than five minutes past their job's cooking time.
+spec fn Pan.start_if_may_end(self, number: Int, by: Person, now: Moment) -> Start? {
   some(:cooking(start)) = @jobs.all.get(number - 1)?.progress else return none
-  if start.cook == by.id or by.is_manager { start } else { none }
+  is_overdue = now >= start.at + 1m * @dish.cook_minutes + 5m
+  if start.cook == by.id or by.is_manager or (by.is_cook and is_overdue) { start } else { none }
 }
 
 // What each event does to the stock. Only a finished job adds a batch.
