@@ -10,8 +10,6 @@
   lunch at a time and one pan for each dish.
 - **What should happen when a fast clock is put right?** Here a pan waits for the clock to catch up,
   so its food stays available that much longer. If the clock had passed closing, the lunch is over.
-- **Should a job that's long overdue stop counting as cooking?** Here a cook who leaves can hold off
-  all of a pan's refills, and stays on the station's list on later days, until a manager releases it.
 - **Is a correction as of now, or as of the last count?** Here it's the last count. One that gives
   what's in the pan now can bring on a needless job, until someone counts the pan.
 - **Should undoing a mistaken count of 0 give back its minutes?** Here they stay out of stock, and
@@ -29,7 +27,8 @@
    it was ready.
 3. For every dish, portions made equal portions served, discarded and remaining.
 4. Every correction is recorded separately, and that record is never changed.
-5. A job goes to one cook, and the service never withdraws or resizes it once it's started.
+5. A job goes to one cook, and the service never withdraws or resizes it once it's started. Until
+   it's overdue, only its cook or a manager can end it.
 6. No refill is ordered that couldn't be ready before closing.
 7. Only staff see anything, and only managers change dishes, lunches and accounts.
 8. A discard that names a batch changes no other.
@@ -71,6 +70,8 @@
 - The batch is the largest size that should sell before it expires, or else the smallest. If it would
   be ready in the last quarter of lunch, none is ordered unless half of the smallest should sell.
 - Claiming a job starts it. It counts as cooking, however late, until it's finished or released.
+- A job is due its dish's cooking time after the claim, and is `overdue` from five minutes after that
+  while it's cooking. Any cook may then finish or release it, and it keeps its original cook.
 
 ### Dishes, lunches and staff
 - Revising a dish affects each lunch that hasn't closed. A shorter holding time also cuts the batches

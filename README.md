@@ -56,8 +56,8 @@ The roles are `server`, `cook`, `manager` and `owner`, and each may do all that 
 | `POST /pans/:id/corrections` | manager | `batch`, `reason`, and the true `tally`: `made`, `served`, `discarded`, `remaining`, as of the last count |
 | `GET /stations/:station/jobs` | server | The open and cooking jobs, oldest first |
 | `POST /pans/:id/jobs/:number/claim` | cook | Starts the job. The reply has the size to cook |
-| `POST /pans/:id/jobs/:number/finish` | its cook, or a manager | `{}`, or the `portions` really made, and `ready_minutes_ago` if the report is late |
-| `POST /pans/:id/jobs/:number/release` | its cook, or a manager | Gives the job up, with nothing made |
+| `POST /pans/:id/jobs/:number/finish` | its cook, a manager, or any cook once it's `overdue` | `{}`, or the `portions` really made, and `ready_minutes_ago` if the report is late |
+| `POST /pans/:id/jobs/:number/release` | the same | Gives the job up, with nothing made |
 | `GET /healthz` | anyone | |
 
 Lists of staff, dishes and lunches have `items` and `next`. Pass `next` as `?from=` for the next page.

@@ -18,6 +18,12 @@ pub fn Job.start(self) -> Start? {
 
 pub fn Job.is_pending(self) -> Bool { @progress is :open | :cooking(_) }
 
+const grace = 5m  // how late a cook may be before the others can step in
+
+pub fn Job.is_overdue(self, cook_time: Duration, now: Moment) -> Bool {
+  @progress is :cooking(start) and now >= start.at + cook_time + grace
+}
+
 // Who is acting. A manager counts as a cook too.
 pub data Person { id: Text, is_cook: Bool, is_manager: Bool }
 
@@ -89,28 +95,35 @@ pub fn JobList.start(edit self, number: Int, cook: Person, now: Moment) {
 }
 
 // Returns the portions that the job was for.
-pub fn JobList.finish(edit self, number: Int, by: Person, ready_at: Moment) -> BatchSize {
+pub fn JobList.finish(
+  edit self,
+  number: Int,
+  by: Person,
+  ready_at: Moment,
+  cook_time: Duration,
+  now: Moment,
+) -> BatchSize {
   claim if succeeds {
     (old @all).get(number - 1)?.progress is some(:cooking(start))
       and @has_moved(old self, number, :done(start))
   }
 
   edit job = @all[@position(number)]
-  start = job.start_to_end(by)
+  start = job.start_to_end(by, cook_time, now)
   if ready_at < start.at { fail Refusal.before_claim }
   job.progress = :done(start)
   job.portions
 }
 
 // Gives a job up with nothing made.
-pub fn JobList.release(edit self, number: Int, by: Person) {
+pub fn JobList.release(edit self, number: Int, by: Person, cook_time: Duration, now: Moment) {
   claim if succeeds {
     (old @all).get(number - 1)?.progress is some(:cooking(start))
       and @has_moved(old self, number, :released(start))
   }
 
   edit job = @all[@position(number)]
-  job.progress = :released(job.start_to_end(by))
+  job.progress = :released(job.start_to_end(by, cook_time, now))
 }
 
 fn JobList.position(self, number: Int) -> Size {
@@ -119,8 +132,9 @@ fn JobList.position(self, number: Int) -> Size {
 }
 
 // Returns the job's start, if this person may end the job now.
-fn Job.start_to_end(self, by: Person) -> Start {
+fn Job.start_to_end(self, by: Person, cook_time: Duration, now: Moment) -> Start {
   :cooking(start) = @progress else fail Refusal.not_cooking
-  if start.cook != by.id and not by.is_manager { fail Refusal.not_your_job }
+  may_step_in = by.is_manager or (by.is_cook and @is_overdue(cook_time, now))
+  if start.cook != by.id and not may_step_in { fail Refusal.not_your_job }
   start
 }

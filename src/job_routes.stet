@@ -20,10 +20,11 @@ data Board is Json { jobs: List<JobView> }
 
 // The station's open and cooking jobs, oldest first.
 fn show_board(_: Employee, request: Request, station: Station) -> Board {
+  now = Clock.now()
   database.read(request, state => {
     var jobs = List<JobView>()
     for row in state.pans.all_with_key(it => it.busy_station, station) {
-      pan = row.value().pan
+      pan = row.value().pan.as_of(now)
       for at, job in pan.jobs.all {
         if job.is_pending() { jobs.push(views.job_view(row.key(), pan, at + 1)) }
       }
@@ -53,6 +54,7 @@ fn release(cook: Cook, request: Request, id: Str, number: Int) -> Response {
 
 fn change_job(cook: Cook, request: Request, id: Str, number: Int, event: Event) -> Response {
   database.write(request, cook.caller, (state, tx) => {
-    http.json_of(200, views.job_view(id, kitchen.apply(edit state, tx, id, event), number))
+    pan = kitchen.apply(edit state, tx, id, event)
+    http.json_of(200, views.job_view(id, pan.as_of(Clock.now()), number))
   })
 }

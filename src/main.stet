@@ -25,6 +25,7 @@ import ./views
 // A saved pan's time may be a minute old, or more after an outage. No route shows or reports one
 // without first bringing it up to a time that the clock gave during that request.
 claim before views.pan_summary(_, pan) inside http.run_route { is_up_to_date(pan) }
+claim before views.job_view(_, pan, _) inside http.run_route { is_up_to_date(pan) }
 claim before report.outcome(pan) inside http.run_route { is_up_to_date(pan) }
 
 spec fn is_up_to_date(pan: Pan) -> Bool {

@@ -111,10 +111,10 @@ pub fn Pan.apply(edit self, event: Event, by: Person, earlier: [Sales], now: Mom
     }
     :finish(job, portions, minutes_ago) => {
       ready_at = @now - 1m * minutes_ago
-      ordered = @jobs.finish(job, by, ready_at)
+      ordered = @jobs.finish(job, by, ready_at, @dish.cook_time(), @now)
       @stock.add_batch(portions else ordered, ready_at, @expiry(ready_at), @now - ready_at)
     }
-    :release(job) => @jobs.release(job, by)
+    :release(job) => @jobs.release(job, by, @dish.cook_time(), @now)
   }
 
   @usual_paces = forecast.usual_paces(@dish.expected_portions, @hours, earlier)
@@ -366,7 +366,7 @@ fn Pan.lots_cooking(self) -> List<Lot> {
   claim refill.good_until(result, @horizon()) == @lasting_on_stove()
 
   @jobs.all.filter_map(job => {
-    ready_at = max(try @due_at(job), @now)  // An overdue batch may be ready at any moment.
+    ready_at = max(try @due_at(job), @now)  // A late batch may be ready at any moment.
     Lot { portions: job.portions, ready_at, expires_at: @expiry(ready_at) }
   })
 }

@@ -1,5 +1,6 @@
 // How a saved pan may differ from what it was. `State.rules` applies these to every change, so they
 // also hold against code that puts in a whole new stock, job list or pan.
+import ./dish { Dish }
 import ./job_list { Job, Person }
 import ./pan { Pan }
 import ./stock { Stock, Tally }
@@ -43,17 +44,18 @@ fn follows(later: Tally, earlier: Tally) -> Bool {
     and later.discarded >= earlier.discarded
 }
 
-pub fn keeps_started_jobs(was: [Job], jobs: [Job], by: Person) -> Bool {
-  every at, job in was {
+pub fn keeps_started_jobs(was: Pan, pan: Pan, by: Person) -> Bool {
+  every at, job in was.jobs.all {
     job.progress is :open | :withdrawn
-      or (jobs.get(at) is some(later) and may_become(job, later, by))
+      or (pan.jobs.all.get(at) is some(later) and may_become(job, later, by, was.dish, pan.now))
   }
 }
 
-fn may_become(job: Job, later: Job, by: Person) -> Bool {
+fn may_become(job: Job, later: Job, by: Person, dish: Dish, now: Moment) -> Bool {
   if later == job { return true }
   :cooking(start) = job.progress else return false
-  (by.id == start.cook or by.is_manager)
+  is_overdue = now >= start.at + 1m * dish.cook_minutes + 5m
+  (by.id == start.cook or by.is_manager or (by.is_cook and is_overdue))
     and (later == Job { ..job, progress: :done(start) }
       or later == Job { ..job, progress: :released(start) })
 }

@@ -12,5 +12,5 @@ pub table Refusal     | status: u16 | message: error.Sentence {
   job_taken           | 409         | "That job has already been claimed."
   not_cooking         | 409         | "That job isn't being cooked."
   before_claim        | 409         | "The food can't have been ready before the job was claimed."
-  not_your_job        | 403         | "Only the job's cook or a manager can end it."
+  not_your_job        | 403         | "Until it's overdue, only its cook or a manager can end a job."
 }

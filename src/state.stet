@@ -115,12 +115,8 @@ pub State is saved_state.Stored {
     proved require kept_figures
 
     kept_jobs = tx.keeps_rule(
-      "a started job is only ended, once, by its cook or a manager",
-      all_pan_edits(
-        before,
-        after,
-        (was, pan) => pan_rules.keeps_started_jobs(was.jobs.all, pan.jobs.all, by),
-      ),
+      "a started job ends once, and only by its cook or a manager until it's overdue",
+      all_pan_edits(before, after, (was, pan) => pan_rules.keeps_started_jobs(was, pan, by)),
     )
     proved require kept_jobs
 

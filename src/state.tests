@@ -122,16 +122,19 @@ test "a batch's figures are only amended by a recorded correction" {
   ])) == rule
 }
 
-test "a started job is only ended, once, by its cook or a manager" {
-  rule = "a started job is only ended, once, by its cook or a manager"
+test "a started job ends once, and only by its cook or a manager until it's overdue" {
+  rule = "a started job ends once, and only by its cook or a manager until it's overdue"
   (cooking, released) = (pan_after([:start(1)]), pan_after([:start(1), :release(1)]))
   for ended in [cooked_pan(), released] {
     expect broken_rule(cooking, ended) is none
     expect broken_rule(cooking, ended, "max", :manager) is none
     expect broken_rule(cooking, ended, "di") == rule
     expect broken_rule(cooking, ended, "", :server) == rule  // as the timer
+    expect broken_rule(cooking, ended.as_of(minute(14)), "di", at: 14) == rule
+    expect broken_rule(cooking, ended.as_of(minute(15)), "sam", :server, at: 15) == rule
   }
 
+  expect broken_rule(cooking, released.as_of(minute(15)), "di", at: 15) is none
   resized = pan_after([:start(1)], dish: Dish { ..curry(), batch_sizes: [20] })
   for pan in [pan_after([]), pan_after([:tick]), pan_after([:start(1)], "di"), resized] {
     expect broken_rule(cooking, pan, "max", :manager) == rule

@@ -40,6 +40,7 @@ pub data JobView {
   ordered_at: Moment,
   cook: Text?,
   due_at: Moment?,
+  overdue: Bool,
 }
 
 pub JobView is Json { writes_null = true }
@@ -63,6 +64,7 @@ pub fn job_view(pan_id: Str, pan: Pan, number: Int) -> JobView {
     ordered_at: job.ordered_at,
     cook: job.start()?.cook,
     due_at: pan.due_at(job),
+    overdue: job.is_overdue(pan.dish.cook_time(), pan.now),
   }
 }
 

@@ -24,7 +24,8 @@ test "a pan is shown with its batches, its jobs in each state and its correction
     == "done withdrawn released cooking"
   expect view.at("jobs").item(3).json()
     == `{"pan":"p1","number":4,"dish":"Curry","portions":24,"status":"cooking",`
-      + `"ordered_at":"1970-01-01T12:11:00.000Z","cook":"cy","due_at":"1970-01-01T12:22:00.000Z"}`
+      + `"ordered_at":"1970-01-01T12:11:00.000Z","cook":"cy","due_at":"1970-01-01T12:22:00.000Z",`
+      + `"overdue":false}`
   expect view.at("corrections").json()
     == `[{"at":"1970-01-01T12:04:00.000Z","by":"cy","reason":"a later count was higher","batch":1,`
       + `"before":{"made":20,"served":16,"discarded":0,"remaining":4},`
