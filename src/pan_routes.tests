@@ -159,3 +159,43 @@ test "a discard that names a batch comes from that alone" with scenarios {
     expect shift.portions() == (24, 0)
   })
 }
+
+// Three portions were counted at minute 15, and Cy's job for 24 more is due at minute 25.
+fn refill_on_the_way() -> Shift {
+  shift = open_shift()
+  shift.go_to(15)
+  expect shift.count(shift.cy, 3).status() == 200
+  expect shift.cy.post("{shift.pan}/jobs/2/claim", "").int_at("portions") == 24
+  shift
+}
+
+test "a tray that's counted before its cook reports it isn't booked twice" with scenarios {
+  with_server(() => {
+    sam = hire("sam", :server)
+    shift = refill_on_the_way()
+    shift.go_to(26)
+    batches = sam.get(shift.pan).json_at("batches")
+    for remaining in [23, 27] {
+      expect refusal(shift.count(sam, remaining)) == "409 finish_first"
+    }
+
+    expect sam.get(shift.pan).json_at("batches") == batches
+
+    shift.go_to(27)
+    expect shift.cy.post("{shift.pan}/jobs/2/finish", `{}`).status() == 200
+    expect shift.count(sam, 23).int_at("available") == 23
+    report = sam.get(shift.report)
+    expect report.int_at("dishes.0.served") == 25 and report.int_at("dishes.0.corrections") == 0
+  })
+}
+
+test "a count can be higher until a job is due, and no higher after that" with scenarios {
+  with_server(() => {
+    shift = refill_on_the_way()
+    shift.go_to(24)
+    expect shift.count(shift.cy, 5).int_at("available") == 5
+    shift.go_to(26)
+    expect shift.count(shift.cy, 5).int_at("available") == 5
+    expect refusal(shift.count(shift.cy, 6)) == "409 finish_first"
+  })
+}
