@@ -77,6 +77,13 @@ pub fn Pan.apply(edit self, event: Event, by: Person, earlier: [Sales], now: Mom
   claim if succeeds and @has_open_job() { @is_short(@demand()) }
   claim if succeeds and @has_open_job() { refill.falls_short(@lots(), @demand(), @horizon()) }
 
+  // A tray isn't booked twice: while one may be out unreported, only a cook or a manager adds food.
+  claim if succeeds
+      and (old self).may_have_unreported_tray(@now)
+      and event is not :finish(_, _, _) | :correct(_, _, _) {
+    stock.in_time(@stock.batches, @now) <= stock.in_time((old @stock).batches, @now)
+  }
+
   // No job is offered or started too late to be served.
   claim if succeeds and @has_open_job() { @now + 1m * @dish.cook_minutes < @hours.closes_at }
   claim if succeeds and event is :start(_) { @now + 1m * @dish.cook_minutes < @hours.closes_at }
@@ -128,6 +135,7 @@ spec fn Pan.accepts(self, event: Event, by: Person, now: Moment) -> Bool {
     :tick | :revise(_) | :start(_) => true
     :count(remaining, expired) => {
       remaining <= stock.most_in_time(batches, now)
+        and (remaining <= stock.in_time(batches, now) or not @may_have_unreported_tray(now))
         and if expired is some(pulled) {
           pulled <= stock.most_past_time(batches, @counted_at, now)
         } else {
@@ -141,6 +149,12 @@ spec fn Pan.accepts(self, event: Event, by: Person, now: Moment) -> Bool {
       @start_if_may_end(job, by, now) is some(start) and start.at <= now - 1m * minutes_ago
     }
     :release(job) => @start_if_may_end(job, by, now) is not none
+  }
+}
+
+spec fn Pan.may_have_unreported_tray(self, now: Moment) -> Bool {
+  any job in @jobs.all {
+    job.progress is :cooking(start) and now >= start.at + 1m * @dish.cook_minutes
   }
 }
 
