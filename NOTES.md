@@ -47,6 +47,8 @@
 - A count that's higher than the last takes the surplus back from the good batches' portions served,
   and is recorded as a correction. It's refused if they never had that many. Pulling more than the
   records have does the same with the batches that have expired since the last count.
+- While a job that's cooking is due or past due, a count of more good portions than the records have is
+  refused with `finish_first`. A count that's wrong about expired portions is told that first.
 - A dish is out of stock while the lunch is open and the records show no good portions. That begins
   when the pan is reported empty or its last batch expires, and never by a prediction.
 - The report rounds minutes to the nearest, and its two figures add up to the time that lunch was open.

@@ -327,6 +327,9 @@ fn Pan.count(edit self, remaining: Portions, expired: Portions?, by: Person) {
 
   served_before = @stock.totals().served
   @stock.pull_expired(expired else 0, @counted_at, by.id, @now)
+
+  // The surplus may be a tray that its cook has yet to report, and it would then be booked twice.
+  if remaining > @stock.available(@now) and @has_job_due() { fail Refusal.finish_first }
   @stock.count(remaining, by.id, @now)
   @sales.add_count(@stock.totals().served - served_before)
   @counted_at = @now
@@ -388,6 +391,10 @@ fn Pan.lots_cooking(self) -> List<Lot> {
 // When a job should be ready, if it's cooking.
 pub fn Pan.due_at(self, job: Job) -> Moment? {
   if job.progress is :cooking(start) { start.at + @dish.cook_time() } else { none }
+}
+
+fn Pan.has_job_due(self) -> Bool {
+  @jobs.all.any(job => @due_at(job) is some(due_at) and due_at <= @now)
 }
 
 pub fn Pan.has_started(self) -> Bool {

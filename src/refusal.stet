@@ -6,6 +6,7 @@ pub table Refusal     | status: u16 | message: error.Sentence {
   more_than_expired   | 409         | "Fewer than that have expired. Report any others as a discard."
   more_than_made      | 409         | "The good batches never had that many. Is a job unfinished?"
   expired_not_counted | 409         | "Pull the expired portions, and send their number as `expired`."
+  finish_first        | 409         | "A job is due. Have it finished or released, then count again."
   no_such_batch       | 404         | "The pan has no batch with that number."
   no_such_job         | 404         | "The pan has no job with that number."
   job_withdrawn       | 409         | "That refill is no longer needed."

@@ -101,8 +101,12 @@ fn Lunch.take_step(edit self, step: Step) {
     :spill_oldest(most) => @spill(most, @counter.first()?.batch)
     :miscount => {
       @count()
-      @tell(:count(0, none))
-      @count()
+      if cooking is some(at) and @now >= @claimed_at[at + 1] + @pan.dish.cook_minutes {
+        expect @tell(:count(@counter.size + 1, none)) fails :finish_first
+      } else {
+        @tell(:count(0, none))
+        @count()
+      }
     }
     :start => if @has_offer() {
       @claimed_at[@pan.jobs.all.size] = @now
