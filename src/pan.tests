@@ -161,6 +161,13 @@ test "a correction sets the pace even if no portions had been served" {
   expect forecast.usual_paces(0, two_hours(), [pan.sales])[..4] == [1.0, 1.0, 1.0, 1.0]
 }
 
+test "undoing a mistaken 0 sets the pace by all of the time since the last good count" {
+  var pan = full_pan()
+  pan.at(5, :count(0, none))
+  pan.at(10, :count(14, none))
+  expect pan.empties_at() == minute(24)
+}
+
 type Number = Int where 1 <= it <= 4
 type Seconds = Int where -600 <= it <= 1_800
 

@@ -199,3 +199,23 @@ test "a count can be higher until a job is due, and no higher after that" with s
     expect refusal(shift.count(shift.cy, 6)) == "409 finish_first"
   })
 }
+
+test "undoing a mistaken 0 gives back its minutes out of stock" with scenarios {
+  with_server(() => {
+    shift = open_shift()
+    shift.go_to(5)
+    expect shift.count(shift.cy, 0).status() == 200
+    shift.go_to(10)
+    tally = `{"made":24,"served":10,"discarded":0,"remaining":14}`
+    undone = if each(true, false) {
+      shift.count(shift.cy, 14)
+    } else {
+      owner().post("{shift.pan}/corrections", `{"batch":1,"reason":"slip","tally":` + tally + "}")
+    }
+
+    expect undone.status() == 200
+    expect shift.cy.get(shift.report).json_at("dishes.0")
+      == `{"dish":"Curry","minutes_out_of_stock":0,"minutes_on_counter":10,"wasted":0,`
+        + `"made":24,"served":10,"discarded":0,"remaining":14,"corrections":1}`
+  })
+}
