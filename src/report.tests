@@ -1,9 +1,11 @@
 // These play whole lunches against a plain model of the real counter, which holds each portion's
 // batch and expiry, and compare the service's report with what happened there.
+import json
 import ./dish { BatchSize, Dish }
 import ./pan { Event }
 import ./sales { Sales }
 import ./samples { curry, minute, person, two_hours }
+import ./stock { Tally }
 
 data Portion { batch: Int, expiry: Int }
 
@@ -201,4 +203,67 @@ test "after a few days the counter stays full through the rush, with little wast
   expect outcome(days[4].pan).wasted < 6
   sizes = days[4].pan.stock.batches.map(batch => batch.tally.made)
   expect sizes.first() == 24 and sizes.last() == 6 and sizes.reversed().is_sorted()
+}
+
+// Unlike those above, these reports may be wrong, and stay so for a while.
+type Report =
+  | wait(Few)
+  | cook(Few)
+  | count_none
+  | count(Few)
+  | discard_all
+  | correct_last_batch(remaining: Few)
+  | correct_first_batch(remaining: Few)
+
+fn Lunch.events_for(self, report: Report) -> List<Event> {
+  (job, stock) = (@pan.jobs.all.size, @pan.stock)
+  match report {
+    :wait(_) => [:tick]
+    :cook(portions) => [:start(job), :finish(job, portions, 0)]
+    :count_none => [:count(0, 0)]
+    :count(remaining) => [:count(remaining, 0)]
+    :discard_all => [:discard(stock.available(@pan.now), none)]
+    :correct_last_batch(remaining) => [leave(stock.batches.size, remaining - 1)]
+    :correct_first_batch(remaining) => [leave(1, remaining - 1)]
+  }
+}
+
+fn leave(batch: Int, remaining: Int) -> Event {
+  tally = json.object().put("made", 30).put("served", 30 - remaining).put("discarded", 0)
+  :correct(batch, json.decode<Tally>(tally.put("remaining", remaining).finish()), "a slip")
+}
+
+test "a spell out of stock stays unless it ends with food that was there all along" (
+  reports: List<Report>,
+) {
+  var lunch = Lunch(curry()), had_food = List<Bool>(), spell_began = 0, last_count = 0
+  lunch.now = 0
+  lunch.tell(:tick)
+  while lunch.now < 120 {
+    for report in reports + [:wait(3)] {
+      if report is :wait(minutes) {
+        for _ in 0..minutes {
+          had_food.push(lunch.pan.stock.available(minute(lunch.now)) > 0)
+          lunch.now += 1
+          if had_food.last() == true { spell_began = lunch.now }
+        }
+      }
+
+      for event in lunch.events_for(report) {
+        lunch.tell(event) catch _ { break }
+        if event is :count(_, _) { last_count = lunch.now }
+        if lunch.pan.stock.available(lunch.pan.now) == 0 { continue }
+        if event is not :finish(_, _, _) {
+          for at in spell_began..lunch.now { had_food[at] = true }
+        }
+
+        spell_began = lunch.now
+      }
+
+      expect outcome(lunch.pan).minutes_on_counter == had_food.count(had => had)
+      for slot, minutes in had_food[..last_count].chunks(5).list() {
+        expect (lunch.pan.sales.sample(slot)?.minutes else 0.0) == F64(minutes.count(had => had))
+      }
+    }
+  }
 }
