@@ -12,8 +12,6 @@
   so its food stays available that much longer. If the clock had passed closing, the lunch is over.
 - **Is a correction as of now, or as of the last count?** Here it's the last count. One that gives
   what's in the pan now can bring on a needless job, until someone counts the pan.
-- **Should undoing a mistaken count of 0 give back its minutes?** Here they stay out of stock, and
-  the pace comes out too high.
 - **May a cook make a batch that no job asked for, or a manager take a dish off a lunch?** Here neither
   can be recorded.
 - **Should a signed-in person's requests be limited?** Here they aren't, and each reply to a request
@@ -51,6 +49,9 @@
   refused with `finish_first`. A count that's wrong about expired portions is told that first.
 - A dish is out of stock while the lunch is open and the records show no good portions. That begins
   when the pan is reported empty or its last batch expires, and never by a prediction.
+- When a count or a correction gives good portions back to a pan that has none, its present spell out
+  of stock becomes time on the counter, for the report and the pace. Earlier spells stay. If the spell
+  began under a release without this rule, up to five minutes of it may stay too.
 - The report rounds minutes to the nearest, and its two figures add up to the time that lunch was open.
 - If the clock is set back, a pan stays at the time of its last change until the clock catches up.
 
@@ -61,6 +62,7 @@
 - Between counts, food is assumed to go as forecast, so refills are ordered even if nobody counts.
 - `empties_at` leaves out what's cooking. It's the present time if the pan is or should be empty, and
   null if the pan will last until closing or the lunch is over.
+- A higher count takes its surplus off the latest sales, and puts none in the time since the last count.
 - A correction to the portions served scales that day's pace to match. If none had been served, they're
   spread evenly over the time that the pan had food.
 

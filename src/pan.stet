@@ -293,12 +293,12 @@ spec fn Pan.lasting_of(self, job: Job) -> Int {
 fn Pan.advance(edit self, now: Moment) {
   claim @now == max(old @now, now)
 
-  if now <= @now { return }
-  if @stock.last_expiry() is some(last_expiry) {
-    @sales.add_stocked_time(@hours.elapsed(@now), @hours.elapsed(min(last_expiry, now)))
+  until = max(@now, now)
+  if @stock.last_expiry() is some(last_expiry) and last_expiry > @now {
+    @sales.add_stocked_time(@hours.elapsed(@now), @hours.elapsed(min(last_expiry, until)))
   }
 
-  @now = now
+  @now = until
 }
 
 // The pan as it stands at `now`, for a read.
@@ -331,6 +331,7 @@ fn Pan.count(edit self, remaining: Portions, expired: Portions?, by: Person) {
   // The surplus may be a tray that its cook has yet to report, and it would then be booked twice.
   if remaining > @stock.available(@now) and @has_job_due() { fail Refusal.finish_first }
   @stock.count(remaining, by.id, @now)
+  @undo_mistaken_spell()
   @sales.add_count(@stock.totals().served - served_before)
   @counted_at = @now
 }
@@ -338,7 +339,15 @@ fn Pan.count(edit self, remaining: Portions, expired: Portions?, by: Person) {
 fn Pan.correct(edit self, batch: Int, tally: Tally, reason: Reason, by: Person) {
   served_before = @stock.totals().served
   @stock.correct(batch, tally, reason, by.id, @now)
+  @undo_mistaken_spell()
   @sales.scale(served_before, @stock.totals().served)
+}
+
+// Good portions that a count or a correction finds were there all along, so the pan wasn't out.
+fn Pan.undo_mistaken_spell(edit self) {
+  if @stock.available(@now) > 0 {
+    @sales.undo_spell(@hours.elapsed(@counted_at), @hours.elapsed(@now))
+  }
 }
 
 fn Pan.plan(edit self) {

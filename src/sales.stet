@@ -14,7 +14,10 @@ data Slot {
   sold: F64 = 0.0,      // what went in the counted time
 }
 
-pub type Sales { slots: List<Slot> }  // from opening to closing
+pub type Sales {
+  slots: List<Slot>,                // from opening to closing
+  stocked_until: Duration? = none,  // when the pan last had food, measured from opening
+}
 
 pub Sales is store.Row
 
@@ -27,10 +30,25 @@ pub fn Sales.new(hours: Hours) -> Sales { Sales { slots: List.filled(slot_count(
 
 // Notes that the pan had food between these two times, which are measured from opening.
 pub fn Sales.add_stocked_time(edit self, from: Duration, until: Duration) {
-  for at, edit slot in @slots {
-    overlap = min(until.ms(), (at + 1) * slot_ms) - max(from.ms(), at * slot_ms)
-    if overlap > 0 { slot.stocked_ms += overlap }
-  }
+  for at, edit slot in @slots { slot.stocked_ms += overlap_ms(at, from, until) }
+  @stocked_until = until
+}
+
+// Notes that the pan had food all through its present spell out of stock, if it's in one.
+pub fn Sales.undo_spell(edit self, counted_at: Duration, now: Duration) {
+  began = @stocked_until else @end_of_stocked_slots()
+  for at, edit slot in @slots { slot.counted_ms += overlap_ms(at, began, counted_at) }
+  @add_stocked_time(began, now)
+}
+
+// This stands in for `stocked_until` in a pan that was saved without it.
+fn Sales.end_of_stocked_slots(self) -> Duration {
+  last = @slots.find_last_where(slot => slot.stocked_ms > 0) else return 0s
+  1m * slot_minutes * (last + 1)
+}
+
+fn overlap_ms(slot: Size, from: Duration, until: Duration) -> Int {
+  max(min(until.ms(), (slot + 1) * slot_ms) - max(from.ms(), slot * slot_ms), 0)
 }
 
 pub fn Sales.stocked_time(self) -> Duration {

@@ -38,3 +38,11 @@ test "a correction scales the day's sales, or spreads its portions if there were
   sales.scale(16, 8)
   expect sales.sample(0)?.portions == 2.0 and sales.sample(1)?.portions == 6.0
 }
+
+test "a spell whose start wasn't saved is undone from the end of the last slot with food" {
+  var sales = Sales(two_hours())
+  sales.add_stocked_time(2m, 4m)
+  sales.stocked_until = none
+  sales.undo_spell(4m, 12m)
+  expect sales.stocked_time() == 9m
+}
