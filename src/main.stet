@@ -8,6 +8,7 @@ import server/auth
 import server/config
 import server/http
 import server/members
+import server/rate
 import server/saved_state
 import ./access { Role }
 import ./accounts
@@ -34,6 +35,12 @@ spec fn is_up_to_date(pan: Pan) -> Bool {
 
 // A job is only offered by the one function whose claims say when.
 claim never uses job_list.JobList.offer except [pan.Pan.plan]
+
+// A request has paid from an allowance before it changes a pan, unless it's planning a lunch or
+// revising a dish.
+claim before kitchen.apply(_, _, _, event) inside http.run_route, kitchen.tick {
+  event is :tick | :revise(_) or rate.enforce(access.pan_writes, _, 1) returned _
+}
 
 fn add_routes(edit router: http.Router<Text>) {
   claim before http.Router.adds(_, route, _) {
