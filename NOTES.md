@@ -14,8 +14,6 @@
   what's in the pan now can bring on a needless job, until someone counts the pan.
 - **May a cook make a batch that no job asked for, or a manager take a dish off a lunch?** Here neither
   can be recorded.
-- **Should a signed-in person's requests be limited?** Here they aren't, and each reply to a request
-  with an `Idempotency-Key` is kept for a day. For a pan at its limits, 1,500 of them took 900 MB.
 - **Should the records outlast the people in them?** Here a correction has only its author's id, which
   names nobody once they're removed. Accounts that a removed manager made still work.
 
@@ -93,3 +91,6 @@
 - A lunch, a cooking time and a holding time each last from a minute to 24 hours.
 - A lunch has up to 200 dishes, and up to 400 lunches can be planned ahead.
 - A pan has up to 1,000 claimed jobs and 1,000 corrections. Only a manager can add the last 100.
+- A person may send 300 writes to pans and their jobs at once, and regains one a second, up to 300.
+  Beyond that they get 429, and nothing is saved. A write that a pan refuses counts, and so does a
+  retry. Planning a lunch or its menu doesn't. A restart resets the allowance.

@@ -62,6 +62,7 @@ The roles are `server`, `cook`, `manager` and `owner`, and each may do all that 
 
 Lists of staff, dishes and lunches have `items` and `next`. Pass `next` as `?from=` for the next page.
 An error has an `error` code and a `message`. Send an `Idempotency-Key` header to retry a write safely.
+Someone who sends too many writes under `/pans` gets 429, with `Retry-After`.
 
 ## What's proved, and what isn't
 

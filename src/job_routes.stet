@@ -1,8 +1,9 @@
 // The cooks' routes.
 import json { Json }
 import server/http { Request, Response }
+import server/rate
 import server/verbs { Verbs }
-import ./access { Cook, Employee }
+import ./access { Cook, Employee, pan_writes }
 import ./dish { BatchSize, Station }
 import ./kitchen
 import ./pan { Event, MinutesAgo }
@@ -53,6 +54,7 @@ fn release(cook: Cook, request: Request, id: Str, number: Int) -> Response {
 }
 
 fn change_job(cook: Cook, request: Request, id: Str, number: Int, event: Event) -> Response {
+  rate.enforce(pan_writes, cook.caller.id)
   database.write(request, cook.caller, (state, tx) => {
     pan = kitchen.apply(edit state, tx, id, event)
     http.json_of(200, views.job_view(id, pan.as_of(Clock.now()), number))

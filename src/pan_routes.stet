@@ -2,9 +2,10 @@
 import error
 import json { Json }
 import server/http { Request, Response }
+import server/rate
 import server/saved_state { Tx }
 import server/verbs { Verbs }
-import ./access { Employee, Manager }
+import ./access { Employee, Manager, pan_writes }
 import ./dish { BatchSize, Portions }
 import ./kitchen
 import ./pan { Event }
@@ -31,6 +32,7 @@ fn show(_: Employee, request: Request, id: Str) -> PanView {
 data Count is Json { remaining: Portions, expired: Portions? }
 
 fn count(caller: Employee, request: Request, id: Str, sent: Count) -> Response {
+  rate.enforce(pan_writes, caller.id)
   database.write(
     request,
     caller,
@@ -41,6 +43,7 @@ fn count(caller: Employee, request: Request, id: Str, sent: Count) -> Response {
 data Discard is Json { portions: BatchSize, batch: Int? }
 
 fn discard(caller: Employee, request: Request, id: Str, sent: Discard) -> Response {
+  rate.enforce(pan_writes, caller.id)
   database.write(
     request,
     caller,
@@ -51,6 +54,7 @@ fn discard(caller: Employee, request: Request, id: Str, sent: Discard) -> Respon
 data NewCorrection is Json { batch: Int, tally: Tally, reason: Reason }
 
 fn correct(caller: Manager, request: Request, id: Str, sent: NewCorrection) -> Response {
+  rate.enforce(pan_writes, caller.id)
   database.write(
     request,
     caller,

@@ -1,6 +1,7 @@
 #!/usr/bin/env python3
 """Fills the built server to each of its limits, kills it, and checks that nothing is lost."""
 import http.client
+import itertools
 import json
 import os
 import subprocess
@@ -8,6 +9,7 @@ import time
 from datetime import datetime, timedelta, timezone
 
 token = ""
+hired = itertools.count(1)
 slowest = (0, "")
 
 
@@ -33,6 +35,22 @@ def call(method, path, body=None, status=200):
     return json.loads(text) if text else None
 
 
+def log_in(name):
+    return call("POST", "/login", {"name": name, "password": f"{name} password"})["token"]
+
+
+def take_turns(numbers):
+    """Signs in as a new manager for each 140 numbers, since one person may send only 300 writes."""
+    global token
+    for number in numbers:
+        if number % 140 == 1:
+            name = f"manager{next(hired)}"
+            person = {"name": name, "password": f"{name} password", "role": "manager"}
+            call("POST", "/staff", person, 201)
+            token = log_in(name)
+        yield number
+
+
 def dish(number):
     return {"name": str(number).rjust(200, "x"), "station": "stove", "cook_minutes": 600,
             "hold_minutes": 1440, "batch_sizes": list(range(1, 21)), "expected_portions": 100_000}
@@ -48,7 +66,7 @@ def plan(day, dishes, status=201):
 first_opening = datetime.now(timezone.utc)
 server, connection = start()
 try:
-    token = call("POST", "/login", {"name": "olga", "password": "olga password"})["token"]
+    token = log_in("olga")
     dishes = [call("POST", "/dishes", dish(number), 201)["id"] for number in range(201)]
     assert len(call("GET", "/dishes?limit=200")["items"]) == 200
     assert plan(0, dishes, 409)["error"] == "too_many_dishes"
@@ -61,15 +79,18 @@ try:
     call("DELETE", f"/lunches/{tomorrow['id']}", status=204)
 
     pan = f"/pans/{today['pans'][0]['id']}"
-    for job in range(1, 1001):
+    for job in take_turns(range(1, 1001)):
         call("POST", f"{pan}/jobs/{job}/claim")
         call("POST", f"{pan}/jobs/{job}/finish", {"portions": 1})  # so that more is always needed
     assert call("POST", f"{pan}/jobs/1001/claim", status=409)["error"] == "too_many_entries"
     assert len(call("GET", "/stations/stove/jobs")["jobs"]) == 200
 
+    call("POST", f"{pan}/discards", {"portions": 1, "batch": 500})
+    call("POST", f"{pan}/discards", {"portions": 999})  # from every other batch
+
     tally = {"made": 100_000, "served": 0, "discarded": 1, "remaining": 99_999}
     fix = {"batch": 1, "tally": tally, "reason": "x" * 500}
-    for batch in range(1, 1001):
+    for batch in take_turns(range(1, 1001)):
         call("POST", f"{pan}/corrections", dict(fix, batch=batch))
     assert call("POST", f"{pan}/corrections", fix, 409)["error"] == "too_many_entries"
     call("POST", f"{pan}/discards", {"portions": 100_000})
