@@ -26,6 +26,7 @@ pub const pan_writes = rate.Rate { name: "pan writes", n: 1, per: 1s, burst: 300
 pub fn person_for(tx: Tx) -> Person {
   Person {
     id: tx.user_id,
+    name: tx.members.get(tx.user_id)?.name,
     is_cook: tx.role >= Role.cook.rank,
     is_manager: tx.role >= Role.manager.rank,
   }

@@ -24,8 +24,8 @@ pub fn Job.is_overdue(self, cook_time: Duration, now: Moment) -> Bool {
   @progress is :cooking(start) and now >= start.at + cook_time + grace
 }
 
-// Who is acting. A manager counts as a cook too.
-pub data Person { id: Text, is_cook: Bool, is_manager: Bool }
+// Who is acting. A manager counts as a cook too, and the timer has no name.
+pub data Person { id: Text, name: Text?, is_cook: Bool, is_manager: Bool }
 
 pub type JobList { pub readonly all: List<Job> = [] }
   // Only the latest job can be open, so a pan never has two on offer.

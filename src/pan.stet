@@ -66,6 +66,7 @@ pub fn Pan.apply(edit self, event: Event, by: Person, earlier: [Sales], now: Mom
   claim if event is not :start(_) { succeeds == (old self).accepts(event, by, @now) }
   claim if succeeds { @has_booked(event, by, old self) }
   claim if succeeds { @stock.has_recorded_amendments(old @stock) }
+  claim if succeeds { @stock.is_signed_since(old @stock, by) }
   claim if succeeds { @has_moved_jobs(event, by, old self) }
   claim if succeeds {
     @stock.batches.size - @jobs.finished() == (old @stock).batches.size - (old @jobs).finished()

@@ -19,4 +19,6 @@ pub fn minute(number: Int) -> Moment { Moment.epoch() + 12h + 1m * number }
 
 pub fn two_hours() -> Hours { Hours { opens_at: minute(0), closes_at: minute(120) } }
 
-pub fn person(id: Str) -> Person { Person { id, is_cook: true, is_manager: false } }
+pub fn person(id: Str) -> Person {
+  Person { id, name: id.upper_ascii(), is_cook: true, is_manager: false }
+}

@@ -6,6 +6,7 @@
 import json { Json }
 import server/store
 import ./dish { Portions }
+import ./job_list { Person }
 import ./refusal { Refusal }
 
 pub type Tally {
@@ -36,6 +37,7 @@ pub type Reason = Text where 1 <= it.size <= 500
 pub data Correction {
   at: Moment,
   by: Text,
+  by_name: Text? = none,  // their name at the time, which older records lack
   reason: Reason,
   batch: Int,
   before: Tally,
@@ -70,6 +72,13 @@ pub spec fn Stock.has_recorded_amendments(self, was: Stock) -> Bool {
         or any entry in was.corrections.size..@corrections.size {
           @corrections[entry].batch == at + 1 and later.tally.follows(@corrections[entry].after)
         })
+  }
+}
+
+// Whether each correction since `was` names this person, in a way that outlasts their account.
+pub spec fn Stock.is_signed_since(self, was: Stock, by: Person) -> Bool {
+  every at, correction in @corrections {
+    at < was.corrections.size or (correction.by == by.id and correction.by_name == by.name)
   }
 }
 
