@@ -14,8 +14,6 @@
   what's in the pan now can bring on a needless job, until someone counts the pan.
 - **May a cook make a batch that no job asked for, or a manager take a dish off a lunch?** Here neither
   can be recorded.
-- **Should the records outlast the people in them?** Here a correction has only its author's id, which
-  names nobody once they're removed. Accounts that a removed manager made still work.
 
 ## Rules that must always hold
 1. Portions already cooking are counted before another refill is ordered.
@@ -43,6 +41,8 @@
 - A count that's higher than the last takes the surplus back from the good batches' portions served,
   and is recorded as a correction. It's refused if they never had that many. Pulling more than the
   records have does the same with the batches that have expired since the last count.
+- A correction shows its author's id as `by`, and their name at the time as `by_name`, which stays after
+  they're removed. That's null for one that was saved before names were kept.
 - While a job that's cooking is due or past due, a count of more good portions than the records have is
   refused with `finish_first`. A count that's wrong about expired portions is told that first.
 - A dish is out of stock while the lunch is open and the records show no good portions. That begins

@@ -191,7 +191,7 @@ spec fn Pan.has_booked(self, event: Event, by: Person, before: Pan) -> Bool {
           after.has_lost_freshest(was, portions, @now)
         }
     }
-    :correct(batch, tally, reason) => after.is_corrected(was, batch, tally, reason, by.id, @now)
+    :correct(batch, tally, reason) => after.is_corrected(was, batch, tally, reason, by, @now)
     :finish(number, portions, minutes_ago) => {
       before.jobs.all.get(number - 1) is some(job)
         and after.batches.last() is some(batch)
@@ -327,11 +327,11 @@ fn Pan.count(edit self, remaining: Portions, expired: Portions?, by: Person) {
   if expired is none and @stock.expired(@now) > 0 { fail Refusal.expired_not_counted }
 
   served_before = @stock.totals().served
-  @stock.pull_expired(expired else 0, @counted_at, by.id, @now)
+  @stock.pull_expired(expired else 0, @counted_at, by, @now)
 
   // The surplus may be a tray that its cook has yet to report, and it would then be booked twice.
   if remaining > @stock.available(@now) and @has_job_due() { fail Refusal.finish_first }
-  @stock.count(remaining, by.id, @now)
+  @stock.count(remaining, by, @now)
   @undo_mistaken_spell()
   @sales.add_count(@stock.totals().served - served_before)
   @counted_at = @now
@@ -339,7 +339,7 @@ fn Pan.count(edit self, remaining: Portions, expired: Portions?, by: Person) {
 
 fn Pan.correct(edit self, batch: Int, tally: Tally, reason: Reason, by: Person) {
   served_before = @stock.totals().served
-  @stock.correct(batch, tally, reason, by.id, @now)
+  @stock.correct(batch, tally, reason, by, @now)
   @undo_mistaken_spell()
   @sales.scale(served_before, @stock.totals().served)
 }

@@ -44,7 +44,7 @@ pub data Correction {
   after: Tally,
 }
 
-pub Correction is Json
+pub Correction is Json { writes_null = true }
 
 pub type Stock {
   pub readonly batches: List<Batch> = [],  // in the order reported
@@ -192,7 +192,7 @@ pub spec fn Stock.is_limited(self, was: Stock, hold_time: Duration, now: Moment)
 
 // A server sees `remaining` good portions in the pan. The others were served, in the batches'
 // order.
-pub fn Stock.count(edit self, remaining: Portions, by: Str, now: Moment) {
+pub fn Stock.count(edit self, remaining: Portions, by: Person, now: Moment) {
   claim fails == (remaining > most_in_time(old @batches, now))
   claim if succeeds { in_time(@batches, now) == remaining }
   claim @batches.size == (old @batches).size
@@ -220,7 +220,7 @@ type Counted = good | expired_since(Moment)
 
 // Finding more than the records have means that the last count was too low, so this takes the
 // surplus back from what was served most recently.
-fn Stock.take_back(edit self, surplus: Portions, from: Counted, by: Str, now: Moment) {
+fn Stock.take_back(edit self, surplus: Portions, from: Counted, by: Person, now: Moment) {
   proved require surplus <= @batches.sum(batch => batch.returnable(from, now))
   claim in_time(@batches, now) + past_time(@batches, now)
     == in_time(old @batches, now) + past_time(old @batches, now) + surplus
@@ -261,7 +261,7 @@ fn Batch.returnable(self, from: Counted, now: Moment) -> Portions {
 }
 
 // A manager gives a batch's true figures. Batches are numbered from 1.
-pub fn Stock.correct(edit self, batch: Int, tally: Tally, reason: Reason, by: Str, now: Moment) {
+pub fn Stock.correct(edit self, batch: Int, tally: Tally, reason: Reason, by: Person, now: Moment) {
   claim fails == not (1 <= batch <= (old @batches).size)
   claim if succeeds { @is_corrected(old self, batch, tally, reason, by, now) }
 
@@ -280,19 +280,30 @@ pub spec fn Stock.is_corrected(
   batch: Int,
   after: Tally,
   reason: Reason,
-  by: Str,
+  by: Person,
   now: Moment,
 ) -> Bool {
   was.batches.get(batch - 1) is some(wrong)
     and @batches == was.batches.with_item_at(batch - 1, Batch { ..wrong, tally: after })
     and @corrections
-      == was.corrections + [Correction { at: now, by, reason, batch, before: wrong.tally, after }]
+      == was.corrections + [
+        Correction {
+          at: now,
+          by: by.id,
+          by_name: by.name,
+          reason,
+          batch,
+          before: wrong.tally,
+          after,
+        },
+      ]
 }
 
-fn Stock.amend(edit self, at: Size, after: Tally, reason: Reason, by: Str, now: Moment) {
+fn Stock.amend(edit self, at: Size, after: Tally, reason: Reason, by: Person, now: Moment) {
   @corrections.push(Correction {
     at: now,
-    by,
+    by: by.id,
+    by_name: by.name,
     reason,
     batch: at + 1,
     before: @batches[at].tally,
@@ -371,7 +382,13 @@ pub spec fn Stock.has_lost_only(self, was: Stock, number: Int) -> Bool {
 
 // A server pulls the expired batches, and throws away the `portions` that were left of them. The
 // others were served since the last count, which was at `counted_at`.
-pub fn Stock.pull_expired(edit self, portions: Portions, counted_at: Moment, by: Str, now: Moment) {
+pub fn Stock.pull_expired(
+  edit self,
+  portions: Portions,
+  counted_at: Moment,
+  by: Person,
+  now: Moment,
+) {
   claim fails == (portions > most_past_time(old @batches, counted_at, now))
   claim if succeeds { @all_discarded() == (old self).all_discarded() + portions }
   claim if succeeds { past_time(@batches, now) == 0 }

@@ -1,4 +1,4 @@
-import ./samples { minute }
+import ./samples { minute, person }
 
 // Six portions that expire at minute 20, and twelve that expire at minute 40.
 fn two_batches() -> Stock {
@@ -16,7 +16,7 @@ test "a batch stops being available at the instant that its holding time ends" {
 
 test "the oldest batch is served first, and the freshest is discarded first" {
   var stock = two_batches()
-  stock.count(14, "sam", minute(15))
+  stock.count(14, person("sam"), minute(15))
   stock.discard(3, minute(15))
   expect stock.batches.map(batch => batch.tally.remaining) == [2, 9]
   expect stock.totals() == Totals { made: 18, served: 4, discarded: 3, remaining: 11 }
@@ -43,41 +43,41 @@ test "a discard can only name a batch that has that many good portions" {
 
 test "only what's pulled from an expired batch is waste" {
   var stock = two_batches()
-  expect stock.pull_expired(7, minute(0), "sam", minute(25)) fails :more_than_expired
-  stock.pull_expired(2, minute(0), "sam", minute(25))
+  expect stock.pull_expired(7, minute(0), person("sam"), minute(25)) fails :more_than_expired
+  stock.pull_expired(2, minute(0), person("sam"), minute(25))
   expect stock.totals() == Totals { made: 18, served: 4, discarded: 2, remaining: 12 }
 }
 
 test "a pull can undo what the last count booked to a batch, but not an earlier pull" {
   var stock = two_batches()
-  stock.count(10, "sam", minute(15))
-  expect stock.pull_expired(7, minute(15), "sue", minute(25)) fails :more_than_expired
-  stock.pull_expired(4, minute(15), "sue", minute(25))
+  stock.count(10, person("sam"), minute(15))
+  expect stock.pull_expired(7, minute(15), person("sue"), minute(25)) fails :more_than_expired
+  stock.pull_expired(4, minute(15), person("sue"), minute(25))
   expect stock.totals() == Totals { made: 18, served: 4, discarded: 4, remaining: 10 }
   expect stock.corrections.map(it => (it.batch, it.before.served, it.after.served)) == [(1, 6, 2)]
-  expect stock.pull_expired(1, minute(25), "sam", minute(26)) fails :more_than_expired
+  expect stock.pull_expired(1, minute(25), person("sam"), minute(26)) fails :more_than_expired
 }
 
 test "a higher count undoes a mistaken one, and is recorded as a correction" {
   var stock = two_batches()
-  stock.count(1, "sam", minute(15))
+  stock.count(1, person("sam"), minute(15))
   expect stock.corrections.is_empty()
-  stock.count(17, "sue", minute(16))
+  stock.count(17, person("sue"), minute(16))
   expect stock.totals() == Totals { made: 18, served: 1, discarded: 0, remaining: 17 }
   expect stock.corrections.map(it => (it.batch, it.before.served, it.after.served))
     == [(2, 11, 0), (1, 6, 1)]
-  expect stock.corrections.all(it => it.by == "sue")
+  expect stock.corrections.all(it => it.by == "sue" and it.by_name == "SUE")
 }
 
 test "neither a count nor a correction makes expired food available" {
   var stock = two_batches()
-  stock.count(10, "sam", minute(15))
-  expect stock.count(13, "sam", minute(25)) fails :more_than_made
+  stock.count(10, person("sam"), minute(15))
+  expect stock.count(13, person("sam"), minute(25)) fails :more_than_made
   stock.correct(
     1,
     Tally { made: 8, served: 0, discarded: 0, remaining: 8 },
     "found",
-    "max",
+    person("max"),
     minute(25),
   )
   expect stock.available(minute(25)) == 10 and stock.expired(minute(25)) == 8
@@ -86,4 +86,18 @@ test "neither a count nor a correction makes expired food available" {
 test "figures that don't balance can't be read" {
   expect json.try_decode<Tally>(`{"made":6,"served":3,"discarded":1,"remaining":2}`) is not none
   expect json.try_decode<Tally>(`{"made":6,"served":3,"discarded":1,"remaining":3}`) is none
+}
+
+test "a correction that was saved without its author's name shows null" {
+  tally = Tally { made: 6, served: 0, discarded: 0, remaining: 6 }
+  saved = Correction {
+    at: minute(0),
+    by: "sam",
+    reason: "typo",
+    batch: 1,
+    before: tally,
+    after: tally,
+  }
+
+  expect json.encode(saved).contains(`"by_name":null`)
 }

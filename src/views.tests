@@ -27,7 +27,8 @@ test "a pan is shown with its batches, its jobs in each state and its correction
       + `"ordered_at":"1970-01-01T12:11:00.000Z","cook":"cy","due_at":"1970-01-01T12:22:00.000Z",`
       + `"overdue":false}`
   expect view.at("corrections").json()
-    == `[{"at":"1970-01-01T12:04:00.000Z","by":"cy","reason":"a later count was higher","batch":1,`
+    == `[{"at":"1970-01-01T12:04:00.000Z","by":"cy","by_name":"CY",`
+      + `"reason":"a later count was higher","batch":1,`
       + `"before":{"made":20,"served":16,"discarded":0,"remaining":4},`
       + `"after":{"made":20,"served":4,"discarded":0,"remaining":16}}]`
 }
