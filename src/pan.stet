@@ -134,15 +134,7 @@ spec fn Pan.accepts(self, event: Event, by: Person, now: Moment) -> Bool {
   batches = @stock.batches
   match event {
     :tick | :revise(_) | :start(_) => true
-    :count(remaining, expired) => {
-      remaining <= stock.most_in_time(batches, now)
-        and (remaining <= stock.in_time(batches, now) or not @may_have_unreported_tray(now))
-        and if expired is some(pulled) {
-          pulled <= stock.most_past_time(batches, @counted_at, now)
-        } else {
-          stock.past_time(batches, now) == 0
-        }
-    }
+    :count(remaining, expired) => @accepts_count(remaining, expired, now)
     :discard(portions, none) => portions <= stock.in_time(batches, now)
     :discard(portions, some(batch)) => @stock.has_good(batch, portions, now)
     :correct(batch, _, _) => 1 <= batch <= batches.size
@@ -151,6 +143,17 @@ spec fn Pan.accepts(self, event: Event, by: Person, now: Moment) -> Bool {
     }
     :release(job) => @start_if_may_end(job, by, now) is not none
   }
+}
+
+spec fn Pan.accepts_count(self, remaining: Int, expired: Portions?, now: Moment) -> Bool {
+  batches = @stock.batches
+  remaining <= stock.most_in_time(batches, now)
+    and (remaining <= stock.in_time(batches, now) or not @may_have_unreported_tray(now))
+    and if expired is some(pulled) {
+      pulled <= stock.most_past_time(batches, @counted_at, now)
+    } else {
+      stock.past_time(batches, now) == 0
+    }
 }
 
 spec fn Pan.may_have_unreported_tray(self, now: Moment) -> Bool {
@@ -179,17 +182,11 @@ spec fn Pan.has_booked(self, event: Event, by: Person, before: Pan) -> Bool {
         and stock.in_time(after.batches, @now) == remaining
         and stock.past_time(after.batches, @now) == 0
     }
-    :discard(portions, batch) => {
-      after.batches.size == was.batches.size
-        and after.all_made() == was.all_made()
-        and after.all_served() == was.all_served()
-        and after.all_discarded() == was.all_discarded() + portions
-        and stock.in_time(after.batches, @now) == stock.in_time(was.batches, @now) - portions
-        and if batch is some(number) {
-          after.has_lost_only(was, number)
-        } else {
-          after.has_lost_freshest(was, portions, @now)
-        }
+    :discard(portions, none) => {
+      after.has_discarded(was, portions, @now) and after.has_lost_freshest(was, portions, @now)
+    }
+    :discard(portions, some(batch)) => {
+      after.has_discarded(was, portions, @now) and after.has_lost_only(was, batch)
     }
     :correct(batch, tally, reason) => after.is_corrected(was, batch, tally, reason, by, @now)
     :finish(number, portions, minutes_ago) => {
@@ -323,6 +320,8 @@ fn Pan.expiry(self, ready_at: Moment) -> Moment {
 }
 
 fn Pan.count(edit self, remaining: Portions, expired: Portions?, by: Person) {
+  claim succeeds == (old self).accepts_count(remaining, expired, @now)
+
   // A server who hasn't noticed an expired batch would count its portions as good ones.
   if expired is none and @stock.expired(@now) > 0 { fail Refusal.expired_not_counted }
 
@@ -338,6 +337,10 @@ fn Pan.count(edit self, remaining: Portions, expired: Portions?, by: Person) {
 }
 
 fn Pan.correct(edit self, batch: Int, tally: Tally, reason: Reason, by: Person) {
+  claim if succeeds {
+    @stock.is_corrected(old @stock, batch, tally, reason, by, @now)
+  }
+
   served_before = @stock.totals().served
   @stock.correct(batch, tally, reason, by, @now)
   @undo_mistaken_spell()
@@ -404,6 +407,8 @@ pub fn Pan.due_at(self, job: Job) -> Moment? {
 }
 
 fn Pan.has_job_due(self) -> Bool {
+  claim result == @may_have_unreported_tray(@now)
+
   @jobs.all.any(job => @due_at(job) is some(due_at) and due_at <= @now)
 }
 

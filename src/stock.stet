@@ -199,6 +199,7 @@ pub fn Stock.count(edit self, remaining: Portions, by: Person, now: Moment) {
   claim past_time(@batches, now) == past_time(old @batches, now)
   claim @all_made() == (old self).all_made() and @all_discarded() == (old self).all_discarded()
   claim if remaining <= in_time(old @batches, now) { @corrections == old @corrections }
+  claim @is_signed_since(old self, by)
 
   surplus = remaining - @available(now)
   if surplus > @returnable(:good, now) { fail Refusal.more_than_made }
@@ -233,6 +234,7 @@ fn Stock.take_back(edit self, surplus: Portions, from: Counted, by: Person, now:
 
   claim @batches.size == (old @batches).size
   claim @all_made() == (old self).all_made() and @all_discarded() == (old self).all_discarded()
+  claim @is_signed_since(old self, by)
 
   var left: Int = surplus
   for at in reverse 0..@batches.size {
@@ -317,14 +319,7 @@ fn Stock.amend(edit self, at: Size, after: Tally, reason: Reason, by: Person, no
 // which batch. Taking those that expire last means that old food is never left to look fresh.
 pub fn Stock.discard(edit self, portions: Portions, now: Moment) {
   claim fails == (portions > in_time(old @batches, now))
-  claim if succeeds { @all_discarded() == (old self).all_discarded() + portions }
-  claim if succeeds {
-    in_time(@batches, now) == in_time(old @batches, now) - portions
-  }
-
-  claim @batches.size == (old @batches).size
-  claim past_time(@batches, now) == past_time(old @batches, now)
-  claim @all_made() == (old self).all_made() and @all_served() == (old self).all_served()
+  claim if succeeds { @has_discarded(old self, portions, now) }
   claim if succeeds { @has_lost_freshest(old self, portions, now) }
 
   if portions > @available(now) { fail Refusal.more_than_available }
@@ -348,6 +343,16 @@ fn Stock.last_to_expire(self) -> Size? {
   @batches.find_last_where(batch => batch.tally.remaining > 0 and batch.expires_at == expiry)
 }
 
+// Whether just this many portions have gone from good to discarded.
+pub spec fn Stock.has_discarded(self, was: Stock, portions: Int, now: Moment) -> Bool {
+  @batches.size == was.batches.size
+    and @all_made() == was.all_made()
+    and @all_served() == was.all_served()
+    and @all_discarded() == was.all_discarded() + portions
+    and in_time(@batches, now) == in_time(was.batches, now) - portions
+    and past_time(@batches, now) == past_time(was.batches, now)
+}
+
 // Whichever good portions really went, at no later time do the records have more good ones than the
 // pan would.
 pub spec fn Stock.has_lost_freshest(self, was: Stock, portions: Int, now: Moment) -> Bool {
@@ -359,6 +364,7 @@ pub spec fn Stock.has_lost_freshest(self, was: Stock, portions: Int, now: Moment
 // A server throws away good portions of one batch.
 pub fn Stock.discard_from(edit self, batch: Int, portions: Portions, now: Moment) {
   claim succeeds == (old self).has_good(batch, portions, now)
+  claim if succeeds { @has_discarded(old self, portions, now) }
   claim if succeeds { @has_lost_only(old self, batch) }
 
   edit named = @batches[@position(batch)]
@@ -395,6 +401,7 @@ pub fn Stock.pull_expired(
   claim @batches.size == (old @batches).size and @all_made() == (old self).all_made()
   claim in_time(@batches, now) == in_time(old @batches, now)
   claim most_in_time(@batches, now) == most_in_time(old @batches, now)
+  claim @is_signed_since(old self, by)
 
   surplus = portions - @expired(now)
   if surplus > @returnable(:expired_since(counted_at), now) { fail Refusal.more_than_expired }
