@@ -1,19 +1,7 @@
 # Notes
 
 ## Open questions
-- **Does "the minutes each dish was out" mean out of stock, or out on the counter?** The report
-  gives both.
-- **How do corrections enter the balance?** Here a correction amends one batch's figures, so made =
-  served + discarded + remaining holds with no fourth term. Each correction is also kept in a list
-  of its own, with the figures before and after.
-- **Does the caterer need several sites in one service?** Here a service is one cafeteria, with one
-  lunch at a time and one pan for each dish.
-- **What should happen when a fast clock is put right?** Here a pan waits for the clock to catch up,
-  so its food stays available that much longer. If the clock had passed closing, the lunch is over.
-- **Is a correction as of now, or as of the last count?** Here it's the last count. One that gives
-  what's in the pan now can bring on a needless job, until someone counts the pan.
-- **May a cook make a batch that no job asked for, or a manager take a dish off a lunch?** Here neither
-  can be recorded.
+None.
 
 ## Rules that must always hold
 1. Portions already cooking are counted before another refill is ordered.
@@ -41,6 +29,8 @@
 - A count that's higher than the last takes the surplus back from the good batches' portions served,
   and is recorded as a correction. It's refused if they never had that many. Pulling more than the
   records have does the same with the batches that have expired since the last count.
+- A correction amends one batch's figures, so the balance has no fourth term.
+- Every batch needs a job.
 - A correction shows its author's id as `by`, and their name at the time as `by_name`, which stays after
   they're removed. That's null for one that was saved before names were kept.
 - While a job that's cooking is due or past due, a count of more good portions than the records have is
@@ -51,7 +41,8 @@
   of stock becomes time on the counter, for the report and the pace. Earlier spells stay. If the spell
   began under a release without this rule, up to five minutes of it may stay too.
 - The report rounds minutes to the nearest, and its two figures add up to the time that lunch was open.
-- If the clock is set back, a pan stays at the time of its last change until the clock catches up.
+- The machine's clock is trusted. If it's set back, a pan stays at the time of its last change until
+  the clock catches up.
 
 ### Forecast
 - The usual pace is the average of the dish's last ten lunches, for each five minutes from opening.
@@ -77,14 +68,16 @@
 
 ### Dishes, lunches and staff
 - Revising a dish affects each lunch that hasn't closed. A shorter holding time also cuts the batches
-  that are out, and one that's already older expires at once. A longer one gives no batch more time.
+  that are out, for good, and one that's already older expires at once. A longer one gives no batch
+  more time.
 - Dishes have different names, ignoring case, and are never deleted.
 - Lunches can't overlap, and a lunch's hours can't be changed. One can be planned after its opening
   time, and the minutes already gone then count as out of stock. So do those before a dish was added.
+- A dish can't be taken off a lunch.
 - Canceling a lunch that nobody cooked for also removes its report, even after it has closed.
 - A manager can add people up to their own role, and remove only those below it. They choose the first
   password, and so can act as that person until it's changed. To replace a forgotten password or
-  change a role, remove the person and add them again.
+  change a role, remove the person and add them again. Accounts outlive the manager who made them.
 
 ### Limits
 - A dish has up to 20 batch sizes. A batch, a count or a guess is up to 100,000 portions.

@@ -64,6 +64,14 @@ Lists of staff, dishes and lunches have `items` and `next`. Pass `next` as `?fro
 An error has an `error` code and a `message`. Send an `Idempotency-Key` header to retry a write safely.
 Someone who sends too many writes under `/pans` gets 429, with `Retry-After`.
 
+## What staff need to know
+
+- **Count before you correct.** A correction is as of the last count, so one that gives what's in the
+  pan now can bring on a needless job.
+- **A late cook has to say so.** Without `ready_minutes_ago`, the holding time starts at the report.
+- **Finish a job before its tray is counted.** Once the job is due, a higher count gets `finish_first`.
+  But a tray that's counted before its job is due can still be booked twice, until the next count.
+
 ## What's proved, and what isn't
 
 The numbers are those of the rules in NOTES.md. "Every change" means every route and the timer,
@@ -79,15 +87,19 @@ including any that are added later. Those rules are also checked each time that 
 These take the forecast as given. The forecast and the choice of batch size are only tested.
 
 **2. Expired food is never available.** It's proved that:
-- A pan's `available` has only the batches that haven't expired, and no route shows a pan or reports
-  on it as of a time before the request.
+- A pan's `available` has only the batches that haven't expired, and no route shows a pan or its jobs,
+  or reports on it, as of a time before the request.
+- A new batch expires its holding time after its cook says it was ready, or at closing if that's sooner.
+- After a discard that names no batch, the records have at each later time as few good portions as any
+  choice of batches would have left.
 - `empties_at` is never later than the expiry of the pan's last good portions.
 - No change leaves a good batch older than the pan's holding time, even one that shortens that time.
   No change puts off a batch's expiry, and a pan's time never goes back.
 
-That's about the records. It trusts the machine's clock, the time that a cook reports a job finished,
-and that the oldest food really goes first. It stops at `pan_summary` and `outcome`, so a new view has
-to use those. A retry with the same `Idempotency-Key` gets the first reply, with its old figures.
+That's about the records. It trusts the machine's clock, the cook's word for when a batch was ready,
+and that batches are really served in the order reported. It stops at `pan_summary`, `job_view` and
+`outcome`, so a new view has to use those. A retry with the same `Idempotency-Key` gets the first
+reply, with its old figures.
 
 **3. Portions balance.** It's proved that:
 - Portions made equal portions served, discarded and remaining, in each batch and in a dish's report.
@@ -96,39 +108,51 @@ to use those. A retry with the same `Idempotency-Key` gets the first reply, with
   every change, the batches added are as many as the jobs finished.
 - A discard books just its portions, out of the good ones. A count books the expired portions that
   were pulled as discarded, leaves what was counted, and books the rest as served.
-- A count is refused only if it has more good or pulled portions than the batches could have had, or
-  doesn't say what was pulled. A discard is refused only if the records have fewer good portions, and a
-  correction only if there's no such batch. The limit on corrections is apart from that.
+- While a job that's cooking is due, only a finished job or a manager's correction adds good portions.
+- A count is refused only for that, or if it has more good or pulled portions than the batches could
+  have had, or doesn't say what was pulled. A discard or a correction is refused only if its batch
+  doesn't exist, or the discard has more than the good portions of the pan or of the batch that it names.
+  The limits on corrections and on a person's writes are apart from that.
 
-That the oldest batch goes first is only tested.
+That batches are served in the order reported, and that a discard takes the later of two that expire
+together, are only tested.
 
 **4. Corrections are recorded, and stay.** It's proved that:
 - A manager's correction changes one batch, and adds one record with the figures before and after.
+- Each new record has the id and the name of the person whose count or correction made it.
 - In every change, a pan's records stay as they were. Without a new record that names a batch, its
   portions made don't change, and its portions served and discarded don't fall.
 - No change by a server or a cook uses the room for a pan's last 100 corrections.
 - In every change, a pan keeps its lunch, its dish and its hours, a new pan has nothing cooked, and
   one that a cook has started on isn't deleted.
 
-When a count amends a batch, the record's author and its figures from before are only tested.
+Looking up that person's name, and the figures from before in a count's record, are only tested.
 
 **5. A started job stays.** It's proved that a pan has at most one job on offer, that only that one
 can be claimed, and that it goes to whoever claims it. In every change, a started job keeps its cook
-and its size, and can only be finished or released, once, by that cook or a manager. A pan never
-refuses them that. That a job on offer can be claimed is only tested.
+and its size, and can only be finished or released, once: by that cook or a manager, or by any cook
+from five minutes after it's due. A pan refuses them that only if they say the food was ready before
+the claim. That a job on offer can be claimed, and the `overdue` that a job shows, are only tested.
 
 **6. No refill is too late.** It's proved that no change saves an offer, and no job is started, unless
-it could be ready before closing. A station's list may be a minute behind.
+it could be ready before closing. The offers on a station's list may be a minute behind.
 
 **7. Access.** It's proved that every route but `POST /login` and `GET /healthz` needs a login. That
 only managers change dishes, lunches and their menus is checked on every change, and isn't proved.
 The role that each route needs, and who may change accounts, are only tested.
 
+**8. A discard that names a batch changes no other.** That's proved.
+
+It's also proved that a request pays from an allowance before it counts, discards, corrects, or claims
+or ends a job. That it's the sender's allowance, and its size, are only tested. It limits the rate and
+not the total: each reply to a request with an `Idempotency-Key` is still kept for a day.
+
 The proofs cover calls that don't panic, and take the server library's word for its routing and its
 store. These are only tested too:
 - That the forecast uses the dish's last ten lunches, and when it has a pan sell out.
 - That the sales behind the forecast add up to the portions served.
-- The minutes out, which are compared with a plain model of the counter over generated lunches.
+- The minutes out, and those that are given back after a mistake, which are compared with plain models
+  over generated lunches.
 - That each route passes on what was sent, and the JSON of its reply.
 - That a revised dish reaches its pans, and that the timer plans each pan every minute.
 - Simultaneous requests, recovery from crashes, and the limits.
