@@ -145,7 +145,8 @@ The role that each route needs, and who may change accounts, are only tested.
 
 It's also proved that a request pays from an allowance before it counts, discards, corrects, or claims
 or ends a job. That it's the sender's allowance, and its size, are only tested. It limits the rate and
-not the total: each reply to a request with an `Idempotency-Key` is still kept for a day.
+not the total: each reply to a request with an `Idempotency-Key` is still kept for a day, and
+even a write that gets 429 has two audit lines on standard error, so cap the log.
 
 The proofs cover calls that don't panic, and take the server library's word for its routing and its
 store. These are only tested too:
