@@ -109,10 +109,10 @@ reply, with its old figures.
 - A discard books just its portions, out of the good ones. A count books the expired portions that
   were pulled as discarded, leaves what was counted, and books the rest as served.
 - While a job that's cooking is due, only a finished job or a manager's correction adds good portions.
-- A count is refused only for that, or if it has more good or pulled portions than the batches could
-  have had, or doesn't say what was pulled. A discard or a correction is refused only if its batch
-  doesn't exist, or the discard has more than the good portions of the pan or of the batch that it names.
-  The limits on corrections and on a person's writes are apart from that.
+- A count is refused only if it would add good portions then, has more good or pulled portions than
+  the batches could have had, or doesn't say what was pulled. A discard is refused only if the pan, or
+  the batch that it names, has fewer good portions. It or a correction is also refused if there's no
+  such batch. The limits on corrections and on a person's writes are apart from all that.
 
 That batches are served in the order reported, and that a discard takes the later of two that expire
 together, are only tested.

@@ -291,6 +291,7 @@ spec fn Pan.lasting_of(self, job: Job) -> Int {
 fn Pan.advance(edit self, now: Moment) {
   claim @now == max(old @now, now)
 
+  // Even if no time passes, noting that the pan has food ends its last spell out of stock.
   until = max(@now, now)
   if @stock.last_expiry() is some(last_expiry) and last_expiry > @now {
     @sales.add_stocked_time(@hours.elapsed(@now), @hours.elapsed(min(last_expiry, until)))
