@@ -12,8 +12,11 @@ None.
 5. A job goes to one cook, and the service never withdraws or resizes it once it's started. Until
    it's overdue, only its cook or a manager can end it.
 6. No refill is ordered that couldn't be ready before closing.
-7. Only staff see anything, and only managers change dishes, lunches and accounts.
+7. Only staff see anything, and only managers change dishes, lunches, headcounts and accounts.
 8. A discard that names a batch changes no other.
+9. Setting a headcount or `unusual` never changes a batch, a correction or a started job.
+10. With all else the same, more `expected_diners` never gives that lunch fewer `planned_portions`.
+11. What an unusual lunch sold has no part in any other lunch's forecast.
 
 ## Other rules
 
@@ -44,10 +47,26 @@ None.
 - The machine's clock is trusted. If it's set back, a pan stays at the time of its last change until
   the clock catches up.
 
+### Headcounts
+- A lunch's headcount is its `actual_diners`, or else its `expected_diners`, or else the present
+  `usual_diners`. That can be changed but not cleared, and no lunch has a headcount until it's set.
+- `expected_diners` can be changed until closing, and `actual_diners` and `unusual` from then on.
+  `lunch_over` and `lunch_not_over` come before `no_usual_diners`.
+- A lunch's headcount that's left out of a PUT is cleared, as by null. Clearing one, or marking a lunch
+  unusual, needs no `usual_diners`.
+
 ### Forecast
 - The usual pace is the average of the dish's last ten lunches, for each five minutes from opening.
   Time out of stock is left out, and the manager's guess fills any gaps.
-- Today's last four counted five-minute slots scale that down on a slow day, and add to it on a busy one.
+- A lunch that's unusual or hasn't opened takes none of the ten places. One that's still open does.
+- Each earlier lunch's sales are first scaled by this lunch's headcount over its own, and the guess by
+  this lunch's over `usual_diners`. Without `usual_diners`, nothing is scaled.
+- The usual pace is at least 0.02 portions a minute, whatever the headcount.
+- Today's last four counted five-minute slots lower the scaled pace on a slow day, and add to it on a
+  busy one.
+- `planned_portions` is the whole lunch's demand at the scaled pace, without today's counts, to the
+  nearest portion, and a half goes up. It's null from closing.
+- `planned_portions` and `empties_at` follow the latest headcounts and history whenever they're read.
 - Between counts, food is assumed to go as forecast, so refills are ordered even if nobody counts.
 - `empties_at` leaves out what's cooking. It's the present time if the pan is or should be empty, and
   null if the pan will last until closing or the lunch is over.
@@ -57,6 +76,9 @@ None.
 
 ### Jobs
 - A pan is planned again at each change, and each minute.
+- A new `expected_diners` applies from opening, and all of the lunch's pans are planned again before
+  the reply. A new `usual_diners`, `actual_diners` or `unusual` reaches an offer within a minute, or
+  when it's claimed if that's sooner.
 - A refill is ordered the cooking time plus five minutes before it's needed, also for opening. The
   margin is half of the holding time if that's less. Planning goes by whole minutes, which can take up
   to two of them off the margin.
@@ -81,9 +103,10 @@ None.
 
 ### Limits
 - A dish has up to 20 batch sizes. A batch, a count or a guess is up to 100,000 portions.
+- A headcount is a whole number from 1 to 100,000.
 - A lunch, a cooking time and a holding time each last from a minute to 24 hours.
 - A lunch has up to 200 dishes, and up to 400 lunches can be planned ahead.
 - A pan has up to 1,000 claimed jobs and 1,000 corrections. Only a manager can add the last 100.
 - A person may send 300 writes to pans and their jobs at once, and regains one a second, up to 300.
   Beyond that they get 429, and nothing is saved. A write that a pan refuses counts, and so does a
-  retry. Planning a lunch or its menu doesn't. A restart resets the allowance.
+  retry. Planning a lunch, its menu or a headcount doesn't. A restart resets the allowance.
