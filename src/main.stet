@@ -12,6 +12,7 @@ import server/rate
 import server/saved_state
 import ./access { Role }
 import ./accounts
+import ./cafeteria_routes
 import ./dish_routes
 import ./job_list
 import ./job_routes
@@ -50,6 +51,7 @@ fn add_routes(edit router: http.Router<Text>) {
   }
 
   accounts.add_routes(edit router)
+  cafeteria_routes.add_routes(edit router)
   dish_routes.add_routes(edit router)
   lunch_routes.add_routes(edit router)
   pan_routes.add_routes(edit router)

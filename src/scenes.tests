@@ -32,6 +32,11 @@ pub fn add_dish(manager: TestClient, dish: Dish) -> Text {
   manager.post("/dishes", json.encode(dish)).text_at("id")
 }
 
+pub fn set_usual(manager: TestClient, diners: Int) {
+  expect manager.put("/cafeteria", json.object().put("usual_diners", diners).finish()).status()
+    == 200
+}
+
 pub fn plan_lunch(
   manager: TestClient,
   dishes: [Text],

@@ -5,6 +5,7 @@ import server/store
 import ./access
 import ./dish { Dish }
 import ./hours { Hours }
+import ./lunch { Diners }
 import ./pan { Pan }
 import ./pan_rules
 
@@ -42,6 +43,7 @@ pub type State {
   pub dishes: store.Table<Text, Dish, store.InMemory, DishIndexes> = store.Table(),
   pub lunches: store.Table<Text, Hours, store.InMemory, LunchIndexes> = store.Table(),
   pub pans: store.Table<Text, PanRow, store.InMemory, PanIndexes> = store.Table(),
+  pub usual_diners: Diners? = none,  // the headcount that each dish's `expected_portions` is for
 }
 
 pub State is store.Tables
@@ -52,12 +54,13 @@ pub State is saved_state.Stored {
   keeps_members = true
 
   fn rules(before: State, after: State, edit tx: Tx) {
-    State { dishes, lunches, pans } = after  // A new table won't compile until it's listed here.
+    // A new table won't compile until it's listed here.
+    State { dishes, lunches, pans, usual_diners } = after
     by = access.person_for(tx)
     is_manager = by.is_manager
     now: Moment = tx.now
 
-    // These two are only checked, since a proof can't tell a caller's role from its type.
+    // These three are only checked, since a proof can't tell a caller's role from its type.
     tx.guard_rule(
       "only a manager changes a dish",
       is_manager
@@ -73,6 +76,17 @@ pub State is saved_state.Stored {
       "only a manager changes a lunch",
       is_manager or (keeps_menus and lunches.all_changes(before.lunches, (_, _, _) => false)),
     )
+
+    tx.guard_rule(
+      "only a manager changes the usual headcount",
+      is_manager or usual_diners == before.usual_diners,
+    )
+
+    kept_usual = tx.keeps_rule(
+      "the usual headcount is never cleared",
+      usual_diners is not none or before.usual_diners is none,
+    )
+    proved require kept_usual
 
     keeps_records = pans.all_changes(before.pans, (_, old_row, new_row) => {
       new_row is not none or not (old_row is some(row) and row.pan.has_started())

@@ -23,6 +23,13 @@ test "only a manager changes a lunch" {
   expect not is_allowed(State {}, :cook, state => state.lunches.put("monday", two_hours()))
 }
 
+test "only a manager changes the usual headcount, and nobody clears it" {
+  before = State { usual_diners: 200 }
+  expect is_allowed(before, :manager, state => state.usual_diners = 100)
+  expect not is_allowed(before, :cook, state => state.usual_diners = 100)
+  expect not is_allowed(before, :manager, state => state.usual_diners = none)
+}
+
 test "only a manager changes a lunch's menu, or a pan's copy of its dish" {
   var before = State {}
   before.pans.put("pan", row_of(pan_after([])))

@@ -1,0 +1,3 @@
+// What the manager says about a lunch.
+
+pub type Diners = Int where 1 <= it <= 100_000
