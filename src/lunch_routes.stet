@@ -1,5 +1,6 @@
 // The routes for planning lunches, and for seeing how one is going or went.
 import error
+import format
 import json { Json }
 import time
 import server/http { Created, Reply, Request, Response }
@@ -8,6 +9,7 @@ import server/verbs { Verbs }
 import ./access { Employee, Manager }
 import ./hours { Hours, is_valid }
 import ./kitchen
+import ./lunch { Diners, Lunch, Turnout }
 import ./paging { Page }
 import ./pan { Pan }
 import ./report { Outcome }
@@ -20,35 +22,44 @@ pub fn add_routes(edit router: http.Router<Text>) {
   router.read("GET /lunches/:id", show)
   router.write("DELETE /lunches/:id", cancel)
   router.write("POST /lunches/:id/pans", extend_menu)
+  router.write("PUT /lunches/:id/expected", set_expected)
+  router.write("PUT /lunches/:id/actual", set_actual)
   router.read("GET /lunches/:id/report", show_report)
 }
 
 const max_pans = 200
 const max_lunches_ahead = 400  // Revising a dish edits them all in one change.
 
-data LunchHeading is Json { id: Text, opens_at: Moment, closes_at: Moment }
+data LunchHeading is Json {
+  id: Text,
+  opens_at: Moment,
+  closes_at: Moment,
+  turnout: format.Flat<Turnout>,
+}
+
+fn heading(id: Str, lunch: Lunch) -> LunchHeading {
+  Hours { opens_at, closes_at } = lunch.hours
+  LunchHeading { id, opens_at, closes_at, turnout: format.Flat { value: lunch.turnout } }
+}
 
 fn list(_: Employee, request: Request, wanted: paging.Wanted) -> Page<LunchHeading> {
   database.read(request, state => {
     latest_first = state.lunches.all_by(it => it.opens_at).reversed()
-    page = latest_first.page(wanted.from, wanted.limit, (id, hours) => {
-      LunchHeading { id, opens_at: hours.opens_at, closes_at: hours.closes_at }
-    })
-
+    page = latest_first.page(wanted.from, wanted.limit, (id, lunch) => heading(id, lunch))
     Page { items: page.items, next: page.next }
   })
 }
 
-data LunchView is Json { id: Text, opens_at: Moment, closes_at: Moment, pans: List<PanSummary> }
+data LunchView is Json { heading: format.Flat<LunchHeading>, pans: List<PanSummary> }
 
 fn view(state: State, id: Str, now: Moment) -> LunchView {
-  hours = error.found(state.lunches.get(id))
+  lunch = error.found(state.lunches.get(id))
   var pans = List<PanSummary>()
   for row in state.pans.all_with_key(it => it.lunch, id) {
     pans.push(views.pan_summary(row.key(), row.value().pan.as_of(now)))
   }
 
-  LunchView { id, opens_at: hours.opens_at, closes_at: hours.closes_at, pans }
+  LunchView { heading: format.Flat { value: heading(id, lunch) }, pans }
 }
 
 fn show(_: Employee, request: Request, id: Str) -> LunchView {
@@ -56,7 +67,12 @@ fn show(_: Employee, request: Request, id: Str) -> LunchView {
   database.read(request, state => view(state, id, now))
 }
 
-data NewLunch is Json { opens_at: Moment, closes_at: Moment, dishes: List<Text> }
+data NewLunch is Json {
+  opens_at: Moment,
+  closes_at: Moment,
+  dishes: List<Text>,
+  expected_diners: Diners?,
+}
 
 fn create(caller: Manager, request: Request, new: NewLunch) -> Response {
   error.check(is_valid(new.opens_at, new.closes_at), "A lunch lasts from a minute to 24 hours.")
@@ -75,8 +91,10 @@ fn create(caller: Manager, request: Request, new: NewLunch) -> Response {
       )
     }
 
+    check_headcount(state, new.expected_diners)
     id = tx.new_id()
-    state.lunches.insert(id, hours)
+    turnout = Turnout { expected_diners: new.expected_diners }
+    state.lunches.insert(id, Lunch { hours, turnout })
     for dish_id in new.dishes { add_pan(edit state, edit tx, id, dish_id) }
     Created(view(state, id, Clock.now())).respond()
   })
@@ -85,7 +103,50 @@ fn create(caller: Manager, request: Request, new: NewLunch) -> Response {
 // No two overlap yet, so the last to open is also the last to close.
 fn overlaps_a_lunch(state: State, hours: Hours) -> Bool {
   latest = state.lunches.all_by(it => it.opens_at).before(hours.closes_at).reversed().limit(1)
-  latest.values().any(other => other.closes_at > hours.opens_at)
+  latest.values().any(other => other.hours.closes_at > hours.opens_at)
+}
+
+// A headcount says nothing without the usual one to compare it with.
+fn check_headcount(state: State, diners: Diners?) {
+  if diners is not none and state.usual_diners is none {
+    fail error.conflict("Set the cafeteria's `usual_diners` first.", code: "no_usual_diners")
+  }
+}
+
+fn check_not_over(hours: Hours, now: Moment) {
+  if now >= hours.closes_at {
+    fail error.conflict("That lunch is over.", code: "lunch_over")
+  }
+}
+
+data Expected is Json { expected_diners: Diners? }
+
+fn set_expected(caller: Manager, request: Request, id: Str, sent: Expected) -> Response {
+  database.write(request, caller, (state, tx) => {
+    var lunch = error.found(state.lunches.get(id))
+    check_not_over(lunch.hours, tx.now)
+    check_headcount(state, sent.expected_diners)
+    lunch.turnout.expected_diners = sent.expected_diners
+    state.lunches.put(id, lunch)
+    http.json_of(200, view(state, id, Clock.now()))
+  })
+}
+
+data Actual is Json { actual_diners: Diners?, unusual: Bool = false }
+
+fn set_actual(caller: Manager, request: Request, id: Str, sent: Actual) -> Response {
+  database.write(request, caller, (state, tx) => {
+    var lunch = error.found(state.lunches.get(id))
+    if tx.now < lunch.hours.closes_at {
+      fail error.conflict("That lunch isn't over yet.", code: "lunch_not_over")
+    }
+
+    check_headcount(state, sent.actual_diners)
+    lunch.turnout.actual_diners = sent.actual_diners
+    lunch.turnout.unusual = sent.unusual
+    state.lunches.put(id, lunch)
+    http.json_of(200, view(state, id, Clock.now()))
+  })
 }
 
 data NewPan is Json { dish: Text }
@@ -98,13 +159,10 @@ fn extend_menu(caller: Manager, request: Request, id: Str, new: NewPan) -> Respo
 }
 
 fn add_pan(edit state: State, edit tx: Tx, lunch_id: Str, dish_id: Str) {
-  hours = error.found(state.lunches.get(lunch_id))
+  hours = error.found(state.lunches.get(lunch_id)).hours
   dish = state.dishes.get(dish_id)
     else fail error.bad_request("There's no dish with that id.", code: "no_such_dish")
-  if tx.now >= hours.closes_at {
-    fail error.conflict("That lunch is over.", code: "lunch_over")
-  }
-
+  check_not_over(hours, tx.now)
   if state.pans.count_by(it => it.lunch, lunch_id) >= max_pans {
     fail error.conflict("A lunch has at most {max_pans} dishes.", code: "too_many_dishes")
   }
@@ -135,17 +193,29 @@ fn cancel(caller: Manager, request: Request, id: Str) -> Response {
   })
 }
 
-data Report is Json { opens_at: Moment, closes_at: Moment, wasted: Int, dishes: List<Outcome> }
+data Report is Json {
+  opens_at: Moment,
+  closes_at: Moment,
+  turnout: format.Flat<Turnout>,
+  wasted: Int,
+  dishes: List<Outcome>,
+}
 
 fn show_report(_: Employee, request: Request, id: Str) -> Report {
   now = Clock.now()
   database.read(request, state => {
-    Hours { opens_at, closes_at } = error.found(state.lunches.get(id))
+    Lunch { hours, turnout } = error.found(state.lunches.get(id))
     var dishes = List<Outcome>()
     for row in state.pans.all_with_key(it => it.lunch, id) {
       dishes.push(report.outcome(row.value().pan.as_of(now)))
     }
 
-    Report { opens_at, closes_at, wasted: dishes.sum(dish => dish.wasted), dishes }
+    Report {
+      opens_at: hours.opens_at,
+      closes_at: hours.closes_at,
+      turnout: format.Flat { value: turnout },
+      wasted: dishes.sum(dish => dish.wasted),
+      dishes,
+    }
   })
 }

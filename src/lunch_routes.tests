@@ -1,6 +1,9 @@
-import server/scenarios { move_clock, wait }
+import server/scenarios { kill, move_clock, wait }
 import ./samples { curry }
-import ./scenes { add_dish, cook_job, owner, plan_lunch, with_server }
+import ./scenes {
+  add_dish, cook_job, owner, path_of, plan_lunch, put_actual, put_expected, refusal, set_usual,
+  with_server,
+}
 import ./dish { Dish }
 
 test "lunches may touch but not overlap, and are listed latest first" with scenarios {
@@ -109,5 +112,76 @@ test "a closed lunch adds up its dishes' waste, and takes no more dishes" with s
     expect olga.get("{lunch}/report").int_at("wasted") == 5 + 24
     late = olga.post("{lunch}/pans", json.object().put("dish", dishes[2]).finish())
     expect late.text_at("error") == "lunch_over"
+  })
+}
+
+fn turnout_in(reply: scenarios.Reply, at: Str = "") -> Text {
+  ["expected_diners", "actual_diners", "unusual"].map(name => reply.json_at("{at}{name}")).join(" ")
+}
+
+test "a lunch takes no headcount until there's a usual one, but can be unusual" with scenarios {
+  with_server(() => {
+    olga = owner()
+    expect refusal(plan_lunch(olga, [], 1h, expected: 70)) == "409 no_usual_diners"
+    expect olga.get("/lunches").int_at("items.size") == 0
+
+    lunch = plan_lunch(olga, [], 1h)
+    expect refusal(put_expected(olga, lunch, 70)) == "409 no_usual_diners"
+    expect turnout_in(put_expected(olga, lunch, none)) == "null null false"
+    move_clock(3h)
+    expect refusal(put_actual(olga, lunch, `{"actual_diners":70}`)) == "409 no_usual_diners"
+    expect turnout_in(put_actual(olga, lunch, `{"unusual":true}`)) == "null null true"
+  })
+}
+
+test "the expected headcount is set until closing, and the actual one from then on" with scenarios {
+  with_server(() => {
+    olga = owner()
+    set_usual(olga, 200)
+    lunch = plan_lunch(olga, [], 0s, expected: 70)
+    move_clock(119m)
+    expect refusal(put_actual(olga, lunch, `{"actual_diners":150}`)) == "409 lunch_not_over"
+    expect turnout_in(put_expected(olga, lunch, none)) == "null null false"
+    expect turnout_in(put_expected(olga, lunch, 100)) == "100 null false"
+
+    move_clock(1m)
+    expect refusal(put_expected(olga, lunch, 150)) == "409 lunch_over"
+    expect turnout_in(put_actual(olga, lunch, `{"actual_diners":150}`)) == "100 150 false"
+    expect turnout_in(put_actual(olga, lunch, `{"unusual":true}`)) == "100 null true"
+    expect turnout_in(put_actual(olga, lunch, `{}`)) == "100 null false"
+
+    expect olga.delete(path_of(lunch)).status() == 204
+    expect put_expected(olga, lunch, 150).status() == 404
+    expect put_actual(olga, lunch, `{"actual_diners":150}`).status() == 404
+  })
+}
+
+test "a lunch's headcounts are from 1 to 100,000" with scenarios {
+  with_server(() => {
+    olga = owner()
+    set_usual(olga, 200)
+    lunch = plan_lunch(olga, [], 0s, expected: 100_000)
+    odd = each(0, 100_001)
+    expect plan_lunch(olga, [], 24h, expected: odd).status() == 400
+    expect put_expected(olga, lunch, odd).status() == 400
+    move_clock(2h)
+    expect put_actual(olga, lunch, json.object().put("actual_diners", odd).finish()).status() == 400
+  })
+}
+
+test "a lunch, its line in the list and its report show its headcounts, also after a restart"
+    with scenarios {
+  with_server(() => {
+    olga = owner()
+    set_usual(olga, 200)
+    lunch = plan_lunch(olga, [add_dish(olga, curry())], 0s, expected: 100)
+    move_clock(2h)
+    changed = put_actual(olga, lunch, `{"actual_diners":150,"unusual":true}`)
+
+    kill()
+    scenarios.start([])
+    expect turnout_in(changed) == "100 150 true" and olga.get(path_of(lunch)).body == changed.body
+    expect turnout_in(olga.get("/lunches"), "items.0.") == "100 150 true"
+    expect turnout_in(olga.get("{path_of(lunch)}/report")) == "100 150 true"
   })
 }

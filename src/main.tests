@@ -6,7 +6,9 @@ import server/request_search
 import server/scenarios
 import ./dish { Dish }
 import ./samples { curry }
-import ./scenes { add_dish, hire, log_in_as, new_person, plan_lunch, with_server }
+import ./scenes {
+  add_dish, hire, log_in_as, new_person, plan_lunch, put_expected, set_usual, with_server,
+}
 
 fn set_up_staff(name: Str) -> Customer {
   manager = hire("{name}-manager", :manager)
@@ -23,6 +25,8 @@ fn set_up_staff(name: Str) -> Customer {
   opens_in = 10m * manager.get("/lunches").int_at("items.size")
   dish = add_dish(manager, Dish { ..curry(), name: "{name} curry", cook_minutes: 7 })
   lunch = plan_lunch(manager, [dish], opens_in, 10m)
+  set_usual(manager, 200)
+  expect put_expected(manager, lunch, 200).status() == 200
   rice = add_dish(manager, Dish { ..curry(), name: "{name} rice" })
   _ = manager.post("/lunches/{lunch.text_at("id")}/pans", json.object().put("dish", rice).finish())
 

@@ -42,10 +42,22 @@ pub fn plan_lunch(
   dishes: [Text],
   opens_in: Duration,
   length: Duration = 2h,
+  expected: Int? = none,
 ) -> Reply {
   opens_at = scene_time() + opens_in
-  lunch = json.object().put("opens_at", opens_at).put("closes_at", opens_at + length)
+  var lunch = json.object().put("opens_at", opens_at).put("closes_at", opens_at + length)
+  if expected is some(diners) { lunch = lunch.put("expected_diners", diners) }
   manager.post("/lunches", lunch.put("dishes", dishes).finish())
+}
+
+pub fn path_of(lunch: Reply) -> Text { "/lunches/{lunch.text_at("id")}" }
+
+pub fn put_expected(manager: TestClient, lunch: Reply, diners: Int?) -> Reply {
+  manager.put("{path_of(lunch)}/expected", `{"expected_diners":` + json.encode(diners) + `}`)
+}
+
+pub fn put_actual(manager: TestClient, lunch: Reply, figures: Str) -> Reply {
+  manager.put("{path_of(lunch)}/actual", figures)
 }
 
 // Plans a lunch of curry alone, and returns its pan's path.

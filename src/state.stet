@@ -4,8 +4,7 @@ import server/saved_state { Tx }
 import server/store
 import ./access
 import ./dish { Dish }
-import ./hours { Hours }
-import ./lunch { Diners }
+import ./lunch { Diners, Lunch }
 import ./pan { Pan }
 import ./pan_rules
 
@@ -17,8 +16,8 @@ pub DishIndexes is store.Indexes<Text, Dish> {
 
 pub data LunchIndexes { opens_at: store.Index<Moment> }
 
-pub LunchIndexes is store.Indexes<Text, Hours> {
-  fn add_keys(edit self, _id: Text, hours: Hours) { @opens_at.add(hours.opens_at) }
+pub LunchIndexes is store.Indexes<Text, Lunch> {
+  fn add_keys(edit self, _id: Text, lunch: Lunch) { @opens_at.add(lunch.hours.opens_at) }
 }
 
 pub data PanRow { lunch_id: Text, dish_id: Text, pan: Pan }
@@ -41,7 +40,7 @@ pub PanIndexes is store.Indexes<Text, PanRow> {
 
 pub type State {
   pub dishes: store.Table<Text, Dish, store.InMemory, DishIndexes> = store.Table(),
-  pub lunches: store.Table<Text, Hours, store.InMemory, LunchIndexes> = store.Table(),
+  pub lunches: store.Table<Text, Lunch, store.InMemory, LunchIndexes> = store.Table(),
   pub pans: store.Table<Text, PanRow, store.InMemory, PanIndexes> = store.Table(),
   pub usual_diners: Diners? = none,  // the headcount that each dish's `expected_portions` is for
 }
@@ -87,6 +86,15 @@ pub State is saved_state.Stored {
       usual_diners is not none or before.usual_diners is none,
     )
     proved require kept_usual
+
+    has_usual = usual_diners is not none
+      or lunches.all_changes(before.lunches, (_, _, new_lunch) => {
+        lunch = new_lunch else return true
+        lunch.turnout.expected_diners is none and lunch.turnout.actual_diners is none
+      })
+
+    kept_scale = tx.keeps_rule("no lunch has a headcount until there's a usual one", has_usual)
+    proved require kept_scale
 
     keeps_records = pans.all_changes(before.pans, (_, old_row, new_row) => {
       new_row is not none or not (old_row is some(row) and row.pan.has_started())

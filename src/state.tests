@@ -2,6 +2,8 @@
 // would notice if a rule were weakened or removed.
 import json
 import ./access { Role }
+import ./hours { Hours }
+import ./lunch { Turnout }
 import ./pan { Event, with_parts }
 import ./stock { Tally }
 import ./samples { curry, minute, person, two_hours }
@@ -18,9 +20,11 @@ test "only a manager changes a dish" {
   expect not is_allowed(State {}, :cook, state => state.dishes.put("curry", curry()))
 }
 
+fn lunch_of(turnout: Turnout = Turnout {}) -> Lunch { Lunch { hours: two_hours(), turnout } }
+
 test "only a manager changes a lunch" {
-  expect is_allowed(State {}, :manager, state => state.lunches.put("monday", two_hours()))
-  expect not is_allowed(State {}, :cook, state => state.lunches.put("monday", two_hours()))
+  expect is_allowed(State {}, :manager, state => state.lunches.put("monday", lunch_of()))
+  expect not is_allowed(State {}, :cook, state => state.lunches.put("monday", lunch_of()))
 }
 
 test "only a manager changes the usual headcount, and nobody clears it" {
@@ -28,6 +32,12 @@ test "only a manager changes the usual headcount, and nobody clears it" {
   expect is_allowed(before, :manager, state => state.usual_diners = 100)
   expect not is_allowed(before, :cook, state => state.usual_diners = 100)
   expect not is_allowed(before, :manager, state => state.usual_diners = none)
+}
+
+test "no lunch has a headcount until there's a usual one" {
+  lunch = lunch_of(each(Turnout { expected_diners: 70 }, Turnout { actual_diners: 70 }))
+  expect is_allowed(State { usual_diners: 200 }, :manager, state => state.lunches.put("day", lunch))
+  expect not is_allowed(State {}, :manager, state => state.lunches.put("day", lunch))
 }
 
 test "only a manager changes a lunch's menu, or a pan's copy of its dish" {
