@@ -5,6 +5,7 @@ import server/jobs
 import server/saved_state { Tx }
 import ./access
 import ./job_list { Person }
+import ./lunch { Lunch }
 import ./pan { Event, Pan }
 import ./pan_rules { max_entries }
 import ./sales { Sales }
@@ -15,7 +16,7 @@ pub fn apply(edit state: State, tx: Tx, pan_id: Str, event: Event) -> Pan {
   saved = error.found(state.pans.get(pan_id))
   by = access.person_for(tx)
   var row = copy saved
-  row.pan.apply(event, by, earlier_sales(state, row), tx.now) catch refusal {
+  row.pan.apply(event, by, earlier_sales(state, row, tx.now), tx.now) catch refusal {
     fail error.new(refusal.status, refusal.message, code: "{refusal}")
   }
 
@@ -43,10 +44,23 @@ fn check_quota(was: Pan, pan: Pan, by: Person) {
 
 const lunches_remembered = 10
 
-fn earlier_sales(state: State, row: PanRow) -> List<Sales> {
+// The dish's sales at the latest lunches before this one that have opened, and weren't unusual.
+fn earlier_sales(state: State, row: PanRow, now: Moment) -> List<Sales> {
   same_dish = state.pans.all_by(it => it.dish_and_opening).under(row.dish_id)
   earlier = same_dish.before((row.dish_id, row.pan.hours.opens_at))
-  earlier.reversed().limit(lunches_remembered).map(other => other.value().pan.sales)
+  opened = earlier.through((row.dish_id, max(now, row.pan.now)))
+  var days = List<Sales>()
+  for other in opened.reversed() {
+    if lunch_of(state, other.value()).turnout.unusual { continue }
+    days.push(other.value().pan.sales)
+    if days.size == lunches_remembered { break }
+  }
+
+  days
+}
+
+fn lunch_of(state: State, row: PanRow) -> Lunch {
+  state.lunches.get(row.lunch_id) else panic("a pan is removed with its lunch")
 }
 
 // A pan needs a refill, or stops needing one, even if nobody reports anything.

@@ -2,19 +2,24 @@ import json
 import ./access { Role }
 import ./forecast { per_portion }
 import ./hours { Hours }
+import ./lunch { Turnout }
 import ./samples { curry, minute, person }
 import ./stock { Tally }
 
 fn opening(day: Int) -> Moment { minute(0) + 24h * day }
 
-fn planned(dish_id: Str, day: Int) -> PanRow {
+// Saves a lunch and its pan, which was planned on day 0.
+fn State.plan(edit self, dish_id: Str, day: Int, turnout: Turnout = Turnout {}) -> PanRow {
   hours = Hours { opens_at: opening(day), closes_at: opening(day) + 2h }
-  PanRow { lunch_id: "day {day}", dish_id, pan: Pan(curry(), hours, opening(day)) }
+  row = PanRow { lunch_id: "day {day}", dish_id, pan: Pan(curry(), hours, opening(0)) }
+  @lunches.put(row.lunch_id, Lunch { hours, turnout })
+  @pans.put("{dish_id} {day}", row)
+  row
 }
 
 // Saves a lunch at which this many portions went in the first five minutes.
-fn State.add_lunch(edit self, dish_id: Str, day: Int, sold: Int) {
-  var row = planned(dish_id, day)
+fn State.add_lunch(edit self, dish_id: Str, day: Int, sold: Int, turnout: Turnout = Turnout {}) {
+  var row = @plan(dish_id, day, turnout)
   row.pan.apply(:start(1), person("cy"), [], opening(day))
   row.pan.apply(:finish(1, 1_000, 0), person("cy"), [], opening(day))
   row.pan.apply(:count(1_000 - sold, none), person("cy"), [], opening(day) + 5m)
@@ -28,11 +33,36 @@ test "the forecast averages the dish's last ten lunches, and no others" {
     for other_dish in ["bhaji", "dal"] { state.add_lunch(other_dish, day, 1) }
   }
 
-  state.pans.put("today", planned("curry", 13))
-  pan = apply(edit state, saved_state.fake_tx("", opening(13)), "today", :tick)
+  _ = state.plan("curry", 13)
+  pan = apply(edit state, saved_state.fake_tx("", opening(13)), "curry 13", :tick)
 
   // Days 3 to 12 sold from 150 to 600.
   expect pan.demand().up_to(opening(13) + 5m) == 375 * per_portion
+}
+
+// The curry that's forecast for that day's first five minutes.
+fn State.first_demand(edit self, day: Int, now: Moment) -> Int {
+  pan = apply(edit self, saved_state.fake_tx("", now), "curry {day}", :tick)
+  pan.demand().up_to(opening(day) + 5m)
+}
+
+test "an unusual lunch takes none of the ten places" {
+  var state = State {}
+  for day in 1..=12 {
+    state.add_lunch("curry", day, 50 * day, Turnout { unusual: day is 5 | 12 })
+  }
+
+  _ = state.plan("curry", 13)
+  expect state.first_demand(13, opening(13)) == 305 * per_portion
+}
+
+test "a lunch takes one of the ten places from the moment that it opens" {
+  var state = State {}
+  for day in 1..=10 { state.add_lunch("curry", day, 50 * day) }
+  for day in 11..=30 { _ = state.plan("curry", day) }
+  expect state.first_demand(30, opening(11) - 1ms) == 275 * per_portion
+  expect state.first_demand(30, opening(11)) == 300 * per_portion
+  expect state.first_demand(30, opening(2)) == 300 * per_portion  // The clock was set back.
 }
 
 fn State.tell(edit self, role: Role, event: Event) {
