@@ -2,6 +2,7 @@
 // minute, and a list of them has one for each slot of the lunch.
 import ./dish { Portions }
 import ./hours { Hours }
+import ./lunch { Diners }
 import ./sales { Sales, slot_count, slot_minutes }
 
 // Some demand is always expected. A dish that's never cooked could never show that it's wanted.
@@ -11,18 +12,31 @@ const slowest_pace = 0.02
 const damping_portions = 5.0
 const damping_minutes = 5.0
 
-// The average pace of the earlier lunches. The manager's guess fills in where they say too little.
-pub fn usual_paces(guess: Portions, hours: Hours, earlier: [Sales]) -> List<F64> {
-  guessed_pace = F64(guess) * 60.0 / hours.length().float_seconds()
+// The dish at an earlier lunch, and that lunch's headcount.
+pub data Day { sales: Sales, diners: Diners? = none }
+
+// What a lunch's forecast starts from. Until the cafeteria has a usual headcount, all are none.
+pub data Basis { earlier: List<Day> = [], diners: Diners? = none, usual_diners: Diners? = none }
+
+// What this lunch would take, if that many diners take these portions.
+fn Basis.scale(self, portions: F64, diners: Diners?) -> F64 {
+  (some(ours), some(theirs)) = (@diners, diners) else return portions
+  portions * F64(ours) / F64(theirs)
+}
+
+// The average pace of the earlier lunches, at this one's headcount. The manager's guess fills in
+// where they say too little.
+pub fn usual_paces(guess: Portions, hours: Hours, basis: Basis) -> List<F64> {
+  guessed_pace = basis.scale(F64(guess), basis.usual_diners) * 60.0 / hours.length().float_seconds()
   List.filled_by(slot_count(hours), slot => {
-    samples = earlier.filter_map(day => day.sample(slot))
-    minutes = samples.sum(sample => sample.minutes)
-    pace = if minutes < 1.0 {
-      guessed_pace
-    } else {
-      samples.sum(sample => sample.portions) / minutes
+    var portions = 0.0, minutes = 0.0
+    for day in basis.earlier {
+      sample = day.sales.sample(slot) else continue
+      portions += basis.scale(sample.portions, day.diners)
+      minutes += sample.minutes
     }
 
+    pace = if minutes < 1.0 { guessed_pace } else { portions / minutes }
     max(pace, slowest_pace)
   })
 }

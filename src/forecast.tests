@@ -11,9 +11,13 @@ fn day(served: [Int]) -> Sales {
   sales
 }
 
+fn paces_after(earlier: [Sales]) -> List<F64> {
+  usual_paces(120, two_hours(), Basis { earlier: earlier.map(sales => Day { sales }) })
+}
+
 // The portions expected between two minutes, when the manager guessed one a minute.
 fn expected(earlier: [Sales], today: [Int], from: Int, until: Int) -> Int {
-  demand = Demand(two_hours(), usual_paces(120, two_hours(), earlier), day(today))
+  demand = Demand(two_hours(), paces_after(earlier), day(today))
   (demand.up_to(minute(until)) - demand.up_to(minute(from))) / per_portion
 }
 
@@ -23,7 +27,7 @@ test "the first day goes by the manager's guess, and only while the counter is o
 }
 
 test "earlier days are averaged slot by slot, and the guess fills their gaps" {
-  expect usual_paces(120, two_hours(), [day([10, 30]), day([20])])[..3] == [3.0, 6.0, 1.0]
+  expect paces_after([day([10, 30]), day([20])])[..3] == [3.0, 6.0, 1.0]
 }
 
 test "an earlier day needs a minute of counted sales to replace the guess" {
@@ -31,14 +35,14 @@ test "an earlier day needs a minute of counted sales to replace the guess" {
   stocked = each(59s, 60s)
   earlier.add_stocked_time(0s, stocked)
   earlier.add_count(7)
-  expect usual_paces(120, two_hours(), [earlier])[0] == if stocked < 1m { 1.0 } else { 7.0 }
+  expect paces_after([earlier])[0] == if stocked < 1m { 1.0 } else { 7.0 }
 }
 
 test "today's last twenty counted minutes reach back past a time out of stock" {
   var today = day([15, 15, 15])
   today.add_stocked_time(30m, 35m)
   today.add_count(5)
-  expect recent_sales(usual_paces(120, two_hours(), []), today)
+  expect recent_sales(paces_after([]), today)
     == Recent { minutes: 20.0, sold: 50.0, usually_sold: 20.0 }
 }
 
@@ -63,8 +67,33 @@ test "a rush that comes early doesn't multiply the usual peak, or outlast it" {
 }
 
 test "an amount lasts until demand passes it" {
-  demand = Demand(two_hours(), usual_paces(120, two_hours(), []), day([]))
+  demand = Demand(two_hours(), paces_after([]), day([]))
   expect demand.exhausts(0) == minute(0)
   expect demand.exhausts(24 * per_portion) == minute(24)
   expect demand.exhausts(120 * per_portion) is none
+}
+
+test "each earlier day is scaled by its own headcount, and the guess by the usual one" {
+  earlier = [Day { sales: day([10, 30]), diners: 100 }, Day { sales: day([20]), diners: 800 }]
+  basis = Basis { earlier, diners: 400, usual_diners: 200 }
+  expect usual_paces(120, two_hours(), basis)[..3] == [5.0, 24.0, 2.0]
+}
+
+test "the trickle that's always expected isn't scaled" {
+  earlier = [Day { sales: day([0]), diners: 200 }]
+  basis = Basis { earlier, diners: each(1, 100_000), usual_diners: 200 }
+  expect usual_paces(0, two_hours(), basis).all(pace => pace == 0.02)
+}
+
+test "the largest sales, scaled as far as headcounts go, can still be added up" {
+  var basis = Basis { diners: 100_000, usual_diners: 1 }
+  for slot in 0..10 {
+    var sales = Sales(two_hours())
+    sales.add_stocked_time(5m * slot, 5m * slot + 1m)
+    sales.add_count(100_000_000)
+    basis.earlier.push(Day { sales, diners: 1 })
+  }
+
+  demand = Demand(two_hours(), usual_paces(100_000, two_hours(), basis), day([]))
+  expect demand.up_to(minute(50)) == 50 * 100_000_000 * 100_000 * per_portion
 }

@@ -4,11 +4,11 @@ import server/http
 import server/jobs
 import server/saved_state { Tx }
 import ./access
+import ./forecast { Basis, Day }
 import ./job_list { Person }
 import ./lunch { Lunch }
 import ./pan { Event, Pan }
 import ./pan_rules { max_entries }
-import ./sales { Sales }
 import ./state { PanRow, State, database }
 
 // Returns the pan as it's saved.
@@ -16,7 +16,7 @@ pub fn apply(edit state: State, tx: Tx, pan_id: Str, event: Event) -> Pan {
   saved = error.found(state.pans.get(pan_id))
   by = access.person_for(tx)
   var row = copy saved
-  row.pan.apply(event, by, earlier_sales(state, row, tx.now), tx.now) catch refusal {
+  row.pan.apply(event, by, basis_for(state, row, tx.now), tx.now) catch refusal {
     fail error.new(refusal.status, refusal.message, code: "{refusal}")
   }
 
@@ -42,17 +42,26 @@ fn check_quota(was: Pan, pan: Pan, by: Person) {
   }
 }
 
+fn basis_for(state: State, row: PanRow, now: Moment) -> Basis {
+  Basis {
+    earlier: earlier_days(state, row, now),
+    diners: lunch_of(state, row).turnout.headcount(state.usual_diners),
+    usual_diners: state.usual_diners,
+  }
+}
+
 const lunches_remembered = 10
 
 // The dish's sales at the latest lunches before this one that have opened, and weren't unusual.
-fn earlier_sales(state: State, row: PanRow, now: Moment) -> List<Sales> {
+fn earlier_days(state: State, row: PanRow, now: Moment) -> List<Day> {
   same_dish = state.pans.all_by(it => it.dish_and_opening).under(row.dish_id)
   earlier = same_dish.before((row.dish_id, row.pan.hours.opens_at))
   opened = earlier.through((row.dish_id, max(now, row.pan.now)))
-  var days = List<Sales>()
+  var days = List<Day>()
   for other in opened.reversed() {
-    if lunch_of(state, other.value()).turnout.unusual { continue }
-    days.push(other.value().pan.sales)
+    turnout = lunch_of(state, other.value()).turnout
+    if turnout.unusual { continue }
+    days.push(Day { sales: other.value().pan.sales, diners: turnout.headcount(state.usual_diners) })
     if days.size == lunches_remembered { break }
   }
 

@@ -20,9 +20,9 @@ fn State.plan(edit self, dish_id: Str, day: Int, turnout: Turnout = Turnout {}) 
 // Saves a lunch at which this many portions went in the first five minutes.
 fn State.add_lunch(edit self, dish_id: Str, day: Int, sold: Int, turnout: Turnout = Turnout {}) {
   var row = @plan(dish_id, day, turnout)
-  row.pan.apply(:start(1), person("cy"), [], opening(day))
-  row.pan.apply(:finish(1, 1_000, 0), person("cy"), [], opening(day))
-  row.pan.apply(:count(1_000 - sold, none), person("cy"), [], opening(day) + 5m)
+  row.pan.apply(:start(1), person("cy"), Basis {}, opening(day))
+  row.pan.apply(:finish(1, 1_000, 0), person("cy"), Basis {}, opening(day))
+  row.pan.apply(:count(1_000 - sold, none), person("cy"), Basis {}, opening(day) + 5m)
   @pans.put("{dish_id} {day}", row)
 }
 

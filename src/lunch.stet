@@ -13,6 +13,10 @@ pub data Turnout {
 
 pub Turnout is Json { writes_null = true }
 
+pub fn Turnout.headcount(self, usual_diners: Diners?) -> Diners? {
+  @actual_diners else @expected_diners else usual_diners
+}
+
 pub data Lunch { hours: Hours, turnout: Turnout }
 
 pub Lunch is store.Row {

@@ -128,6 +128,10 @@ fn set_expected(caller: Manager, request: Request, id: Str, sent: Expected) -> R
     check_headcount(state, sent.expected_diners)
     lunch.turnout.expected_diners = sent.expected_diners
     state.lunches.put(id, lunch)
+    for pan_id in state.pans.all_with_key(it => it.lunch, id).keys() {
+      kitchen.tick(edit state, edit tx, pan_id)
+    }
+
     http.json_of(200, view(state, id, Clock.now()))
   })
 }

@@ -1,8 +1,9 @@
+import tasks
 import server/scenarios { kill, move_clock, wait }
-import ./samples { curry }
+import ./samples { curry, large_curry }
 import ./scenes {
-  add_dish, cook_job, owner, path_of, plan_lunch, put_actual, put_expected, refusal, set_usual,
-  with_server,
+  add_dish, cook_job, hire, owner, path_of, plan_lunch, put_actual, put_expected, refusal,
+  set_usual, with_server,
 }
 import ./dish { Dish }
 
@@ -183,5 +184,108 @@ test "a lunch, its line in the list and its report show its headcounts, also aft
     expect turnout_in(changed) == "100 150 true" and olga.get(path_of(lunch)).body == changed.body
     expect turnout_in(olga.get("/lunches"), "items.0.") == "100 150 true"
     expect turnout_in(olga.get("{path_of(lunch)}/report")) == "100 150 true"
+  })
+}
+
+// Each job of the lunch's pan, as in "cooking 12, open 48".
+fn jobs_of(by: scenarios.TestClient, lunch: scenarios.Reply, at: Int = 0) -> Text {
+  pan = by.get("/pans/{lunch.text_at("pans.{at}.id")}")
+  List
+    .filled_by(pan.int_at("jobs.size"), job => {
+      "{pan.text_at("jobs.{job}.status")} {pan.int_at("jobs.{job}.portions")}"
+    })
+    .join(", ")
+}
+
+test "a lunch is planned for its headcount" with scenarios {
+  with_server(() => {
+    olga = owner()
+    set_usual(olga, 200)
+    dish = add_dish(olga, large_curry())
+    cases: List<(Int?, Int)> = [(none, 24), (400, 48), (100, 12), (50, 6)]
+    for (expected, batch) in cases {
+      lunch = plan_lunch(olga, [dish], 10m, 2h, expected)
+      expect jobs_of(olga, lunch) == "open {batch}"
+      expect olga.delete(path_of(lunch)).status() == 204
+    }
+  })
+}
+
+test "a new headcount resizes and offers jobs at once, and leaves a started one" with scenarios {
+  with_server(() => {
+    (olga, cy) = (owner(), hire("cy", :cook))
+    set_usual(olga, 200)
+    lunch = plan_lunch(olga, [add_dish(olga, large_curry())], 10m, expected: 400)
+    expect put_expected(olga, lunch, 100).status() == 200 and jobs_of(cy, lunch) == "open 12"
+    expect cy.post("/pans/{lunch.text_at("pans.0.id")}/jobs/1/claim", "").status() == 200
+    for (diners, jobs) in [
+      (400, "cooking 12"),
+      (600, "cooking 12, open 48"),
+      (1, "cooking 12, withdrawn 48"),
+    ] {
+      expect put_expected(olga, lunch, diners).status() == 200 and jobs_of(cy, lunch) == jobs
+    }
+  })
+}
+
+test "a new headcount reaches every pan of the lunch, and a dish that's added later"
+    with scenarios {
+  with_server(() => {
+    olga = owner()
+    set_usual(olga, 200)
+    dishes = ["Curry", "Dal", "Rice"].map(name => add_dish(olga, Dish { ..curry(), name }))
+    lunch = plan_lunch(olga, dishes[..2], 10m)
+    expect put_expected(olga, lunch, 50).status() == 200
+    extended = olga.post("{path_of(lunch)}/pans", json.object().put("dish", dishes[2]).finish())
+    for at in 0..3 { expect jobs_of(olga, extended, at) == "open 6" }
+  })
+}
+
+test "a new usual headcount reaches a job within a minute, or as it's claimed" with scenarios {
+  with_server(() => {
+    olga = owner()
+    set_usual(olga, 200)
+    lunch = plan_lunch(olga, [add_dish(olga, large_curry())], 10m, expected: 400)
+    set_usual(olga, 400)
+    if each(true, false) {
+      wait(1m)
+      expect jobs_of(olga, lunch) == "open 24"
+    } else {
+      cook_job(olga, "/pans/{lunch.text_at("pans.0.id")}", 1)
+      expect jobs_of(olga, lunch) == "done 24"
+    }
+  })
+}
+
+test "a job that's claimed as managers change headcounts stays the size that its cook was told"
+    with scenarios {
+  with_server(() => {
+    (olga, max, cy) = (owner(), hire("max", :manager), hire("cy", :cook))
+    set_usual(olga, 200)
+    lunch = plan_lunch(olga, [add_dish(olga, large_curry())], 10m, expected: 400)
+    replies = simulate(only: [], () => tasks.map_index(3, who => match who {
+      0 => cy.post("/pans/{lunch.text_at("pans.0.id")}/jobs/1/claim", "")
+      1 => put_expected(max, lunch, 200)
+      else => olga.put("/cafeteria", `{"usual_diners":400}`)
+    }))
+
+    expect replies.all(reply => reply.status() == 200)
+    expect jobs_of(cy, lunch) == "cooking {replies[0].int_at("portions")}"
+  })
+}
+
+test "headcounts don't use a person's allowance of writes" with scenarios {
+  with_server(() => {
+    olga = owner()
+    closed = plan_lunch(olga, [], 0s, 1m)
+    move_clock(1m)
+    lunch = plan_lunch(olga, [add_dish(olga, curry())], 10m)
+    counts = "/pans/{lunch.text_at("pans.0.id")}/counts"
+    while olga.post(counts, `{"remaining":0}`).status() != 429 {}
+    for diners in 1..=3 {
+      set_usual(olga, diners)
+      expect put_expected(olga, lunch, diners).status() == 200
+      expect put_actual(olga, closed, `{"actual_diners":150}`).status() == 200
+    }
   })
 }

@@ -1,7 +1,7 @@
 // One dish at one lunch: its stock, its sales and its refill jobs. Every change is an Event.
 import server/store
 import ./dish { BatchSize, Dish, Portions }
-import ./forecast { Demand }
+import ./forecast { Basis, Demand }
 import ./hours { Hours }
 import ./job_list { Job, JobList, Person, Start }
 import ./refill { Lot, Supply }
@@ -25,7 +25,7 @@ pub type Pan {
 pub Pan is store.Row
 
 pub fn Pan.new(dish: Dish, hours: Hours, now: Moment) -> Pan {
-  usual_paces = forecast.usual_paces(dish.expected_portions, hours, [])
+  usual_paces = forecast.usual_paces(dish.expected_portions, hours, Basis {})
   Pan {
     dish,
     hours,
@@ -50,9 +50,8 @@ pub type Event =
   | finish(job: Int, portions: BatchSize?, ready: MinutesAgo)
   | release(job: Int)
 
-// `earlier` has the dish's sales at earlier lunches. A failure may leave the event half applied, so
-// drop the pan then, as the store does.
-pub fn Pan.apply(edit self, event: Event, by: Person, earlier: [Sales], now: Moment) {
+// A failure may leave the event half applied, so drop the pan then, as the store does.
+pub fn Pan.apply(edit self, event: Event, by: Person, basis: Basis, now: Moment) {
   claim @now == max(old @now, now) and @hours == old @hours
   claim if succeeds {
     @dish == if event is :revise(dish) { dish } else { old @dish }
@@ -114,7 +113,9 @@ pub fn Pan.apply(edit self, event: Event, by: Person, earlier: [Sales], now: Mom
     :discard(portions, some(batch)) => @stock.discard_from(batch, portions, @now)
     :correct(batch, tally, reason) => @correct(batch, tally, reason, by)
     :start(job) => {
-      @plan()  // Time has passed since the job was offered.
+      // Time has passed since the job was offered, and the basis may have changed.
+      @set_paces(basis)
+      @plan()
       @jobs.start(job, by, @now)
     }
     :finish(job, portions, minutes_ago) => {
@@ -125,8 +126,12 @@ pub fn Pan.apply(edit self, event: Event, by: Person, earlier: [Sales], now: Mom
     :release(job) => @jobs.release(job, by, @dish.cook_time(), @now)
   }
 
-  @usual_paces = forecast.usual_paces(@dish.expected_portions, @hours, earlier)
+  @set_paces(basis)
   @plan()
+}
+
+fn Pan.set_paces(edit self, basis: Basis) {
+  @usual_paces = forecast.usual_paces(@dish.expected_portions, @hours, basis)
 }
 
 // Whether a job can be started also depends on the forecast, so that's left open here.

@@ -1,7 +1,11 @@
 import json
-import ./samples { curry, minute, person, two_hours }
+import ./forecast { Day }
+import ./lunch { Diners }
+import ./samples { curry, large_curry, minute, person, two_hours }
 
-fn Pan.at(edit self, number: Int, event: Event) { @apply(event, person("cy"), [], minute(number)) }
+fn Pan.at(edit self, number: Int, event: Event, basis: Basis = Basis {}) {
+  @apply(event, person("cy"), basis, minute(number))
+}
 
 fn Pan.on_offer(self) -> BatchSize? {
   @jobs.all.first_where(job => job.progress is :open)?.portions
@@ -40,7 +44,7 @@ test "a pan that won't sell out empties as its last batch expires, and not a min
   var pan = Pan(curry(), two_hours(), minute(0))
   ready_at = minute(each(0, 74)) + 5s  // The second expires in lunch's last minute.
   pan.at(0, :start(1))
-  pan.apply(:finish(1, 500, 0), person("cy"), [], ready_at)
+  pan.apply(:finish(1, 500, 0), person("cy"), Basis {}, ready_at)
   expect pan.empties_at() == ready_at + 45m
 }
 
@@ -158,7 +162,8 @@ test "a correction sets the pace even if no portions had been served" {
   pan.at(20, :correct(1, tally, "the tray was larger"))
   if not is_counted { pan.at(20, :count(24, none)) }
   expect pan.empties_at() == minute(44)
-  expect forecast.usual_paces(0, two_hours(), [pan.sales])[..4] == [1.0, 1.0, 1.0, 1.0]
+  next_day = Basis { earlier: [Day { sales: pan.sales }] }
+  expect forecast.usual_paces(0, two_hours(), next_day)[..4] == [1.0, 1.0, 1.0, 1.0]
 }
 
 test "undoing a mistaken 0 sets the pace by all of the time since the last good count" {
@@ -166,6 +171,27 @@ test "undoing a mistaken 0 sets the pace by all of the time since the last good 
   pan.at(5, :count(0, none))
   pan.at(10, :count(14, none))
   expect pan.empties_at() == minute(24)
+}
+
+fn expecting(diners: Diners) -> Basis { Basis { diners, usual_diners: 200 } }
+
+test "a new headcount applies from opening" {
+  var pan = full_pan()
+  pan.at(12, :tick, expecting(200))
+  expect pan.jobs.all[1].progress is :open and pan.empties_at() == minute(24)
+  pan.at(12, :tick, expecting(100))
+  expect pan.jobs.all[1].progress is :withdrawn and pan.empties_at() == minute(45)
+  expect pan.stock.available(pan.now) == 24
+}
+
+test "a crowd that was announced isn't also a surprise" {
+  var pan = Pan(large_curry(), two_hours(), minute(-60))
+  pan.at(-10, :start(1), expecting(400))
+  pan.at(0, :finish(1, none, 0), expecting(400))
+  expect pan.stock.available(pan.now) == 48 and pan.empties_at() == minute(24)
+  (remaining, empties) = each((28, 24), (38, 41))
+  pan.at(10, :count(remaining, none), expecting(400))
+  expect pan.empties_at() == minute(empties)
 }
 
 type Number = Int where 1 <= it <= 4
@@ -193,15 +219,20 @@ fn Pan.events_for(self, mishap: Mishap) -> List<Event> {
 
 // A panic would stop the pan's jobs, and one that came from its sales would stop later lunches'
 // too.
-test "no reports, however odd, stop the forecast on that day or the next" (mishaps: List<Mishap>) {
-  var earlier = List<Sales>()
-  for _ in 0..2 {
+test "no reports, however odd, stop the forecast on that day or the next" (
+  mishaps: List<Mishap>,
+  usual_diners: Diners?,
+  headcounts: [Diners?; 2],
+) {
+  var basis = Basis { usual_diners }
+  for diners in headcounts {
+    basis.diners = diners
     var pan = full_pan(), now = minute(0)
     for mishap in mishaps {
       if mishap is :move_clock(seconds) { now += 1s * seconds }
       for event in pan.events_for(mishap) {
         var changed = copy pan
-        changed.apply(event, person("cy"), earlier, now) catch _ { break }
+        changed.apply(event, person("cy"), basis, now) catch _ { break }
         pan = changed
       }
 
@@ -209,7 +240,7 @@ test "no reports, however odd, stop the forecast on that day or the next" (misha
       expect pan.sales.stocked_time() <= pan.hours.elapsed(pan.now)
     }
 
-    earlier.push(pan.sales)
+    basis.earlier.push(Day { sales: pan.sales, diners })
   }
 }
 
@@ -220,12 +251,12 @@ test "after a count, the day's sales add up to the portions served" (mishaps: Li
     if mishap is :move_clock(seconds) { now += 1s * seconds }
     for event in [Event.tick] + pan.events_for(mishap) {
       var changed = copy pan
-      changed.apply(event, person("cy"), [], max(now, minute(1))) catch _ { break }
+      changed.apply(event, person("cy"), Basis {}, max(now, minute(1))) catch _ { break }
       pan = changed
     }
 
     var counted = copy pan
-    counted.apply(:count(0, 0), person("cy"), [], now)
+    counted.apply(:count(0, 0), person("cy"), Basis {}, now)
     slots = List.filled_by(sales.slot_count(two_hours()), at => counted.sales.sample(at))
     sold = slots.sum(sample => sample?.portions else 0.0)
     expect (sold - F64(counted.stock.totals().served)).abs() < 0.001

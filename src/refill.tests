@@ -1,3 +1,4 @@
+import ./forecast { Basis }
 import ./sales { Sales }
 import ./samples { curry, minute, two_hours }
 
@@ -7,7 +8,7 @@ fn lot(portions: Portions, ready: Int, expires: Int) -> Lot {
 
 // The order just after a count at minute `now`. Curry sells one portion a minute.
 fn order(lots: [Lot], now: Int, dish: Dish = curry()) -> BatchSize? {
-  usual = forecast.usual_paces(dish.expected_portions, two_hours(), [])
+  usual = forecast.usual_paces(dish.expected_portions, two_hours(), Basis {})
   demand = Demand(two_hours(), usual, Sales(two_hours()))
   wanted_batch(dish, Supply { counted_at: minute(now), lots }, demand, minute(now))
 }
@@ -77,7 +78,7 @@ test "a refill is ordered just when the counter would be empty by the time it's 
   counted: Wait,
 ) {
   var lots = List<Lot>(), ready = 0
-  usual = forecast.usual_paces(120, two_hours(), [])
+  usual = forecast.usual_paces(120, two_hours(), Basis {})
   demand = Demand(two_hours(), usual, Sales(two_hours()))
   for delivery in deliveries {
     ready += delivery.after

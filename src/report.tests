@@ -2,6 +2,7 @@
 // batch and expiry, and compare the service's report with what happened there.
 import json
 import ./dish { BatchSize, Dish }
+import ./forecast { Basis, Day }
 import ./pan { Event }
 import ./sales { Sales }
 import ./samples { curry, minute, person, two_hours }
@@ -11,7 +12,7 @@ data Portion { batch: Int, expiry: Int }
 
 type Lunch {
   pan: Pan,
-  earlier: List<Sales>,
+  basis: Basis,
   now: Int = -30,
   counter: List<Portion> = [],        // the good portions, in the order reported
   claimed_at: Map<Int, Int> = Map(),  // by job
@@ -23,13 +24,14 @@ type Lunch {
 }
 
 fn Lunch.new(dish: Dish, earlier: [Sales] = []) -> Lunch {
-  Lunch { pan: Pan(dish, two_hours(), minute(-30)), earlier }
+  basis = Basis { earlier: earlier.map(sales => Day { sales }) }
+  Lunch { pan: Pan(dish, two_hours(), minute(-30)), basis }
 }
 
 // Like the store, this keeps nothing of an event that's refused.
 fn Lunch.tell(edit self, event: Event) {
   var pan = copy @pan
-  pan.apply(event, person("cy"), @earlier, minute(@now))
+  pan.apply(event, person("cy"), @basis, minute(@now))
   @pan = pan
 }
 
@@ -156,8 +158,8 @@ test "the report agrees with the counter after every step" (
 test "minutes are rounded to the nearest, and add up to the time since opening" {
   var pan = Pan(curry(), two_hours(), minute(0))
   ready_after = each(89s, 90s)
-  pan.apply(:start(1), person("cy"), [], minute(0))
-  pan.apply(:finish(1, none, 0), person("cy"), [], minute(0) + ready_after)
+  pan.apply(:start(1), person("cy"), Basis {}, minute(0))
+  pan.apply(:finish(1, none, 0), person("cy"), Basis {}, minute(0) + ready_after)
   report = outcome(pan.as_of(minute(10)))
   expect (report.minutes_out_of_stock, report.minutes_on_counter)
     == if ready_after < 90s { (1, 9) } else { (2, 8) }

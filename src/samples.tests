@@ -14,6 +14,8 @@ pub fn curry() -> Dish {
   }
 }
 
+pub fn large_curry() -> Dish { Dish { ..curry(), batch_sizes: [6, 12, 24, 48] } }
+
 // The samples' lunch opens at minute 0.
 pub fn minute(number: Int) -> Moment { Moment.epoch() + 12h + 1m * number }
 

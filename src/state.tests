@@ -2,6 +2,7 @@
 // would notice if a rule were weakened or removed.
 import json
 import ./access { Role }
+import ./forecast { Basis }
 import ./hours { Hours }
 import ./lunch { Turnout }
 import ./pan { Event, with_parts }
@@ -55,7 +56,7 @@ test "only a manager changes a lunch's menu, or a pan's copy of its dish" {
 test "a pan is kept once a cook has started on it" {
   var pan = Pan(curry(), two_hours(), minute(0)), before = State {}
   is_started = each(true, false)
-  if is_started { pan.apply(:start(1), person("cy"), [], minute(0)) }
+  if is_started { pan.apply(:start(1), person("cy"), Basis {}, minute(0)) }
   before.pans.put("pan", row_of(pan))
   expect is_allowed(before, :manager, state => state.pans.remove("pan")) == not is_started
 }
@@ -63,7 +64,7 @@ test "a pan is kept once a cook has started on it" {
 // A pan after these events, which were all at opening.
 fn pan_after(events: [Event], cook: Str = "cy", dish: Dish = curry()) -> Pan {
   var pan = Pan(dish, two_hours(), minute(0))
-  for event in events { pan.apply(event, person(cook), [], minute(0)) }
+  for event in events { pan.apply(event, person(cook), Basis {}, minute(0)) }
   pan
 }
 
@@ -108,10 +109,13 @@ test "a correction's record is never changed" {
 
 test "only a manager adds a pan's last corrections" {
   var pan = cooked_pan()
-  for _ in 0..899 { pan.apply(recount(1, 20), person("max"), [], minute(0)) }
+  for _ in 0..899 {
+    pan.apply(recount(1, 20), person("max"), Basis {}, minute(0))
+  }
+
   for rule in ["", "only a manager adds a pan's last corrections"] {
     was = copy pan
-    pan.apply(recount(1, 20), person("max"), [], minute(0))
+    pan.apply(recount(1, 20), person("max"), Basis {}, minute(0))
     expect broken_rule(was, pan, role: :manager) is none
     expect (broken_rule(was, pan) else "") == rule
   }

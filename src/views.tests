@@ -1,7 +1,10 @@
+import ./forecast { Basis }
 import ./pan { Event }
 import ./samples { curry, minute, person, two_hours }
 
-fn Pan.at(edit self, number: Int, event: Event) { @apply(event, person("cy"), [], minute(number)) }
+fn Pan.at(edit self, number: Int, event: Event) {
+  @apply(event, person("cy"), Basis {}, minute(number))
+}
 
 test "a pan is shown with its batches, its jobs in each state and its corrections" {
   var pan = Pan(curry(), two_hours(), minute(-10))
