@@ -41,6 +41,17 @@ pub fn usual_paces(guess: Portions, hours: Hours, basis: Basis) -> List<F64> {
   })
 }
 
+// A sum of floats can fall just short of a half, which should still go up.
+const rounding_slack = 1e-6
+
+// The whole lunch's demand at these paces, to the nearest portion. `Demand` rounds up each minute,
+// so its total can be more.
+pub fn total_portions(hours: Hours, paces: [F64]) -> Int {
+  var total = 0.0
+  for slot, pace in paces { total += pace * sales.minutes_in(slot, hours) }
+  (total + rounding_slack).round().to_int() else panic("a pace is finite")
+}
+
 // Today's latest counted slots, and what an ordinary day would have sold in them.
 data Recent { minutes: F64 = 0.0, sold: F64 = 0.0, usually_sold: F64 = 0.0 }
 

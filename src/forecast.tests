@@ -97,3 +97,19 @@ test "the largest sales, scaled as far as headcounts go, can still be added up" 
   demand = Demand(two_hours(), usual_paces(100_000, two_hours(), basis), day([]))
   expect demand.up_to(minute(50)) == 50 * 100_000_000 * 100_000 * per_portion
 }
+
+fn planned(guess: Portions, basis: Basis, hours: Hours = two_hours()) -> Int {
+  total_portions(hours, usual_paces(guess, hours, basis))
+}
+
+test "with no history, the plan is the guess, however long the lunch is" {
+  hours = Hours { opens_at: minute(0), closes_at: minute(0) + each(1m, 90s, 97m, 24h) }
+  guess = each(29, 121, 100_000)
+  expect planned(guess, Basis {}, hours) == guess
+}
+
+test "the plan is to the nearest portion, and a half goes up" {
+  for diners in 5..=400 {
+    expect planned(100, Basis { diners, usual_diners: 400 }) == max((diners + 2) / 4, 2)
+  }
+}

@@ -42,6 +42,15 @@ fn check_quota(was: Pan, pan: Pan, by: Person) {
   }
 }
 
+// The pan as it stands at `now`, for a read that shows its forecast. The saved one may be from
+// before the latest headcounts and history.
+pub fn current_pan(state: State, row: PanRow, now: Moment) -> Pan {
+  claim result.now >= now
+
+  pan = row.pan.as_of(now)
+  if pan.is_closed() { pan } else { pan.based_on(basis_for(state, row, now)) }
+}
+
 fn basis_for(state: State, row: PanRow, now: Moment) -> Basis {
   Basis {
     earlier: earlier_days(state, row, now),

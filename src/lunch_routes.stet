@@ -56,7 +56,7 @@ fn view(state: State, id: Str, now: Moment) -> LunchView {
   lunch = error.found(state.lunches.get(id))
   var pans = List<PanSummary>()
   for row in state.pans.all_with_key(it => it.lunch, id) {
-    pans.push(views.pan_summary(row.key(), row.value().pan.as_of(now)))
+    pans.push(views.pan_summary(row.key(), kitchen.current_pan(state, row.value(), now)))
   }
 
   LunchView { heading: format.Flat { value: heading(id, lunch) }, pans }

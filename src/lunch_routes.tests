@@ -1,9 +1,9 @@
 import tasks
-import server/scenarios { kill, move_clock, wait }
+import server/scenarios { TestClient, kill, move_clock, wait }
 import ./samples { curry, large_curry }
 import ./scenes {
-  add_dish, cook_job, hire, owner, path_of, plan_lunch, put_actual, put_expected, refusal,
-  set_usual, with_server,
+  add_dish, cook_job, hire, moment_at, scene_time, owner, path_of, plan_lunch, put_actual,
+  put_expected, refusal, set_usual, with_server,
 }
 import ./dish { Dish }
 
@@ -126,7 +126,8 @@ test "a lunch takes no headcount until there's a usual one, but can be unusual" 
     expect refusal(plan_lunch(olga, [], 1h, expected: 70)) == "409 no_usual_diners"
     expect olga.get("/lunches").int_at("items.size") == 0
 
-    lunch = plan_lunch(olga, [], 1h)
+    lunch = plan_lunch(olga, [add_dish(olga, curry())], 1h)
+    expect lunch.int_at("pans.0.planned_portions") == 120
     expect refusal(put_expected(olga, lunch, 70)) == "409 no_usual_diners"
     expect turnout_in(put_expected(olga, lunch, none)) == "null null false"
     move_clock(3h)
@@ -188,7 +189,7 @@ test "a lunch, its line in the list and its report show its headcounts, also aft
 }
 
 // Each job of the lunch's pan, as in "cooking 12, open 48".
-fn jobs_of(by: scenarios.TestClient, lunch: scenarios.Reply, at: Int = 0) -> Text {
+fn jobs_of(by: TestClient, lunch: scenarios.Reply, at: Int = 0) -> Text {
   pan = by.get("/pans/{lunch.text_at("pans.{at}.id")}")
   List
     .filled_by(pan.int_at("jobs.size"), job => {
@@ -202,10 +203,11 @@ test "a lunch is planned for its headcount" with scenarios {
     olga = owner()
     set_usual(olga, 200)
     dish = add_dish(olga, large_curry())
-    cases: List<(Int?, Int)> = [(none, 24), (400, 48), (100, 12), (50, 6)]
-    for (expected, batch) in cases {
+    cases: List<(Int?, Int, Int)> = [(none, 120, 24), (400, 240, 48), (100, 60, 12), (50, 30, 6)]
+    for (expected, planned, batch) in cases {
       lunch = plan_lunch(olga, [dish], 10m, 2h, expected)
       expect jobs_of(olga, lunch) == "open {batch}"
+      expect lunch.int_at("pans.0.planned_portions") == planned
       expect olga.delete(path_of(lunch)).status() == 204
     }
   })
@@ -247,6 +249,7 @@ test "a new usual headcount reaches a job within a minute, or as it's claimed" w
     set_usual(olga, 200)
     lunch = plan_lunch(olga, [add_dish(olga, large_curry())], 10m, expected: 400)
     set_usual(olga, 400)
+    expect olga.get(path_of(lunch)).int_at("pans.0.planned_portions") == 120
     if each(true, false) {
       wait(1m)
       expect jobs_of(olga, lunch) == "open 24"
@@ -287,5 +290,100 @@ test "headcounts don't use a person's allowance of writes" with scenarios {
       expect put_expected(olga, lunch, diners).status() == 200
       expect put_actual(olga, closed, `{"actual_diners":150}`).status() == 200
     }
+  })
+}
+
+// Goes through a lunch that has food throughout, at which these portions go at an even pace.
+fn serve(by: TestClient, lunch: scenarios.Reply, portions: Int) {
+  pan = "/pans/{lunch.text_at("pans.0.id")}"
+  move_clock(moment_at(lunch, "opens_at") - 1m - scene_time())
+  expect by.post("{pan}/jobs/1/claim", "").status() == 200
+  expect by.post("{pan}/jobs/1/finish", json.object().put("portions", portions).finish()).status()
+    == 200
+  move_clock(121m)
+  expect by.post("{pan}/counts", `{"remaining":0,"expired":0}`).json_at("planned_portions")
+    == "null"
+}
+
+fn lasting_curry() -> Dish { Dish { ..curry(), hold_minutes: 180 } }
+
+fn planned_for(by: TestClient, lunch: scenarios.Reply) -> Int {
+  planned = by.get(path_of(lunch)).int_at("pans.0.planned_portions")
+  expect by.get("/pans/{lunch.text_at("pans.0.id")}").int_at("planned_portions") == planned
+  planned
+}
+
+test "the plan follows the latest history and headcounts, however early it was made"
+    with scenarios {
+  with_server(() => {
+    olga = owner()
+    set_usual(olga, 200)
+    menu = [add_dish(olga, lasting_curry())]
+    (monday, tuesday) = (plan_lunch(olga, menu, 1h, expected: 100), plan_lunch(olga, menu, 25h))
+    serve(olga, monday, 90)
+    expect planned_for(olga, tuesday) == 180
+    expect put_expected(olga, tuesday, 300).int_at("pans.0.planned_portions") == 270
+
+    was = olga.get("{path_of(monday)}/report")
+    expect put_actual(olga, monday, `{"actual_diners":150}`).status() == 200
+    expect planned_for(olga, tuesday) == 180
+    outcome = olga.get("{path_of(monday)}/report")
+    expect turnout_in(outcome) == "100 150 false"
+      and outcome.json_at("dishes") == was.json_at("dishes")
+  })
+}
+
+test "the plan leaves out unusual lunches, for as long as they're marked so" with scenarios {
+  with_server(() => {
+    olga = owner()
+    set_usual(olga, 200)
+    menu = [add_dish(olga, lasting_curry())]
+    (monday, tuesday) = (plan_lunch(olga, menu, 1h), plan_lunch(olga, menu, 25h, expected: 400))
+    wednesday = plan_lunch(olga, menu, 49h, expected: 100)
+    serve(olga, monday, 100)
+    serve(olga, tuesday, 360)
+    expect planned_for(olga, wednesday) == 70
+    for (lunch, planned) in [(tuesday, 50), (monday, 60)] {
+      expect put_actual(olga, lunch, `{"unusual":true}`).status() == 200
+      expect planned_for(olga, wednesday) == planned
+    }
+
+    for lunch in [monday, tuesday] { expect put_actual(olga, lunch, `{}`).status() == 200 }
+    expect planned_for(olga, wednesday) == 70
+    kill()
+    scenarios.start([])
+    expect planned_for(olga, wednesday) == 70
+  })
+}
+
+test "a lunch that's planned far ahead has the same history as the next" with scenarios {
+  with_server(() => {
+    olga = owner()
+    set_usual(olga, 200)
+    menu = [add_dish(olga, lasting_curry())]
+    lunches = List.filled_by(23, at => plan_lunch(olga, menu, 1h + 3h * at))
+    for at in 0..11 {
+      serve(olga, lunches[at], if at == 0 { 220 } else { 120 })
+    }
+
+    for at in [11, 22] { expect planned_for(olga, lunches[at]) == 120 }
+    expect put_actual(olga, lunches[10], `{"unusual":true}`).status() == 200
+    for at in [11, 22] { expect planned_for(olga, lunches[at]) == 130 }
+  })
+}
+
+test "an earlier lunch's actual figures reach a job within a minute" with scenarios {
+  with_server(() => {
+    olga = owner()
+    set_usual(olga, 200)
+    menu = [add_dish(olga, lasting_curry())]
+    monday = plan_lunch(olga, menu, 1h)
+    serve(olga, monday, 10)
+    tuesday = plan_lunch(olga, menu, 10m)
+    expect jobs_of(olga, tuesday) == "open 6"
+    expect put_actual(olga, monday, each(`{"actual_diners":20}`, `{"unusual":true}`)).status()
+      == 200
+    wait(1m)
+    expect jobs_of(olga, tuesday) == "open 24"
   })
 }

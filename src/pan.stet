@@ -314,9 +314,23 @@ pub fn Pan.as_of(take self, now: Moment) -> Pan {
   self
 }
 
+// The pan with its forecast started from `basis`, for a read. Its jobs stay as they were planned.
+pub fn Pan.based_on(take self, basis: Basis) -> Pan {
+  claim result.now == (old self).now and result.stock == (old self).stock
+
+  @set_paces(basis)
+  self
+}
+
+pub fn Pan.is_closed(self) -> Bool { @now >= @hours.closes_at }
+
+pub fn Pan.planned_portions(self) -> Int? {
+  if @is_closed() { none } else { forecast.total_portions(@hours, @usual_paces) }
+}
+
 // A pan is planned again each minute, from when its first job could be due until closing.
 pub fn Pan.next_tick(self) -> Moment? {
-  if @now >= @hours.closes_at { return none }
+  if @is_closed() { return none }
   max(@now + 1m, @hours.opens_at - refill.notice(@dish))
 }
 
@@ -435,7 +449,7 @@ pub fn Pan.empties_at(self) -> Moment? {
     batch.tally.remaining > 0 and batch.expires_at >= lasts_until
   }
 
-  if @now >= @hours.closes_at { return none }
+  if @is_closed() { return none }
   last_expiry = @stock.last_expiry() else return @now
   demand = @demand()
   reach = Supply { counted_at: @counted_at, lots: @lots_in_pan() }.reach(demand)

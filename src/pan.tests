@@ -192,6 +192,8 @@ test "a crowd that was announced isn't also a surprise" {
   (remaining, empties) = each((28, 24), (38, 41))
   pan.at(10, :count(remaining, none), expecting(400))
   expect pan.empties_at() == minute(empties)
+  expect pan.as_of(minute(120) - 1ms).planned_portions() == 240
+  expect pan.as_of(minute(120)).planned_portions() is none
 }
 
 type Number = Int where 1 <= it <= 4
@@ -237,6 +239,7 @@ test "no reports, however odd, stop the forecast on that day or the next" (
       }
 
       expect (pan.empties_at() else pan.now) >= pan.now
+      expect (pan.planned_portions() else 0) >= 0
       expect pan.sales.stocked_time() <= pan.hours.elapsed(pan.now)
     }
 

@@ -22,10 +22,10 @@ pub fn add_routes(edit router: http.Router<Text>) {
 
 fn show(_: Employee, request: Request, id: Str) -> PanView {
   now = Clock.now()
-  database.read(
-    request,
-    state => views.pan_view(id, error.found(state.pans.get(id)).pan.as_of(now)),
-  )
+  database.read(request, state => {
+    row = error.found(state.pans.get(id))
+    views.pan_view(id, kitchen.current_pan(state, row, now))
+  })
 }
 
 // `remaining` is the good portions in the pan, and `expired` is those just pulled and thrown away.

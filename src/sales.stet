@@ -26,6 +26,11 @@ pub data Sample { portions: F64, minutes: F64 }
 
 pub fn slot_count(hours: Hours) -> Int { hours.length().ms().ceil_div(slot_ms) }
 
+// Closing may cut the last slot short.
+pub fn minutes_in(slot: Size, hours: Hours) -> F64 {
+  F64(overlap_ms(slot, 0s, hours.length())) / 60_000.0
+}
+
 pub fn Sales.new(hours: Hours) -> Sales { Sales { slots: List.filled(slot_count(hours), Slot {}) } }
 
 // Notes that the pan had food between these two times, which are measured from opening.

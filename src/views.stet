@@ -13,6 +13,7 @@ pub data PanSummary {
   expired: Int,
   cooking: Int,
   empties_at: Moment?,
+  planned_portions: Int?,
 }
 
 pub PanSummary is Json { writes_null = true }
@@ -28,6 +29,7 @@ pub fn pan_summary(id: Str, pan: Pan) -> PanSummary {
     expired: pan.stock.expired(pan.now),
     cooking: pan.cooking(),
     empties_at: pan.empties_at(),
+    planned_portions: pan.planned_portions(),
   }
 }
 
