@@ -63,6 +63,11 @@ def plan(day, dishes, status=201):
     return call("POST", "/lunches", body, status)
 
 
+def expect_diners(lunch, diners):
+    changed = call("PUT", f"/lunches/{lunch['id']}/expected", {"expected_diners": diners})
+    return [pan["planned_portions"] for pan in changed["pans"]]
+
+
 first_opening = datetime.now(timezone.utc)
 server, connection = start()
 try:
@@ -77,6 +82,8 @@ try:
     assert plan(401, [], 409)["error"] == "too_many_lunches"
     call("PUT", f"/dishes/{dishes[0]}", dish(999))
     call("DELETE", f"/lunches/{tomorrow['id']}", status=204)
+    call("PUT", "/cafeteria", {"usual_diners": 1})
+    assert expect_diners(today, 100_000) == [10_000_000_000] * 200
 
     pan = f"/pans/{today['pans'][0]['id']}"
     for job in take_turns(range(1, 1001)):
@@ -96,10 +103,14 @@ try:
     call("POST", f"{pan}/discards", {"portions": 100_000})
     call("POST", f"{pan}/counts", {"remaining": 100_000})
 
+    call("PUT", "/cafeteria", {"usual_diners": 100_000})
+    assert expect_diners(today, 1) == [29] * 200  # a day of the trickle that's always expected
+
     server.kill()
     server.wait()
     server, connection = start()
     assert call("GET", f"/lunches/{today['id']}")["pans"][0]["available"] == 100_000
+    assert call("GET", pan)["planned_portions"] == 29
     assert len(call("GET", pan)["corrections"]) == 1000
     outcome = call("GET", f"/lunches/{today['id']}/report")["dishes"][0]
     figures = [outcome[name] for name in ("made", "served", "discarded", "remaining")]
