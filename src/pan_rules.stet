@@ -60,6 +60,15 @@ fn may_become(job: Job, later: Job, by: Person, dish: Dish, now: Moment) -> Bool
       or later == Job { ..job, progress: :released(start) })
 }
 
+pub fn is_only_replanned(was: Pan, pan: Pan) -> Bool {
+  pan.stock == was.stock
+    and pan.jobs.all.size >= was.jobs.all.size
+    and every at, job in pan.jobs.all {
+      earlier = was.jobs.all.get(at)
+      earlier == job or (earlier?.start() is none and job.start() is none)
+    }
+}
+
 pub fn adds_batch_per_job(was: Pan, pan: Pan) -> Bool {
   pan.stock.batches.size - was.stock.batches.size == finished_jobs(pan) - finished_jobs(was)
 }

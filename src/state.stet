@@ -87,14 +87,21 @@ pub State is saved_state.Stored {
     )
     proved require kept_usual
 
-    has_usual = usual_diners is not none
-      or lunches.all_changes(before.lunches, (_, _, new_lunch) => {
-        lunch = new_lunch else return true
-        lunch.turnout.expected_diners is none and lunch.turnout.actual_diners is none
-      })
+    has_usual = lunches.all_changes(before.lunches, (_, was, lunch) => {
+      usual_diners is not none or has_headcount(was) or not has_headcount(lunch)
+    })
 
     kept_scale = tx.keeps_rule("no lunch has a headcount until there's a usual one", has_usual)
     proved require kept_scale
+
+    keeps_headcounts = usual_diners == before.usual_diners
+      and lunches.all_changes(before.lunches, (_, was, lunch) => was is none or lunch is none)
+    kept_cooking = tx.keeps_rule(
+      "setting a headcount changes no batch, correction or started job",
+      keeps_headcounts
+        or all_pan_edits(before, after, (was, pan) => pan_rules.is_only_replanned(was, pan)),
+    )
+    proved require kept_cooking
 
     keeps_records = pans.all_changes(before.pans, (_, old_row, new_row) => {
       new_row is not none or not (old_row is some(row) and row.pan.has_started())
@@ -189,6 +196,10 @@ pub State is saved_state.Stored {
       tx.keeps_rule("a job is only offered if it could be ready before closing", offers_in_time)
     proved require kept_offers
   }
+}
+
+fn has_headcount(lunch: Lunch?) -> Bool {
+  lunch?.turnout.expected_diners is not none or lunch?.turnout.actual_diners is not none
 }
 
 // Whether `rule` is true of each pan that was edited, as it was and as it is.

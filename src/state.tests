@@ -219,3 +219,24 @@ test "a job is only offered if it could be ready before closing" {
   expect broken_rule(offered, offered.as_of(minute(110)), at: 110)
     == "a job is only offered if it could be ready before closing"
 }
+
+test "setting a headcount changes no batch, correction or started job" {
+  var before = State { usual_diners: 200 }
+  before.lunches.put("monday", lunch_of())
+  so_far: List<Event> = [:start(1), :finish(1, 2, 0)]
+  before.pans.put("pan", row_of(pan_after(so_far)))
+  (usual_diners, turnout) = each(
+    (100, Turnout {}),
+    (200, Turnout { expected_diners: 70 }),
+    (200, Turnout { actual_diners: 70 }),
+    (200, Turnout { unusual: true }),
+  )
+  event = each(Event.tick, :start(2), :discard(1, none), recount(1, 2))
+  is_saved = is_allowed(before, :manager, state => {
+    state.usual_diners = usual_diners
+    state.lunches.put("monday", lunch_of(turnout))
+    state.pans.put("pan", row_of(pan_after(so_far + [event])))
+  })
+
+  expect is_saved == (event is :tick)
+}
