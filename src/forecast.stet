@@ -1,9 +1,11 @@
 // Estimates the demand for a dish from earlier days and today's pace. A pace is in portions a
 // minute, and a list of them has one for each slot of the lunch.
+part forecast_growth
+
 import ./dish { Portions }
 import ./hours { Hours }
 import ./lunch { Diners }
-import ./sales { Sales, slot_count, slot_minutes }
+import ./sales { Sales, Sample, slot_count, slot_minutes }
 
 // Some demand is always expected. A dish that's never cooked could never show that it's wanted.
 const slowest_pace = 0.02
@@ -24,32 +26,60 @@ fn Basis.scale(self, portions: F64, diners: Diners?) -> F64 {
   portions * F64(ours) / F64(theirs)
 }
 
+// These days' sales in one slot, added up at this lunch's headcount.
+fn Basis.pool(self, days: [Day], slot: Int) -> Sample {
+  claim identical(result, @pooled(days, slot))
+
+  var total = Sample { portions: 0.0, minutes: 0.0 }
+  for at, day in days {
+    invariant identical(total, @pooled(days[..at], slot))
+
+    sample = day.sales.sample(slot) else continue
+    total.portions += @scale(sample.portions, day.diners)
+    total.minutes += sample.minutes
+  }
+
+  total
+}
+
+fn Basis.pace(self, guess: Portions, hours: Hours, slot: Int) -> F64 {
+  sample = @pool(@earlier, slot)
+  pace = if sample.minutes < 1.0 {
+    @scale(F64(guess), @usual_diners) * 60.0 / hours.length().float_seconds()
+  } else {
+    sample.portions / sample.minutes
+  }
+
+  max(pace, slowest_pace)
+}
+
 // The average pace of the earlier lunches, at this one's headcount. The manager's guess fills in
 // where they say too little.
 pub fn usual_paces(guess: Portions, hours: Hours, basis: Basis) -> List<F64> {
-  guessed_pace = basis.scale(F64(guess), basis.usual_diners) * 60.0 / hours.length().float_seconds()
-  List.filled_by(slot_count(hours), slot => {
-    var portions = 0.0, minutes = 0.0
-    for day in basis.earlier {
-      sample = day.sales.sample(slot) else continue
-      portions += basis.scale(sample.portions, day.diners)
-      minutes += sample.minutes
-    }
+  claim result.size == slot_count(hours)
+  claim every slot, pace in result { identical(pace, basis.pace(guess, hours, slot)) }
 
-    pace = if minutes < 1.0 { guessed_pace } else { portions / minutes }
-    max(pace, slowest_pace)
-  })
+  List.filled_by(slot_count(hours), slot => basis.pace(guess, hours, slot))
 }
 
 // A sum of floats can fall just short of a half, which should still go up.
 const rounding_slack = 1e-6
 
+fn nearest(portions: F64) -> Int? { (portions + rounding_slack).round().to_int() }
+
 // The whole lunch's demand at these paces, to the nearest portion. `Demand` rounds up each minute,
 // so its total can be more.
 pub fn total_portions(hours: Hours, paces: [F64]) -> Int {
+  claim result == nearest(sum_of(hours, paces))
+
   var total = 0.0
-  for slot, pace in paces { total += pace * sales.minutes_in(slot, hours) }
-  (total + rounding_slack).round().to_int() else panic("a pace is finite")
+  for slot, pace in paces {
+    invariant identical(total, sum_of(hours, paces[..slot]))
+
+    total += pace * sales.minutes_in(slot, hours)
+  }
+
+  nearest(total) else panic("a pace is finite")
 }
 
 // Today's latest counted slots, and what an ordinary day would have sold in them.

@@ -2,7 +2,7 @@ import json
 import ./access { Role }
 import ./forecast { per_portion }
 import ./hours { Hours }
-import ./lunch { Turnout }
+import ./lunch { Diners, Turnout }
 import ./samples { curry, minute, person }
 import ./stock { Tally }
 
@@ -89,4 +89,42 @@ test "a server's counts can't use up the room for a manager's corrections" {
     status: 409,
     ..,
   }
+}
+
+type Sold = Int where 0 <= it <= 1_000
+
+data Past { sold: Sold, turnout: Turnout }
+
+type History = List<Past> where it.size <= 30
+
+// The plan for a lunch that follows these, and a dozen more that haven't opened.
+fn planned_after(history: [Past], usual_diners: Diners, expected_diners: Diners?) -> Int {
+  var state = State { usual_diners }
+  for day, past in history { state.add_lunch("curry", day, past.sold, past.turnout) }
+  for ahead in 1..=12 { _ = state.plan("curry", history.size + ahead) }
+  row = state.plan("curry", history.size + 13, Turnout { expected_diners })
+  current_pan(state, row, opening(history.size)).planned_portions() else panic("it hasn't closed")
+}
+
+test "the plan matches a plain model" (history: History, usual: Diners, expected: Diners?) {
+  ordinary = history.filter(past => not past.turnout.unusual)
+  shares = ordinary.last_items(10).map(past => {
+    F64(past.sold) / F64(past.turnout.actual_diners else past.turnout.expected_diners else usual)
+  })
+
+  // The history covers the first five minutes, and the guess the other 23 slots.
+  diners = F64(expected else usual)
+  guessed = 5.0 * diners / F64(usual)
+  first = if shares.is_empty() { guessed } else { diners * shares.sum() / F64(shares.size) }
+  wanted = max(first, 0.1) + 23.0 * max(guessed, 0.1)
+  expect (F64(planned_after(history, usual, expected)) - wanted).abs() < 0.5001
+}
+
+test "more expected diners never get a smaller plan" (
+  history: History,
+  usual: Diners,
+  a: Diners,
+  b: Diners,
+) {
+  expect planned_after(history, usual, min(a, b)) <= planned_after(history, usual, max(a, b))
 }

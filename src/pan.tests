@@ -261,6 +261,7 @@ test "after a count, the day's sales add up to the portions served" (mishaps: Li
     var counted = copy pan
     counted.apply(:count(0, 0), person("cy"), Basis {}, now)
     slots = List.filled_by(sales.slot_count(two_hours()), at => counted.sales.sample(at))
+    expect slots.all(sample => (sample?.portions else 0.0) >= 0.0)
     sold = slots.sum(sample => sample?.portions else 0.0)
     expect (sold - F64(counted.stock.totals().served)).abs() < 0.001
   }

@@ -28,7 +28,8 @@ pub fn slot_count(hours: Hours) -> Int { hours.length().ms().ceil_div(slot_ms) }
 
 // Closing may cut the last slot short.
 pub fn minutes_in(slot: Size, hours: Hours) -> F64 {
-  F64(overlap_ms(slot, 0s, hours.length())) / 60_000.0
+  begins_at = hours.opens_at + 1m * slot_minutes * slot
+  (hours.elapsed(begins_at + 1m * slot_minutes) - hours.elapsed(begins_at)).float_seconds() / 60.0
 }
 
 pub fn Sales.new(hours: Hours) -> Sales { Sales { slots: List.filled(slot_count(hours), Slot {}) } }
