@@ -9,6 +9,7 @@ import ./job_list { Person }
 import ./lunch { Lunch }
 import ./pan { Event, Pan }
 import ./pan_rules { max_entries }
+import ./sales { Sales }
 import ./state { PanRow, State, database }
 
 // Returns the pan as it's saved.
@@ -63,11 +64,15 @@ const lunches_remembered = 10
 
 // The dish's sales at the latest lunches before this one that have opened, and weren't unusual.
 fn earlier_days(state: State, row: PanRow, now: Moment) -> List<Day> {
+  claim every day in result { is_ordinary(state, day.sales) }
+
   same_dish = state.pans.all_by(it => it.dish_and_opening).under(row.dish_id)
   earlier = same_dish.before((row.dish_id, row.pan.hours.opens_at))
   opened = earlier.through((row.dish_id, max(now, row.pan.now)))
   var days = List<Day>()
   for other in opened.reversed() {
+    invariant every day in days { is_ordinary(state, day.sales) }
+
     turnout = lunch_of(state, other.value()).turnout
     if turnout.unusual { continue }
     days.push(Day { sales: other.value().pan.sales, diners: turnout.headcount(state.usual_diners) })
@@ -75,6 +80,15 @@ fn earlier_days(state: State, row: PanRow, now: Moment) -> List<Day> {
   }
 
   days
+}
+
+// Whether these are a pan's sales at a lunch that isn't marked as unusual.
+spec fn is_ordinary(state: State, sales: Sales) -> Bool {
+  any id: Text {
+    state.pans.row(id) is some(row)
+      and identical(row.pan.sales, sales)
+      and state.lunches.row(row.lunch_id)?.turnout.unusual == false
+  }
 }
 
 fn lunch_of(state: State, row: PanRow) -> Lunch {
