@@ -3,6 +3,7 @@
 An HTTP service for one cafeteria. Servers report the portions left in each pan. The service predicts
 when the pan will empty, offers cooks refill jobs by station, shrinks the batches toward closing, and
 withdraws unstarted jobs when demand drops. It reports each dish's minutes out and portions wasted.
+Managers can give each lunch a headcount, which scales its forecast and its prep list.
 
 ## Running it
 
@@ -15,7 +16,7 @@ The data is saved in the folder `DATA` (default `data`), and is also held in mem
 This plans a lunch that opens now, cooks the first batch and reports a count:
 
 ```sh
-api() { curl -s "127.0.0.1:8080$1" -H "Authorization: Bearer $TOKEN" ${2:+--json "$2"}; echo; }
+api() { curl -s "127.0.0.1:8080$1" -H "Authorization: Bearer $TOKEN" ${2:+--json "$2"} ${3:+-X "$3"}; echo; }
 pick() { python3 -c "import json, sys; print(json.load(sys.stdin)$1)"; }
 
 TOKEN=$(curl -s 127.0.0.1:8080/login --json '{"name": "olga", "password": "a long password"}' | pick '["token"]')
@@ -32,6 +33,29 @@ api /pans/$PAN/counts '{"remaining": 20}'
 api /lunches/$LUNCH/report
 ```
 
+## Planning a quiet day
+
+Say once how many come to an ordinary lunch. Then give the quiet one its own headcount, and read what
+to thaw and chop from each pan's `planned_portions`. This goes on from the commands above:
+
+```sh
+api /cafeteria '{"usual_diners": 200}' PUT
+FRIDAY=$(api /lunches "{\"opens_at\": \"$(date -Iseconds -d 'next friday 12:00')\",
+  \"closes_at\": \"$(date -Iseconds -d 'next friday 14:00')\", \"dishes\": [\"$DISH\"],
+  \"expected_diners\": 70}" | pick '["id"]')
+api /lunches/$FRIDAY | pick '["pans"][0]["planned_portions"]'  # 42, where 200 diners take 120
+api /lunches/$FRIDAY/expected '{"expected_diners": 100}' PUT   # Visitors are coming, so it's 60.
+```
+
+Once it has closed, send the till's figure, so that later lunches learn the right amount from it. Add
+`"unusual": true` for a day that they shouldn't learn from at all, like one with a fire drill.
+
+```sh
+api /lunches/$FRIDAY/actual '{"actual_diners": 96}' PUT
+```
+
+A past lunch with no headcount of its own counts as the present `usual_diners`, even if that has changed.
+
 ## Routes
 
 The roles are `server`, `cook`, `manager` and `owner`, and each may do all that the ones before it may.
@@ -43,12 +67,16 @@ The roles are `server`, `cook`, `manager` and `owner`, and each may do all that 
 | `POST /password` | server | `old_password`, `new_password`. Returns a new `token` |
 | `POST /staff` | manager | `name`, `password`, `role` |
 | `GET /staff`, `DELETE /staff/:id` | manager | |
-| `POST /dishes`, `PUT /dishes/:id` | manager | As above. `expected_portions` is a guess at one lunch, used until there's history |
-| `POST /lunches` | manager | `opens_at`, `closes_at` (RFC 3339), `dishes` (ids) |
+| `PUT /cafeteria` | manager | `usual_diners`, which has to be set before a lunch can have a headcount |
+| `GET /cafeteria` | server | `usual_diners`, or null |
+| `POST /dishes`, `PUT /dishes/:id` | manager | As above. `expected_portions` is a guess at a lunch of `usual_diners`, used until there's history |
+| `POST /lunches` | manager | `opens_at`, `closes_at` (RFC 3339), `dishes` (ids), and `expected_diners` if it's known |
+| `PUT /lunches/:id/expected` | manager | `expected_diners`, or null to clear it. Only until closing |
+| `PUT /lunches/:id/actual` | manager | `actual_diners` (default null) and `unusual` (default false), and replaces both. Only from closing |
 | `POST /lunches/:id/pans` | manager | `dish`, to add one to the menu |
 | `DELETE /lunches/:id` | manager | Only until a job has been claimed |
 | `GET /dishes`, `GET /lunches` | server | |
-| `GET /lunches/:id` | server | Each pan's `available`, `expired`, `cooking` and `empties_at` |
+| `GET /lunches/:id` | server | Each pan's `available`, `expired`, `cooking`, `empties_at` and `planned_portions` |
 | `GET /lunches/:id/report` | server | Each dish's minutes out of stock and on the counter, waste and balance |
 | `GET /pans/:id` | server | The pan with its batches, jobs and corrections |
 | `POST /pans/:id/counts` | server | `remaining` good portions. If a batch has expired or lunch has closed, also `expired`: how many were pulled and thrown away |
@@ -60,6 +88,7 @@ The roles are `server`, `cook`, `manager` and `owner`, and each may do all that 
 | `POST /pans/:id/jobs/:number/release` | the same | Gives the job up, with nothing made |
 | `GET /healthz` | anyone | |
 
+A lunch, its line in the list and its report show `expected_diners`, `actual_diners` and `unusual`.
 Lists of staff, dishes and lunches have `items` and `next`. Pass `next` as `?from=` for the next page.
 An error has an `error` code and a `message`. Send an `Idempotency-Key` header to retry a write safely.
 Someone who sends too many writes under `/pans` gets 429, with `Retry-After`.
@@ -138,10 +167,23 @@ the claim. That a job on offer can be claimed, and the `overdue` that a job show
 it could be ready before closing. The offers on a station's list may be a minute behind.
 
 **7. Access.** It's proved that every route but `POST /login` and `GET /healthz` needs a login. That
-only managers change dishes, lunches and their menus is checked on every change, and isn't proved.
+only managers change dishes, lunches, menus and headcounts is checked on every change, and isn't proved.
 The role that each route needs, and who may change accounts, are only tested.
 
 **8. A discard that names a batch changes no other.** That's proved.
+
+**9. A headcount changes nothing that was cooked.** It's proved that every change to `usual_diners`, or
+to a saved lunch's headcounts or `unusual`, leaves each pan's batches, corrections and started jobs as
+they were. Also, no change clears `usual_diners`, or gives a lunch a headcount before it's set.
+
+**10. More diners never get a smaller plan.** That's proved of the forecast's arithmetic, rounding
+included, for any history whose five-minute slots each have from 0 to a billion portions and minutes.
+That sales are never negative, and that a pan's `planned_portions` comes from that arithmetic with its
+lunch's headcount, are only tested. So is the amount itself, against a plain model.
+
+**11. An unusual lunch isn't learned from.** It's proved that the history that's looked up for a pan has
+only sales from lunches that aren't marked unusual. That each read and each plan looks it up afresh is
+only tested. A job that was on offer before a lunch was marked may keep its size for a minute.
 
 It's also proved that a request pays from an allowance before it counts, discards, corrects, or claims
 or ends a job. That it's the sender's allowance, and its size, are only tested. It limits the rate and
@@ -150,10 +192,10 @@ even a write that gets 429 has two audit lines on standard error, so cap the log
 
 The proofs cover calls that don't panic, and take the server library's word for its routing and its
 store. These are only tested too:
-- That the forecast uses the dish's last ten lunches, and when it has a pan sell out.
+- That the forecast uses the dish's last ten ordinary lunches that have opened, and when it has a pan sell out.
 - That the sales behind the forecast add up to the portions served.
 - The minutes out, and those that are given back after a mistake, which are compared with plain models
   over generated lunches.
 - That each route passes on what was sent, and the JSON of its reply.
-- That a revised dish reaches its pans, and that the timer plans each pan every minute.
+- That a revised dish or headcount reaches its pans, and that the timer plans each pan every minute.
 - Simultaneous requests, recovery from crashes, and the limits.
