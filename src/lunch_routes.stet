@@ -95,7 +95,7 @@ fn create(caller: Manager, request: Request, new: NewLunch) -> Response {
     id = tx.new_id()
     turnout = Turnout { expected_diners: new.expected_diners }
     state.lunches.insert(id, Lunch { hours, turnout })
-    for dish_id in new.dishes { add_pan(edit state, edit tx, id, dish_id) }
+    add_pans(edit state, edit tx, id, new.dishes)
     Created(view(state, id, Clock.now())).respond()
   })
 }
@@ -160,6 +160,19 @@ fn extend_menu(caller: Manager, request: Request, id: Str, new: NewPan) -> Respo
     add_pan(edit state, edit tx, id, new.dish)
     Created(view(state, id, Clock.now())).respond()
   })
+}
+
+fn add_pans(edit state: State, edit tx: Tx, lunch_id: Str, dish_ids: [Text]) {
+  for dish_id in dish_ids {
+    // The proofs of the store's rules need to know that only new pans are touched.
+    invariant every id: Text {
+      if (old state).pans.row(id) is not none {
+        identical(state.pans.row(id), (old state).pans.row(id))
+      }
+    }
+
+    add_pan(edit state, edit tx, lunch_id, dish_id)
+  }
 }
 
 fn add_pan(edit state: State, edit tx: Tx, lunch_id: Str, dish_id: Str) {
