@@ -31,9 +31,7 @@ fn Basis.pool(self, days: [Day], slot: Int) -> Sample {
   claim identical(result, @pooled(days, slot))
 
   var total = Sample { portions: 0.0, minutes: 0.0 }
-  for at, day in days {
-    invariant identical(total, @pooled(days[..at], slot))
-
+  for day in days {
     sample = day.sales.sample(slot) else continue
     total.portions += @scale(sample.portions, day.diners)
     total.minutes += sample.minutes

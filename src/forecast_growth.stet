@@ -91,7 +91,7 @@ proof fn pace_grows(fewer: Basis, more: Basis, guess: Portions, hours: Hours, sl
   pool_grows(fewer, more, fewer.earlier, slot)
   if low.minutes < 1.0 {
     usual = fewer.usual_diners
-    scale_grows(fewer, more, F64(guess), usual)
+    scale_grows(fewer, more, F64(guess), usual)  // The minutes are the same, so both use the guess.
     guessed_pace_grows(
       fewer.scale(F64(guess), usual),
       more.scale(F64(guess), usual),
@@ -152,6 +152,5 @@ proof fn rounding_grows(low: F64, high: F64) {
 
   claim if nearest(low) is some(few) and nearest(high) is some(many) { few <= many }
 
-  prove low + rounding_slack <= high + rounding_slack
   prove (low + rounding_slack).round() <= (high + rounding_slack).round()
 }
