@@ -1,7 +1,9 @@
 # Notes
 
 ## Open questions
-None.
+- Should stopping a pan also end a job that's cooking? The ticket for stopping says that it withdraws
+  the pan's jobs, and rule 5 says that a started job is never withdrawn. Rule 5 is kept, so only the job
+  on offer is withdrawn. One that's cooking stays on the board until it's finished or released.
 
 ## Rules that must always hold
 1. Portions already cooking are counted before another refill is ordered.
@@ -17,6 +19,8 @@ None.
 9. Setting a headcount or `unusual` never changes a batch, a correction or a started job.
 10. With all else the same, more `expected_diners` never gives that lunch fewer `planned_portions`.
 11. What an unusual lunch sold has no part in any other lunch's forecast.
+12. A stopped pan is offered no refill until a manager resumes it, whatever else changes.
+13. Stopping one pan stops no other, not even the same dish at another lunch.
 
 ## Other rules
 
@@ -88,6 +92,15 @@ None.
 - A job is due its dish's cooking time after the claim, and is `overdue` from five minutes after that
   while it's cooking. Any cook may then finish or release it, and it keeps its original cook.
 
+### Stopping a pan
+- Stopping withdraws the job on offer before the reply, and resuming plans the pan again before it.
+  A withdrawn job never comes back, so a refill that's needed then is a new job.
+- A job that's cooking on a stopped pan can still be finished, and its batch is served. Releasing it
+  brings no new offer.
+- A stopped pan's stock, forecast and report go on as usual, so it runs up minutes out of stock.
+- A pan can be stopped or resumed at any time before closing, and sending the value that it has is
+  accepted. From closing, either value gets `lunch_over`, and the pan keeps the one that it had.
+
 ### Dishes, lunches and staff
 - Revising a dish affects each lunch that hasn't closed. A shorter holding time also cuts the batches
   that are out, for good, and one that's already older expires at once. A longer one gives no batch
@@ -109,4 +122,5 @@ None.
 - A pan has up to 1,000 claimed jobs and 1,000 corrections. Only a manager can add the last 100.
 - A person may send 300 writes to pans and their jobs at once, and regains one a second, up to 300.
   Beyond that they get 429, and nothing is saved. A write that a pan refuses counts, and so does a
-  retry. Planning a lunch, its menu or a headcount doesn't. A restart resets the allowance.
+  retry, and stopping or resuming a pan. Planning a lunch, its menu or a headcount doesn't. A restart
+  resets the allowance.
