@@ -15,6 +15,7 @@ pub type Pan {
   pub readonly stock: Stock,
   pub readonly jobs: JobList,
   pub readonly sales: Sales,
+  pub readonly is_stopped: Bool = false,  // No more can be made, so no job is offered.
   usual_paces: List<F64>,
   counted_at: Moment,
 
@@ -49,6 +50,7 @@ pub type Event =
   | start(job: Int)
   | finish(job: Int, portions: BatchSize?, ready: MinutesAgo)
   | release(job: Int)
+  | set_stopped(Bool)
 
 // A failure may leave the event half applied, so drop the pan then, as the store does.
 pub fn Pan.apply(edit self, event: Event, by: Person, basis: Basis, now: Moment) {
@@ -59,6 +61,10 @@ pub fn Pan.apply(edit self, event: Event, by: Person, basis: Basis, now: Moment)
 
   claim if succeeds {
     @counted_at == if event is :count(_, _) { @now } else { old @counted_at }
+  }
+
+  claim if succeeds {
+    @is_stopped == if event is :set_stopped(is_stopped) { is_stopped } else { old @is_stopped }
   }
 
   // An event is refused only for a reason, and changes the records only as it says.
@@ -124,6 +130,10 @@ pub fn Pan.apply(edit self, event: Event, by: Person, basis: Basis, now: Moment)
       @stock.add_batch(portions else ordered, ready_at, @expiry(ready_at), @now - ready_at)
     }
     :release(job) => @jobs.release(job, by, @dish.cook_time(), @now)
+    :set_stopped(is_stopped) => {
+      if @is_closed() { fail Refusal.lunch_over }
+      @is_stopped = is_stopped
+    }
   }
 
   @set_paces(basis)
@@ -147,6 +157,7 @@ spec fn Pan.accepts(self, event: Event, by: Person, now: Moment) -> Bool {
       @start_if_may_end(job, by, now) is some(start) and start.at <= now - 1m * minutes_ago
     }
     :release(job) => @start_if_may_end(job, by, now) is not none
+    :set_stopped(_) => now < @hours.closes_at
   }
 }
 
@@ -178,7 +189,7 @@ spec fn Pan.start_if_may_end(self, number: Int, by: Person, now: Moment) -> Star
 spec fn Pan.has_booked(self, event: Event, by: Person, before: Pan) -> Bool {
   (after, was) = (@stock, before.stock)
   match event {
-    :tick | :start(_) | :release(_) => after == was
+    :tick | :start(_) | :release(_) | :set_stopped(_) => after == was
     :revise(dish) => after.is_limited(was, 1m * dish.hold_minutes, @now)
     :count(remaining, expired) => {
       after.batches.size == was.batches.size
@@ -236,8 +247,10 @@ spec fn Pan.has_open_job(self) -> Bool {
 spec fn Pan.horizon(self) -> Moment { min(@now + refill.notice(@dish), @hours.closes_at) }
 
 // A job is on offer only if all that was left at the last count, has been made since or is cooking
-// will be gone before the horizon. Until the last quarter of lunch, one always is then.
+// will be gone before the horizon. Until the last quarter of lunch, one always is then, unless the
+// pan is stopped.
 spec fn Pan.offers_as_needed(self, demand: Demand) -> Bool {
+  if @is_stopped { return not @has_open_job() }
   runs_out = refill.reach_of(@lots(), @counted_at, demand) < demand.total_at(@horizon())
   if @now + 1m * @dish.cook_minutes < refill.last_quarter(@hours) {
     @has_open_job() == runs_out
@@ -381,7 +394,7 @@ fn Pan.plan(edit self) {
   claim if @has_open_job() { refill.falls_short(@lots(), @demand(), @horizon()) }
   claim if @has_open_job() { @now + 1m * @dish.cook_minutes < @hours.closes_at }
 
-  wanted = refill.wanted_batch(@dish, @supply(), @demand(), @now)
+  wanted = if @is_stopped { none } else { refill.wanted_batch(@dish, @supply(), @demand(), @now) }
   @jobs.offer(wanted, @now)
 
   prove @has_open_job() == (wanted is not none)

@@ -196,6 +196,39 @@ test "a crowd that was announced isn't also a surprise" {
   expect pan.as_of(minute(120)).planned_portions() is none
 }
 
+test "a stopped pan's food is still served and forecast, and isn't refilled" {
+  var pan = full_pan()
+  pan.at(5, :set_stopped(true))
+  expect pan.stock.available(pan.now) == 24 and pan.empties_at() == minute(24)
+  expect pan.planned_portions() == 120
+  pan.at(12, :tick)
+  expect pan.jobs.all.size == 1
+  pan.at(24, :count(0, none))
+  expect pan.jobs.all.size == 1
+  pan.at(24, :set_stopped(false))
+  expect pan.on_offer() == 24
+}
+
+test "stopping withdraws the job on offer, and leaves the one that's cooking" {
+  var pan = Pan(Dish { ..curry(), batch_sizes: [2] }, two_hours(), minute(0))
+  pan.at(0, :start(1))
+  expect pan.on_offer() == 2
+  cooking = pan.jobs.all[0]
+  pan.at(1, :set_stopped(true))
+  expect pan.jobs.all[0] == cooking and pan.jobs.all[1].progress is :withdrawn
+  pan.at(2, each(Event.finish(1, none, 0), :release(1)))
+  expect pan.jobs.all.size == 2 and pan.on_offer() is none
+}
+
+test "a pan can be stopped or resumed until closing, and not after the clock is set back" {
+  var pan = full_pan()
+  event = Event.set_stopped(each(true, false))
+  pan.apply(event, person("max"), Basis {}, minute(120) - 1ms)
+  expect pan.at(120, event) fails :lunch_over
+  pan.at(120, :tick)
+  expect pan.at(119, event) fails :lunch_over
+}
+
 type Number = Int where 1 <= it <= 4
 type Seconds = Int where -600 <= it <= 1_800
 
@@ -207,6 +240,7 @@ type Mishap =
   | discard(Portions, Number?)
   | correct(Number, Tally)
   | revise(Dish)
+  | set_stopped(Bool)
 
 fn Pan.events_for(self, mishap: Mishap) -> List<Event> {
   match mishap {
@@ -216,6 +250,7 @@ fn Pan.events_for(self, mishap: Mishap) -> List<Event> {
     :discard(portions, batch) => [:discard(portions, batch)]
     :correct(batch, tally) => [:correct(batch, tally, "a typo")]
     :revise(dish) => [:revise(dish)]
+    :set_stopped(is_stopped) => [:set_stopped(is_stopped)]
   }
 }
 

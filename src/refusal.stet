@@ -14,4 +14,5 @@ pub table Refusal     | status: u16 | message: error.Sentence {
   not_cooking         | 409         | "That job isn't being cooked."
   before_claim        | 409         | "The food can't have been ready before the job was claimed."
   not_your_job        | 403         | "Until it's overdue, only its cook or a manager can end a job."
+  lunch_over          | 409         | "That lunch is over."
 }

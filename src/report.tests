@@ -21,6 +21,7 @@ type Lunch {
   served: Int = 0,
   discarded: Int = 0,
   minutes_out: Int = 0,
+  is_stopped: Bool = false,
 }
 
 fn Lunch.new(dish: Dish, earlier: [Sales] = []) -> Lunch {
@@ -92,6 +93,7 @@ type Step =
   | finish(Few)
   | finish_late(Few, Few)  // the portions, and how many minutes ago they were ready
   | release
+  | set_stopped(Bool)
 
 fn Lunch.take_step(edit self, step: Step) {
   cooking = @pan.jobs.all.find_where(job => job.progress is :cooking(_))
@@ -125,6 +127,12 @@ fn Lunch.take_step(edit self, step: Step) {
       }
     }
     :release => if cooking is some(at) { @tell(:release(at + 1)) }
+    :set_stopped(is_stopped) => if @now < 120 {
+      @tell(:set_stopped(is_stopped))
+      @is_stopped = is_stopped
+    } else {
+      expect @tell(:set_stopped(is_stopped)) fails :lunch_over
+    }
   }
 
   @tell(:tick)
@@ -147,8 +155,11 @@ test "the report agrees with the counter after every step" (
       expect report.minutes_on_counter == lunch.now.clamp(0, 120) - lunch.minutes_out
       expect lunch.pan.stock.available(minute(lunch.now)) == lunch.counter.size
 
-      // Until lunch winds down, an empty pan always has a refill on the way or on offer.
-      if lunch.counter.is_empty() and 0 <= lunch.now < 90 - cook_minutes {
+      expect lunch.pan.is_stopped == lunch.is_stopped
+      if lunch.is_stopped {
+        expect not lunch.has_offer()
+      } else if lunch.counter.is_empty() and 0 <= lunch.now < 90 - cook_minutes {
+        // Until lunch winds down, an empty pan always has a refill on the way or on offer.
         expect lunch.has_offer() or lunch.pan.cooking() > 0
       }
     }
