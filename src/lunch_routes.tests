@@ -2,7 +2,7 @@ import tasks
 import server/scenarios { TestClient, kill, move_clock, wait }
 import ./samples { curry, large_curry }
 import ./scenes {
-  add_dish, cook_job, hire, moment_at, scene_time, owner, path_of, plan_lunch, put_actual,
+  add_dish, cook_job, hire, jobs_in, moment_at, scene_time, owner, path_of, plan_lunch, put_actual,
   put_expected, refusal, set_usual, with_server,
 }
 import ./dish { Dish }
@@ -188,14 +188,8 @@ test "a lunch, its line in the list and its report show its headcounts, also aft
   })
 }
 
-// Each job of the lunch's pan, as in "cooking 12, open 48".
 fn jobs_of(by: TestClient, lunch: scenarios.Reply, at: Int = 0) -> Text {
-  pan = by.get("/pans/{lunch.text_at("pans.{at}.id")}")
-  List
-    .filled_by(pan.int_at("jobs.size"), job => {
-      "{pan.text_at("jobs.{job}.status")} {pan.int_at("jobs.{job}.portions")}"
-    })
-    .join(", ")
+  jobs_in(by.get("/pans/{lunch.text_at("pans.{at}.id")}"))
 }
 
 test "a lunch is planned for its headcount" with scenarios {

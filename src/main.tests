@@ -7,7 +7,8 @@ import server/scenarios
 import ./dish { Dish }
 import ./samples { curry }
 import ./scenes {
-  add_dish, hire, log_in_as, new_person, plan_lunch, put_expected, set_usual, with_server,
+  add_dish, hire, log_in_as, new_person, plan_lunch, put_expected, put_stopped, set_usual,
+  with_server,
 }
 
 fn set_up_staff(name: Str) -> Customer {
@@ -46,6 +47,7 @@ fn set_up_staff(name: Str) -> Customer {
   expect manager.post("{pan}/corrections", fix).status() == 200
   expect server.post("{pan}/discards", `{"portions":1}`).status() == 200
   expect server.post("{pan}/counts", `{"remaining":6,"expired":0}`).status() == 200
+  for stopped in [true, false] { expect put_stopped(manager, pan, stopped).status() == 200 }
 
   Customer {
     people: [manager, cook, server],

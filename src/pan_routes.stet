@@ -1,4 +1,4 @@
-// The routes for servers' reports and managers' corrections.
+// The routes for servers' reports, and for managers to correct a pan or stop its refills.
 import error
 import json { Json }
 import server/http { Request, Response }
@@ -18,6 +18,7 @@ pub fn add_routes(edit router: http.Router<Text>) {
   router.write("POST /pans/:id/counts", count)
   router.write("POST /pans/:id/discards", discard)
   router.write("POST /pans/:id/corrections", correct)
+  router.write("PUT /pans/:id/stopped", set_stopped)
 }
 
 fn show(_: Employee, request: Request, id: Str) -> PanView {
@@ -59,6 +60,17 @@ fn correct(caller: Manager, request: Request, id: Str, sent: NewCorrection) -> R
     request,
     caller,
     (state, tx) => change(edit state, tx, id, :correct(sent.batch, sent.tally, sent.reason)),
+  )
+}
+
+data Stopped is Json { stopped: Bool }
+
+fn set_stopped(caller: Manager, request: Request, id: Str, sent: Stopped) -> Response {
+  rate.enforce(pan_writes, caller.id)
+  database.write(
+    request,
+    caller,
+    (state, tx) => change(edit state, tx, id, :set_stopped(sent.stopped)),
   )
 }
 

@@ -60,6 +60,19 @@ pub fn put_actual(manager: TestClient, lunch: Reply, figures: Str) -> Reply {
   manager.put("{path_of(lunch)}/actual", figures)
 }
 
+pub fn put_stopped(by: TestClient, pan: Str, stopped: Bool) -> Reply {
+  by.put("{pan}/stopped", json.object().put("stopped", stopped).finish())
+}
+
+// Each job of a pan's reply, as in "cooking 12, open 48".
+pub fn jobs_in(pan: Reply) -> Text {
+  List
+    .filled_by(pan.int_at("jobs.size"), job => {
+      "{pan.text_at("jobs.{job}.status")} {pan.int_at("jobs.{job}.portions")}"
+    })
+    .join(", ")
+}
+
 // Plans a lunch of curry alone, and returns its pan's path.
 pub fn curry_pan(manager: TestClient, opens_in: Duration = 0s) -> Text {
   lunch = plan_lunch(manager, [add_dish(manager, curry())], opens_in)

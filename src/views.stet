@@ -14,6 +14,7 @@ pub data PanSummary {
   cooking: Int,
   empties_at: Moment?,
   planned_portions: Int?,
+  stopped: Bool,
 }
 
 pub PanSummary is Json { writes_null = true }
@@ -30,6 +31,7 @@ pub fn pan_summary(id: Str, pan: Pan) -> PanSummary {
     cooking: pan.cooking(),
     empties_at: pan.empties_at(),
     planned_portions: pan.planned_portions(),
+    stopped: pan.is_stopped,
   }
 }
 

@@ -19,7 +19,7 @@ test "a pan is shown with its batches, its jobs in each state and its correction
   view = json.parse(json.encode(pan_view("p1", pan)))
   expect json.encode(pan_summary("p1", pan))
     == `{"id":"p1","dish":"Curry","station":"stove","available":16,"expired":0,"cooking":24,`
-      + `"empties_at":"1970-01-01T12:20:00.000Z","planned_portions":120}`
+      + `"empties_at":"1970-01-01T12:20:00.000Z","planned_portions":120,"stopped":false}`
   expect view.at("batches").json()
     == `[{"number":1,"ready_at":"1970-01-01T12:00:00.000Z","expires_at":"1970-01-01T12:45:00.000Z",`
       + `"tally":{"made":20,"served":4,"discarded":0,"remaining":16}}]`
