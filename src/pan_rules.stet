@@ -98,3 +98,12 @@ pub fn offers_in_time(pan: Pan) -> Bool {
   pan.now + 1m * pan.dish.cook_minutes < pan.hours.closes_at
     or not pan.jobs.all.any(job => job.progress is :open)
 }
+
+// Whether no job is on offer, and none has been added or started.
+pub fn orders_nothing(was: Pan, pan: Pan) -> Bool {
+  every at, job in pan.jobs.all {
+    job.progress is not :open
+      and was.jobs.all.get(at) is some(earlier)
+      and earlier.start() == job.start()
+  }
+}

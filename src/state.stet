@@ -59,7 +59,7 @@ pub State is saved_state.Stored {
     is_manager = by.is_manager
     now: Moment = tx.now
 
-    // These three are only checked, since a proof can't tell a caller's role from its type.
+    // These four are only checked, since a proof can't tell a caller's role from its type.
     tx.guard_rule(
       "only a manager changes a dish",
       is_manager
@@ -80,6 +80,9 @@ pub State is saved_state.Stored {
       "only a manager changes the usual headcount",
       is_manager or usual_diners == before.usual_diners,
     )
+
+    keeps_stops = all_pan_edits(before, after, (was, pan) => pan.is_stopped == was.is_stopped)
+    tx.guard_rule("only a manager stops or resumes a pan", is_manager or keeps_stops)
 
     kept_usual = tx.keeps_rule(
       "the usual headcount is never cleared",
@@ -195,6 +198,37 @@ pub State is saved_state.Stored {
     kept_offers =
       tx.keeps_rule("a job is only offered if it could be ready before closing", offers_in_time)
     proved require kept_offers
+
+    kept_idle = tx.keeps_rule(
+      "no job is offered or started on a stopped pan",
+      all_pan_edits(
+        before,
+        after,
+        (was, pan) => not pan.is_stopped or pan_rules.orders_nothing(was, pan),
+      ),
+    )
+    proved require kept_idle
+
+    stops_alone = pans.all_changes(before.pans, (id, old_row, new_row) => {
+      row = new_row else return true
+      was = old_row else return not row.pan.is_stopped
+      row.pan.is_stopped == was.pan.is_stopped
+        or pans.all_changes(before.pans, (other_id, _, _) => other_id == id)
+    })
+
+    kept_others =
+      tx.keeps_rule("a pan starts out not stopped, and is stopped or resumed alone", stops_alone)
+    proved require kept_others
+
+    // So a new headcount or a revised dish can't resume a pan by accident.
+    keeps_plans = keeps_headcounts and dishes.all_changes(before.dishes, (_, _, _) => false)
+    kept_stops = tx.keeps_rule(
+      "a change that stops or resumes a pan only plans it again",
+      keeps_stops
+        or (keeps_plans
+          and all_pan_edits(before, after, (was, pan) => pan_rules.is_only_replanned(was, pan))),
+    )
+    proved require kept_stops
   }
 }
 

@@ -240,3 +240,64 @@ test "setting a headcount changes no batch, correction or started job" {
 
   expect is_saved == (event is :tick)
 }
+
+test "only a manager stops or resumes a pan" {
+  (running, stopped) = (pan_after([]), pan_after([:set_stopped(true)]))
+  for (was, pan) in [(running, stopped), (stopped, running)] {
+    expect broken_rule(was, pan, role: :manager) is none
+    expect broken_rule(was, pan) == "only a manager stops or resumes a pan"
+  }
+}
+
+test "no job is offered or started on a stopped pan" {
+  rule = "no job is offered or started on a stopped pan"
+  (offered, stopped) = (pan_after([:tick]), pan_after([:set_stopped(true)]))
+  withdrawn = pan_after([:tick, :set_stopped(true)])
+  cooking = pan_after([:start(1), :set_stopped(true)])
+  still_offered = with_parts(stopped, offered.stock, offered.jobs)
+  expect broken_rule(offered, withdrawn, role: :manager) is none
+  expect broken_rule(cooking, pan_after([:start(1), :set_stopped(true), :finish(1, none, 0)]))
+    is none
+  expect broken_rule(offered, still_offered, role: :manager) == rule
+  expect broken_rule(stopped, each(still_offered, withdrawn, cooking)) == rule
+  expect broken_rule(withdrawn, cooking) == rule
+}
+
+test "a pan starts out not stopped, and is stopped or resumed alone" {
+  (running, stopped) = (pan_after([]), pan_after([:set_stopped(true)]))
+  expect broken_rule(none, stopped, role: :manager)
+    == "a pan starts out not stopped, and is stopped or resumed alone"
+
+  (was, pan) = each((running, stopped), (stopped, running))
+  var before = State {}
+  ids = ["curry", "rice"]
+  for id in ids { before.pans.put(id, PanRow { ..row_of(was), dish_id: id }) }
+  changed = ids[..each(1, 2)]
+  is_saved = is_allowed(before, :manager, state => {
+    for id in changed { state.pans.put(id, PanRow { ..row_of(pan), dish_id: id }) }
+  })
+
+  expect is_saved == (changed.size == 1)
+}
+
+test "a change that stops or resumes a pan only plans it again" {
+  stopped = cooked_pan([:set_stopped(true)])
+  expect broken_rule(stopped, cooked_pan([:discard(1, none)]), role: :manager)
+    == "a change that stops or resumes a pan only plans it again"
+
+  var before = State { usual_diners: 200 }
+  before.lunches.put("monday", lunch_of())
+  before.pans.put("pan", row_of(stopped))
+  also = each("nothing", "dish", "lunch", "usual")
+  is_saved = is_allowed(before, :manager, state => {
+    state.pans.put("pan", row_of(cooked_pan()))
+    if also == "dish" { state.dishes.put("curry", curry()) }
+    if also == "lunch" {
+      state.lunches.put("monday", lunch_of(Turnout { expected_diners: 70 }))
+    }
+
+    if also == "usual" { state.usual_diners = 100 }
+  })
+
+  expect is_saved == (also == "nothing")
+}
