@@ -103,6 +103,10 @@ try:
     call("POST", f"{pan}/discards", {"portions": 100_000})
     call("POST", f"{pan}/counts", {"remaining": 100_000})
 
+    for stopped, offers in [(True, 199), (False, 200), (True, 199)]:
+        assert call("PUT", f"{pan}/stopped", {"stopped": stopped})["stopped"] is stopped
+        assert len(call("GET", "/stations/stove/jobs")["jobs"]) == offers
+
     call("PUT", "/cafeteria", {"usual_diners": 100_000})
     assert expect_diners(today, 1) == [29] * 200  # a day of the trickle that's always expected
 
@@ -111,6 +115,7 @@ try:
     server, connection = start()
     assert call("GET", f"/lunches/{today['id']}")["pans"][0]["available"] == 100_000
     assert call("GET", pan)["planned_portions"] == 29
+    assert call("GET", pan)["stopped"] is True
     assert len(call("GET", pan)["corrections"]) == 1000
     outcome = call("GET", f"/lunches/{today['id']}/report")["dishes"][0]
     figures = [outcome[name] for name in ("made", "served", "discarded", "remaining")]
