@@ -56,6 +56,22 @@ api /lunches/$FRIDAY/actual '{"actual_diners": 96}' PUT
 
 A past lunch with no headcount of its own counts as the present `usual_diners`, even if that has changed.
 
+## When a dish can't be made
+
+If the chicken runs out or the fryer breaks, a manager stops that pan's refills. Its job on offer leaves
+the station's board, and the pan shows `stopped`, so that servers know not to promise more.
+
+```sh
+api /pans/$PAN/stopped '{"stopped": true}' PUT
+api /pans/$PAN/stopped '{"stopped": false}' PUT  # It can be made again. Any refill is a new job.
+```
+
+- **A job that's already cooking stays on the board,** and in the pan's `cooking`. Finish it if the food
+  gets made, and release it if not. Either way, no other is offered.
+- **Keep counting.** What's on the counter is still served, and an empty pan runs up minutes out of stock.
+- **Stop each pan that's affected.** Other dishes at that station, and the same dish tomorrow, go on as
+  before. A pan can be stopped days ahead, and until its lunch closes.
+
 ## Routes
 
 The roles are `server`, `cook`, `manager` and `owner`, and each may do all that the ones before it may.
@@ -76,12 +92,13 @@ The roles are `server`, `cook`, `manager` and `owner`, and each may do all that 
 | `POST /lunches/:id/pans` | manager | `dish`, to add one to the menu |
 | `DELETE /lunches/:id` | manager | Only until a job has been claimed |
 | `GET /dishes`, `GET /lunches` | server | |
-| `GET /lunches/:id` | server | Each pan's `available`, `expired`, `cooking`, `empties_at` and `planned_portions` |
+| `GET /lunches/:id` | server | Each pan's `available`, `expired`, `cooking`, `empties_at`, `planned_portions` and `stopped` |
 | `GET /lunches/:id/report` | server | Each dish's minutes out of stock and on the counter, waste and balance |
 | `GET /pans/:id` | server | The pan with its batches, jobs and corrections |
 | `POST /pans/:id/counts` | server | `remaining` good portions. If a batch has expired or lunch has closed, also `expired`: how many were pulled and thrown away |
 | `POST /pans/:id/discards` | server | `portions` of good food thrown away, as after a spill, and their `batch` if it's known |
 | `POST /pans/:id/corrections` | manager | `batch`, `reason`, and the true `tally`: `made`, `served`, `discarded`, `remaining`, as of the last count |
+| `PUT /pans/:id/stopped` | manager | `stopped`: true to stop its refills, or false to resume them. Only until closing |
 | `GET /stations/:station/jobs` | server | The open and cooking jobs, oldest first |
 | `POST /pans/:id/jobs/:number/claim` | cook | Starts the job. The reply has the size to cook |
 | `POST /pans/:id/jobs/:number/finish` | its cook, a manager, or any cook once it's `overdue` | `{}`, or the `portions` really made, and `ready_minutes_ago` if the report is late |
@@ -109,7 +126,8 @@ including any that are added later. Those rules are also checked each time that 
 **1. Cooking portions are counted.** After each event in a pan, it's proved that:
 - A job is on offer only if the forecast has the pan and all that's cooking run out before a refill
   is needed. That allows for minutes when the pan was empty, and for batches that have expired since
-  the last count. If it could be ready before the last quarter of lunch, a job is always on offer then.
+  the last count. If it could be ready before the last quarter of lunch, a job is always on offer then,
+  unless the pan is stopped.
 - Nothing is offered while the portions that are ready from any time on, and will keep, cover the
   demand from that time until a refill is needed.
 
@@ -185,10 +203,24 @@ lunch's headcount, are only tested. So is the amount itself, against a plain mod
 only sales from lunches that aren't marked unusual. That each read and each plan looks it up afresh is
 only tested. A job that was on offer before a lunch was marked may keep its size for a minute.
 
-It's also proved that a request pays from an allowance before it counts, discards, corrects, or claims
-or ends a job. That it's the sender's allowance, and its size, are only tested. It limits the rate and
-not the total: each reply to a request with an `Idempotency-Key` is still kept for a day, and
-even a write that gets 429 has two audit lines on standard error, so cap the log.
+**12. A stopped pan gets no refill.** It's proved that:
+- No change leaves a job on offer on a stopped pan, or adds or starts one there.
+- No count, discard, correction, job, revised dish or passing minute stops or resumes a pan, and nor
+  does any change to a headcount.
+- A pan refuses to be stopped or resumed only from closing. Otherwise it takes the value that it's
+  given, and its batches, corrections and started jobs stay as they were.
+
+That only a manager stops or resumes a pan is checked on every change, and isn't proved. That only
+`PUT /pans/:id/stopped` asks for it, and that a stopped pan's forecast and minutes out go on as before,
+are only tested.
+
+**13. Stopping one pan stops no other.** It's proved that a change that stops or resumes a pan touches
+no other pan, and that a new pan isn't stopped.
+
+It's also proved that a request pays from an allowance before it counts, discards, corrects, stops or
+resumes a pan, or claims or ends a job. That it's the sender's allowance, and its size, are only tested.
+It limits the rate and not the total: each reply to a request with an `Idempotency-Key` is still kept
+for a day, and even a write that gets 429 has two audit lines on standard error, so cap the log.
 
 The proofs cover calls that don't panic, and take the server library's word for its routing and its
 store. These are only tested too:
