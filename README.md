@@ -115,21 +115,26 @@ Someone who sends too many writes under `/pans` gets 429, with `Retry-After`.
 - **Count before you correct.** A correction is as of the last count, so one that gives what's in the
   pan now can bring on a needless job.
 - **A late cook has to say so.** Without `ready_minutes_ago`, the holding time starts at the report.
-- **Finish a job before its tray is counted.** Once the job is due, a higher count gets `finish_first`.
-  But a tray that's counted before its job is due can still be booked twice, until the next count.
+- **Finish a job before its tray is counted.** Otherwise it can be booked twice, until the next count.
+  `finish_first` catches that only if the job is due and the count is higher than the pan's `available`.
+- **Name the batch when you discard old food.** Otherwise it's booked to the freshest batch, and a true
+  count can be refused later, until a manager corrects the batches.
 
 ## What's proved, and what isn't
 
 The numbers are those of the rules in NOTES.md. "Every change" means every route and the timer,
 including any that are added later. Those rules are also checked each time that data is saved.
 
+The proofs are about the records, which can differ from the real pan. They trust the machine's clock and
+what staff report, and that batches are served in the order reported. REVIEWS.md has cases where true
+reports still give wrong figures.
+
 **1. Cooking portions are counted.** After each event in a pan, it's proved that:
-- A job is on offer only if the forecast has the pan and all that's cooking run out before a refill
-  is needed. That allows for minutes when the pan was empty, and for batches that have expired since
-  the last count. If it could be ready before the last quarter of lunch, a job is always on offer then,
-  unless the pan is stopped.
-- Nothing is offered while the portions that are ready from any time on, and will keep, cover the
-  demand from that time until a refill is needed.
+- A job is on offer only if what's in the pan and what's cooking are forecast to run out within the
+  cooking time and its margin.
+- If they are, a job is always on offer, unless the pan is stopped or the food wouldn't be ready before
+  the last quarter of lunch.
+- Diners who came before a batch was ready don't count against it, so it isn't ordered again for them.
 
 These take the forecast as given. The forecast and the choice of batch size are only tested.
 
@@ -137,37 +142,38 @@ These take the forecast as given. The forecast and the choice of batch size are 
 - A pan's `available` has only the batches that haven't expired, and no route shows a pan or its jobs,
   or reports on it, as of a time before the request.
 - A new batch expires its holding time after its cook says it was ready, or at closing if that's sooner.
-- After a discard that names no batch, the records have at each later time as few good portions as any
-  choice of batches would have left.
+- A discard that names no batch comes from the food that expires last, so it never makes old food
+  look fresh.
 - `empties_at` is never later than the expiry of the pan's last good portions.
 - No change leaves a good batch older than the pan's holding time, even one that shortens that time.
   No change puts off a batch's expiry, and a pan's time never goes back.
 
-That's about the records. It trusts the machine's clock, the cook's word for when a batch was ready,
-and that batches are really served in the order reported. It stops at `pan_summary`, `job_view` and
-`outcome`, so a new view has to use those. A retry with the same `Idempotency-Key` gets the first
-reply, with its old figures.
+That a revised dish, and so a new holding time, reaches its pans is only tested. A retry with the same
+`Idempotency-Key` gets the first reply, with its old figures. The proof covers what's shown through
+`pan_summary`, `job_view` and `outcome`, so a new view has to use those.
 
 **3. Portions balance.** It's proved that:
 - Portions made equal portions served, discarded and remaining, in each batch and in a dish's report.
-  The report's figures are its batches' sums, and its waste is what was discarded or has expired.
+  A dish's portions are its batches' sums, and its waste is what was discarded or has expired.
 - Finishing a job adds one batch, with the portions that the cook reported, or else the job's. In
   every change, the batches added are as many as the jobs finished.
 - A discard books just its portions, out of the good ones. A count books the expired portions that
   were pulled as discarded, leaves what was counted, and books the rest as served.
-- While a job that's cooking is due, only a finished job or a manager's correction adds good portions.
-- A count is refused only if it would add good portions then, has more good or pulled portions than
-  the batches could have had, or doesn't say what was pulled. A discard is refused only if the pan, or
-  the batch that it names, has fewer good portions. It or a correction is also refused if there's no
-  such batch. The limits on corrections and on a person's writes are apart from all that.
+- While a job is due and still cooking, no count raises `available`. That doesn't prove that its tray is
+  booked only once, since a count can include the tray and still be lower than the last.
+- A count is refused only if it would raise `available` then, doesn't say how much expired food was
+  pulled, or has more good or pulled portions than the records allow. The records may allow too few, if
+  an earlier discard was booked to the wrong batch.
+- A discard is refused only if the records have too few good portions, or no such batch. A correction
+  is refused only if there's no such batch. The limits on corrections and on writes apply as well.
 
-That batches are served in the order reported, and that a discard takes the later of two that expire
-together, are only tested.
+That a count books sales to the batches in the order reported, that a discard takes the later of two that
+expire together, and the whole lunch's total of waste, are only tested.
 
 **4. Corrections are recorded, and stay.** It's proved that:
 - A manager's correction changes one batch, and adds one record with the figures before and after.
 - Each new record has the id and the name of the person whose count or correction made it.
-- In every change, a pan's records stay as they were. Without a new record that names a batch, its
+- No change alters or removes a recorded correction. Without a new one that names a batch, that batch's
   portions made don't change, and its portions served and discarded don't fall.
 - No change by a server or a cook uses the room for a pan's last 100 corrections.
 - In every change, a pan keeps its lunch, its dish and its hours, a new pan has nothing cooked, and
@@ -175,18 +181,21 @@ together, are only tested.
 
 Looking up that person's name, and the figures from before in a count's record, are only tested.
 
-**5. A started job stays.** It's proved that a pan has at most one job on offer, that only that one
-can be claimed, and that it goes to whoever claims it. In every change, a started job keeps its cook
-and its size, and can only be finished or released, once: by that cook or a manager, or by any cook
-from five minutes after it's due. A pan refuses them that only if they say the food was ready before
-the claim. That a job on offer can be claimed, and the `overdue` that a job shows, are only tested.
+**5. A started job stays.** It's proved that:
+- A pan has at most one job on offer. Only that one can be claimed, and it goes to whoever claims it.
+- In every change, a started job keeps its cook and its size. It ends once, by being finished or released.
+- Its cook or a manager can end it, and so can any cook from five minutes after it's due. Nobody else
+  can. They're refused only if they say that the food was ready before the claim.
+
+That a job on offer can be claimed, and the `overdue` that a job shows, are only tested.
 
 **6. No refill is too late.** It's proved that no change saves an offer, and no job is started, unless
 it could be ready before closing. The offers on a station's list may be a minute behind.
 
 **7. Access.** It's proved that every route but `POST /login` and `GET /healthz` needs a login. That
 only managers change dishes, lunches, menus and headcounts is checked on every change, and isn't proved.
-The role that each route needs, and who may change accounts, are only tested.
+The role that each route needs, and who may change accounts, are only tested. So is who counts as a cook
+or a manager in the other rules, and that only a manager can send a correction.
 
 **8. A discard that names a batch changes no other.** That's proved.
 
@@ -195,16 +204,17 @@ to a saved lunch's headcounts or `unusual`, leaves each pan's batches, correctio
 they were. Also, no change clears `usual_diners`, or gives a lunch a headcount before it's set.
 
 **10. More diners never get a smaller plan.** That's proved of the forecast's arithmetic, rounding
-included, for any history whose five-minute slots each have from 0 to a billion portions and minutes.
-That sales are never negative, and that a pan's `planned_portions` comes from that arithmetic with its
-lunch's headcount, are only tested. So is the amount itself, against a plain model.
+included, as long as no earlier sales are negative or over a billion. That they're never negative, and
+that a pan's `planned_portions` comes from that arithmetic with its lunch's headcount, are only tested.
+So is the amount itself, which can be far too high after a cook reports a batch late.
 
 **11. An unusual lunch isn't learned from.** It's proved that the history that's looked up for a pan has
 only sales from lunches that aren't marked unusual. That each read and each plan looks it up afresh is
 only tested. A job that was on offer before a lunch was marked may keep its size for a minute.
 
 **12. A stopped pan gets no refill.** It's proved that:
-- No change leaves a job on offer on a stopped pan, or adds or starts one there.
+- No change leaves a job on offer on a stopped pan, or adds or starts one there. A job that was already
+  cooking can still bring its batch.
 - No count, discard, correction, job, revised dish or passing minute stops or resumes a pan, and nor
   does any change to a headcount.
 - A pan refuses to be stopped or resumed only from closing. Otherwise it takes the value that it's
@@ -217,10 +227,10 @@ are only tested.
 **13. Stopping one pan stops no other.** It's proved that a change that stops or resumes a pan touches
 no other pan, and that a new pan isn't stopped.
 
-It's also proved that a request pays from an allowance before it counts, discards, corrects, stops or
-resumes a pan, or claims or ends a job. That it's the sender's allowance, and its size, are only tested.
-It limits the rate and not the total: each reply to a request with an `Idempotency-Key` is still kept
-for a day, and even a write that gets 429 has two audit lines on standard error, so cap the log.
+**The limit on writes.** It's proved that a request pays from an allowance before it counts, discards,
+corrects, stops or resumes a pan, or claims or ends a job. That it's the sender's allowance, and its size,
+are only tested. It limits the rate and not the total: each reply to a request with an `Idempotency-Key`
+is still kept for a day, and even a write that gets 429 has two audit lines on standard error, so cap the log.
 
 The proofs cover calls that don't panic, and take the server library's word for its routing and its
 store. These are only tested too:
@@ -229,5 +239,5 @@ store. These are only tested too:
 - The minutes out, and those that are given back after a mistake, which are compared with plain models
   over generated lunches.
 - That each route passes on what was sent, and the JSON of its reply.
-- That a revised dish or headcount reaches its pans, and that the timer plans each pan every minute.
+- That a new headcount reaches its pans, and that the timer plans each pan every minute.
 - Simultaneous requests, recovery from crashes, and the limits.
