@@ -67,3 +67,81 @@ Each of these follows from README.md or NOTES.md, and was seen.
 
 Left out, since the owner has settled them: the machine's clock is trusted, a late cook has to say so, a
 correction is as of the last count, and accounts outlive the manager who made them.
+
+## 2027-01-08, a second review, at 99c302d
+
+Tried with a simulated clock: typing mistakes that staff then put right, followed into the next day; a
+dish revised during a job; and ten stopped days. That's where the bugs were. Tried on the built server:
+data from three earlier versions, upgraded and then rolled back; saves that fail for lack of room; the
+data folder replaced while in use; a stop, a claim and a revision at once; one allowance over many
+connections; one `Idempotency-Key` shared between people and routes; changing a password and logging out;
+misspelled and repeated fields; and 400 lunches of 200 dishes (84 MB, and a restart in 0.5 s). None of
+those lost data or gave a wrong answer. The store's limit on the size of one change is still untried.
+
+Curry, the lunch and job 1 are as in the first review. In each bug, job 2, for 24, is also claimed at
+12:12 and finished at 12:22. Bugs 1 and 4 were also seen on the built server, with shorter times.
+
+### Bugs, worst first
+
+**1. A mistyped count and its recount make old food look fresh, and undo a manager's correction.**
+- Input: both trays are being served. At 12:35 a server counts 20, and a manager corrects batch 1 to 10
+  served and 14 remaining, and batch 2 to 18 served and 6 remaining. At 12:36 a server sends
+  `{"remaining": 2}` by mistake, and `{"remaining": 20}` ten seconds later.
+- Right: at 12:50, 6 are available and 14 expired, as they are without the mistake. Batch 1's time ended
+  at 12:45, and the service had been told which tray held what. SPEC.md says that a batch past its
+  holding time never counts as available.
+- Seen: batch 1 has 0 and batch 2 has 20. At 12:50 `available` is 20, and `expired` and `wasted` are 0.
+  The next count is accepted without `expired`, so nobody is told to pull the old tray.
+
+**2. A count that's too high, put right in ten seconds, still spoils the next day's refills.**
+- Input: one portion goes each minute. Count 8 at 12:40. At 12:44 send 44 by mistake, and 4 ten seconds
+  later. Count 0 at 12:48. The next day, cook job 1 for opening, and don't count.
+- Right: that day's job 2 is offered at about 12:11, and `empties_at` is 12:25, as without the mistake.
+- Seen: `empties_at` is 12:42, and job 2 isn't offered until 12:28. At the same pace, the pan would be
+  empty from 12:24 to 12:38.
+- It can reach the prep list too. With no job 2, count 4 at 12:20, 23 by mistake at 12:21, and 3 ten
+  seconds later. The next day's `planned_portions` is 182, where it's 119 without the mistake.
+
+**3. Correcting one batch's size cuts the pace at which the other batches were sold.**
+- Input: one portion goes each minute. Claim job 3 at 12:36, and count 4 at 12:44. At 12:46 the cook
+  finishes it with `{"portions": 240}`, meaning 24. At 12:50 count 22, and then, as README.md advises,
+  correct batch 3 to 24 made, 2 served and 22 remaining. Go on to the next day, as in bug 2.
+- Right: that day opens with a batch of 24, as it does without the mistake. Every count was true, the
+  figures have been corrected, and the 44 sold by 12:44 were never in doubt. NOTES.md has a correction
+  scale the whole day, but no owner would want half a counter at noon because of that.
+- Seen: the next day's job 1 is for 12, which is 12 minutes' worth. `empties_at` says that it will last
+  until 12:43, and job 2 isn't offered until 12:29. A count at 12:05 does bring the offer at once.
+
+**4. Following the advice in `more_than_expired` takes expired food out of the good tray's figures.**
+- Input: at 12:46 a server pulls 10 expired portions, beside a full second tray, and mistypes it as
+  `{"remaining": 24, "expired": 1}`. Sending it again with 10, or with the other 9, gets 409, "Fewer than
+  that have expired. Report any others as a discard." So they send the discard `{"portions": 9}`.
+- Right: doing as the service says leaves 24 available and 10 wasted. Or else it should send them to a
+  manager, for a correction.
+- Seen: the 9 come from batch 2, so `available` is 15, and a true count then gets 409 `more_than_made`.
+  That ends like the first review's bug 3, but README.md's way around that doesn't work here: a discard
+  that names batch 1 gets 409 `more_than_available`.
+
+### Gaps for the owner to decide
+
+Each of these was seen.
+
+- **Food whose job was claimed late gets extra holding time.** A tray is ready at 12:00, but its job was
+  released by mistake, so the cook claims the next one at 12:20. A true `ready_minutes_ago` of 20 gets
+  `before_claim`, and without it the batch is good until 13:05, where 12:45 is true.
+- **A count sent to the wrong pan erases real minutes out.** A pan has been empty since 12:10. Count 5 at
+  12:40, and 0 ten seconds later. Its 30 minutes out become 0, and no route can put them back.
+- **A correction with no count before it misleads the next day.** Count 24 at 12:01, and at 12:24 correct
+  batch 1 to all served: the next plan is 235. With no count at all, correcting it to 6 served and 18
+  discarded leaves the plan at 120, where the same figures in a count give 81. NOTES.md says that they're
+  "spread evenly over the time that the pan had food", and README.md warns only of a needless job.
+- **Stopped days push out a dish's history.** After ten lunches at which it was stopped all day, a plan
+  of 86 that was learned from real sales went back to the manager's guess of 120.
+- **A wrong closing time can block the next lunch.** Once a job is claimed, a lunch that was entered as
+  24 hours long can't be shortened or canceled, and one that opens before its end gets 409 `overlap`.
+- **A dish with a short holding time can be out for the last half hour.** With a hold of 10 minutes, only
+  batches of 24 and one sale a minute, an empty pan's offer is gone by 13:21, and doesn't come back.
+- **Revising a dish changes a job that's cooking.** At 11:57, a cooking time of 2 and a new station took
+  job 1 off its cook's board and made it overdue, and another cook could release it.
+- **`GET /healthz` says `ok` while nothing can be saved.** It did with writes getting 507 for lack of room,
+  and for two minutes of 503s after the data folder was replaced.
