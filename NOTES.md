@@ -1,10 +1,5 @@
 # Notes
 
-## Open questions
-- Should stopping a pan also end a job that's cooking? The ticket for stopping says that it withdraws
-  the pan's jobs, and rule 5 says that a started job is never withdrawn. Rule 5 is kept, so only the job
-  on offer is withdrawn. One that's cooking stays on the board until it's finished or released.
-
 ## Rules that must always hold
 1. Portions already cooking are counted before another refill is ordered.
 2. A batch past its holding time never counts as available. That time runs from when its cook says
@@ -95,8 +90,8 @@
 ### Stopping a pan
 - Stopping withdraws the job on offer before the reply, and resuming plans the pan again before it.
   A withdrawn job never comes back, so a refill that's needed then is a new job.
-- A job that's cooking on a stopped pan can still be finished, and its batch is served. Releasing it
-  brings no new offer.
+- A job that's cooking on a stopped pan stays until it's finished or released. If it's finished, its
+  batch is served. Releasing it brings no new offer.
 - A stopped pan's stock, forecast and report go on as usual, so it runs up minutes out of stock.
 - A pan can be stopped or resumed at any time before closing, and sending the value that it has is
   accepted. From closing, either value gets `lunch_over`, and the pan keeps the one that it had.
