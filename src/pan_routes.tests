@@ -477,3 +477,59 @@ test "a job that's claimed as its pan is stopped is either cooked or withdrawn" 
     }
   })
 }
+
+fn Shift.count_at(self, minute: Int, second: Int, remaining: Int) {
+  @go_to(minute, second)
+  expect @count(@cy, remaining).status() == 200
+}
+
+// Job 2, for 24, is claimed at this minute and finished ten minutes later.
+fn two_trays(claimed_at: Int) -> Shift {
+  shift = open_shift()
+  shift.go_to(claimed_at)
+  expect shift.cy.post("{shift.pan}/jobs/2/claim", "").int_at("portions") == 24
+  shift.go_to(claimed_at + 10)
+  expect shift.cy.post("{shift.pan}/jobs/2/finish", `{}`).status() == 200
+  shift
+}
+
+// At minute 35, a manager says that 14 of the 20 portions are in the tray that expires at 45.
+fn corrected_trays() -> Shift {
+  shift = two_trays(12)
+  shift.count_at(35, 0, 20)
+  for fix in [
+    `{"batch":1,"reason":"mixed","tally":{"made":24,"served":10,"discarded":0,"remaining":14}}`,
+    `{"batch":2,"reason":"mixed","tally":{"made":24,"served":18,"discarded":0,"remaining":6}}`,
+  ] {
+    expect owner().post("{shift.pan}/corrections", fix).status() == 200
+  }
+
+  shift
+}
+
+test "a recount doesn't make old food look fresh" with scenarios {
+  with_server(() => {
+    shift = corrected_trays()
+    shift.count_at(36, 0, 2)
+    shift.count_at(36, 10, 20)
+    shift.go_to(50)
+    expect shift.portions() == (6, 14)
+    expect shift.cy.get(shift.pan).int_at("corrections.size") == 4
+  })
+}
+
+test "a recount undoes its run's counts, minutes later and after a restart" with scenarios {
+  with_server(() => {
+    shift = corrected_trays()
+    slips: List<Int> = if each(true, false) { [38] } else { [2, 38] }
+    for at, slip in slips { shift.count_at(36 + at, 0, slip) }
+    if each(true, false) {
+      kill()
+      start([])
+    }
+
+    shift.count_at(40, 0, 17)
+    shift.go_to(50)
+    expect shift.portions() == (6, 11)
+  })
+}

@@ -109,8 +109,10 @@ pub fn open_shift() -> Shift {
   shift
 }
 
-// Moves the clock to this many minutes after opening.
-pub fn Shift.go_to(self, minute: Int) { move_clock(@opens_at + 1m * minute - scene_time()) }
+// Moves the clock to this long after opening.
+pub fn Shift.go_to(self, minute: Int, second: Int = 0) {
+  move_clock(@opens_at + 1m * minute + 1s * second - scene_time())
+}
 
 pub fn Shift.count(self, by: TestClient, remaining: Int) -> Reply {
   by.post("{@pan}/counts", json.object().put("remaining", remaining).finish())
