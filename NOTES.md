@@ -16,6 +16,8 @@
 11. What an unusual lunch sold has no part in any other lunch's forecast.
 12. A stopped pan is offered no refill until a manager resumes it, whatever else changes.
 13. Stopping one pan stops no other, not even the same dish at another lunch.
+14. A count that's put right within its run never changes which batch the food belongs to. A pan's
+    counts are a run while none of its batches is finished, discarded from, corrected or expires.
 
 ## Other rules
 
@@ -28,9 +30,13 @@
 - A batch expires at the end of its holding time, or at closing if that's sooner.
 - Expired portions count as both remaining and wasted until a count says how many were pulled. Those
   are then discarded, and the rest served. A count that doesn't say is refused.
-- A count that's higher than the last takes the surplus back from the good batches' portions served,
-  and is recorded as a correction. It's refused if they never had that many. Pulling more than the
-  records have does the same with the batches that have expired since the last count.
+- After a count, each batch's figures are as if every count in its run had given that `remaining`.
+  Pulled portions stay discarded, and each batch that gets portions back gets a correction.
+- A count that's higher than its run began with takes the surplus back from the good batches' portions
+  served, the latest first. It's refused if they never had that many. Pulling more than the records
+  have does the same with the batches that have expired since the last count.
+- A run ends even if the batch that expires is empty, or a manager's correction changes no figure. A
+  count's own corrections don't end it. Counts from a release without runs are in none.
 - A correction amends one batch's figures, so the balance has no fourth term.
 - Every batch needs a job.
 - A correction shows its author's id as `by`, and their name at the time as `by_name`, which stays after

@@ -167,7 +167,7 @@ That a revised dish, and so a new holding time, reaches its pans is only tested.
 - A discard is refused only if the records have too few good portions, or no such batch. A correction
   is refused only if there's no such batch. The limits on corrections and on writes apply as well.
 
-That a count books sales to the batches in the order reported, that a discard takes the later of two that
+That pulled portions are booked to the latest of the expired batches, that a discard takes the later of two that
 expire together, and the whole lunch's total of waste, are only tested.
 
 **4. Corrections are recorded, and stay.** It's proved that:
@@ -226,6 +226,15 @@ are only tested.
 
 **13. Stopping one pan stops no other.** It's proved that a change that stops or resumes a pan touches
 no other pan, and that a new pan isn't stopped.
+
+**14. A recount doesn't move food between batches.** It's proved that:
+- If a count follows another with no batch expiring between them, each batch has the figures that it
+  would have if the first had given the second's `remaining`.
+- A count books sales to the batches in the order reported, from what each had when the run began.
+- No claim, release, stop, revised dish or passing minute changes what's kept about a run.
+
+That a finish, a discard, a correction or an expiry ends a run, and that a recount works with other
+events between the counts, are only tested.
 
 **The limit on writes.** It's proved that a request pays from an allowance before it counts, discards,
 corrects, stops or resumes a pan, or claims or ends a job. That it's the sender's allowance, and its size,

@@ -6,6 +6,7 @@ import ./hours { Hours }
 import ./job_list { Job, JobList, Person, Start }
 import ./refill { Lot, Supply }
 import ./refusal { Refusal }
+import ./run { Run }
 import ./sales { Sales }
 import ./stock { Reason, Stock, Tally }
 
@@ -18,6 +19,7 @@ pub type Pan {
   pub readonly is_stopped: Bool = false,  // No more can be made, so no job is offered.
   usual_paces: List<F64>,
   counted_at: Moment,
+  run: Run? = none,  // the last count's, unless an event has ended it
 
   // The pan's own time. It never goes back, so that setting the clock back can't revive a batch.
   pub readonly now: Moment,
@@ -67,6 +69,10 @@ pub fn Pan.apply(edit self, event: Event, by: Person, basis: Basis, now: Moment)
     @is_stopped == if event is :set_stopped(is_stopped) { is_stopped } else { old @is_stopped }
   }
 
+  claim if event is :tick | :revise(_) | :start(_) | :release(_) | :set_stopped(_) {
+    identical(@run, old @run)
+  }
+
   // An event is refused only for a reason, and changes the records only as it says.
   claim if event is not :start(_) { succeeds == (old self).accepts(event, by, @now) }
   claim if succeeds { @has_booked(event, by, old self) }
@@ -108,6 +114,7 @@ pub fn Pan.apply(edit self, event: Event, by: Person, basis: Basis, now: Moment)
   }
 
   @advance(now)
+  if event is :finish(_, _, _) | :discard(_, _) | :correct(_, _, _) { @run = none }
   match event {
     :tick => {}
     :revise(dish) => {
@@ -358,15 +365,54 @@ fn Pan.count(edit self, remaining: Portions, expired: Portions?, by: Person) {
   // A server who hasn't noticed an expired batch would count its portions as good ones.
   if expired is none and @stock.expired(@now) > 0 { fail Refusal.expired_not_counted }
 
+  run = @run_for_count()
   served_before = @stock.totals().served
   @stock.pull_expired(expired else 0, @counted_at, by, @now)
 
   // The surplus may be a tray that its cook has yet to report, and it would then be booked twice.
   if remaining > @stock.available(@now) and @has_job_due() { fail Refusal.finish_first }
-  @stock.count(remaining, by, @now)
+  @stock.count(remaining, run.began_with, by, @now)
   @undo_mistaken_spell()
   @sales.add_count(@stock.totals().served - served_before)
   @counted_at = @now
+  @run = run
+}
+
+// The run that a count would go on with now, or else begin.
+fn Pan.run_for_count(self) -> Run {
+  good_batches = @stock.good_batches(@now)
+  if @run is some(run) and run.good_batches == good_batches { return run }
+  Run { good_batches, began_with: @stock.good_portions(@now) }
+}
+
+// Whatever a count said, the next one leaves the batches as if that had given its figure, as long
+// as none has expired. Nothing calls this, since it's only here to be proved.
+pub fn recount_replaces_slip(
+  pan: Pan,
+  slip: Portions,
+  remaining: Portions,
+  expired: Portions?,
+  by: Person,
+  later: Moment,
+) -> Bool {
+  require every batch in pan.stock.batches {
+    (pan.now < batch.expires_at) == (later < batch.expires_at)
+  }
+
+  claim if succeeds { result }
+
+  var put_right = copy pan, never_wrong = copy pan
+  put_right.count(slip, expired, by)
+  never_wrong.count(remaining, expired, by)
+  put_right.advance(later)
+  spec now = put_right.now
+  prove put_right.stock.good_batches(now) == pan.stock.good_batches(pan.now)
+  prove put_right.stock.has_only_recounted(never_wrong.stock, pan.now)
+  put_right.count(remaining, none, by)
+  prove put_right.stock.has_only_recounted(never_wrong.stock, pan.now)
+  prove put_right.stock.most_good(now) == never_wrong.stock.most_good(pan.now)
+  prove put_right.stock.good_portions(now) == never_wrong.stock.good_portions(pan.now)
+  put_right.stock.batches == never_wrong.stock.batches
 }
 
 fn Pan.correct(edit self, batch: Int, tally: Tally, reason: Reason, by: Person) {

@@ -147,6 +147,18 @@ pub fn Stock.available(self, now: Moment) -> Int {
   @batches.sum(batch => if batch.is_fresh(now) { batch.tally.remaining } else { 0 })
 }
 
+// What each batch has of the available portions.
+pub fn Stock.good_portions(self, now: Moment) -> List<Portions> {
+  @batches.map(batch => batch.good_portions(now))
+}
+
+fn Batch.good_portions(self, now: Moment) -> Portions {
+  if @is_fresh(now) { @tally.remaining } else { 0 }
+}
+
+// This includes the batches that are empty.
+pub fn Stock.good_batches(self, now: Moment) -> Int { @batches.count(batch => batch.is_fresh(now)) }
+
 // The portions that are past their holding time, and that nobody has yet reported pulling.
 pub fn Stock.expired(self, now: Moment) -> Int {
   claim result == past_time(@batches, now)
@@ -190,76 +202,167 @@ pub spec fn Stock.is_limited(self, was: Stock, hold_time: Duration, now: Moment)
     }
 }
 
-// A server sees `remaining` good portions in the pan. The others were served, in the batches'
-// order.
-pub fn Stock.count(edit self, remaining: Portions, by: Person, now: Moment) {
+// A server sees `remaining` good portions in the pan. `began_with` is each batch's good portions
+// before this run of counts, and going by that keeps the run's earlier counts from having any say.
+pub fn Stock.count(
+  edit self,
+  remaining: Portions,
+  began_with: [Portions],
+  by: Person,
+  now: Moment,
+) {
   claim fails == (remaining > most_in_time(old @batches, now))
   claim if succeeds { in_time(@batches, now) == remaining }
   claim @batches.size == (old @batches).size
   claim past_time(@batches, now) == past_time(old @batches, now)
   claim @all_made() == (old self).all_made() and @all_discarded() == (old self).all_discarded()
-  claim if remaining <= in_time(old @batches, now) { @corrections == old @corrections }
   claim @is_signed_since(old self, by)
 
-  surplus = remaining - @available(now)
-  if surplus > @returnable(:good, now) { fail Refusal.more_than_made }
-  if surplus > 0 { return @take_back(surplus, :good, by, now) }
-  var gone = @available(now) - remaining
-  for at, edit batch in @batches {
-    invariant gone == in_time(@batches, now) - remaining
-    invariant 0 <= gone <= in_time(@batches[at..], now)
+  claim if succeeds {
+    @good_portions(now) == share_out(remaining, began_with, @most_good(now))
+  }
 
-    if not batch.is_fresh(now) { continue }
-    served = min(gone, batch.tally.remaining)
-    batch.tally = batch.tally.after(served: served)
-    gone -= served
+  claim @has_only_recounted(old self, now)
+
+  // The batches are in order when a run begins and after each count, so a lower one corrects
+  // nothing.
+  claim if succeeds {
+    is_in_order(@good_portions(now), began_with, @most_good(now))
+  }
+
+  claim if remaining <= in_time(old @batches, now)
+      and is_in_order((old self).good_portions(now), began_with, (old self).most_good(now)) {
+    @corrections == old @corrections
+  }
+
+  most = @most_good(now)
+  if remaining > most.sum() { fail Refusal.more_than_made }
+  shares = share_out(remaining, began_with, most)
+  proof fewer_gives_none_back(shares, @good_portions(now), began_with, most)
+  spec gains_none = every at, share in shares { share <= @good_portions(now)[at] }
+  prove @good_portions(now).sum() == in_time(@batches, now)
+  for at, share in reverse shares {
+    invariant if gains_none { @corrections == old @corrections }
+
+    if not @batches[at].is_fresh(now) { continue }
+    served = @batches[at].tally.remaining - share
+    tally = @batches[at].tally.after(served: served)
+    if served < 0 { @amend(at, tally, higher_count, by, now) } else { @batches[at].tally = tally }
   }
 }
 
-// The batches that one figure of a count is about.
-type Counted = good | expired_since(Moment)
+// Whether all that has changed in the batches is how many of the good ones' portions were served.
+pub spec fn Stock.has_only_recounted(self, was: Stock, now: Moment) -> Bool {
+  every at, batch in was.batches {
+    @batches.get(at) is some(later)
+      and later == Batch { ..batch, tally: later.tally }
+      and later.tally.made == batch.tally.made
+      and later.tally.discarded == batch.tally.discarded
+      and (now < batch.expires_at or later == batch)
+  }
+}
 
-// Finding more than the records have means that the last count was too low, so this takes the
-// surplus back from what was served most recently.
-fn Stock.take_back(edit self, surplus: Portions, from: Counted, by: Person, now: Moment) {
-  proved require surplus <= @batches.sum(batch => batch.returnable(from, now))
-  claim in_time(@batches, now) + past_time(@batches, now)
-    == in_time(old @batches, now) + past_time(old @batches, now) + surplus
-  claim if from is :good {
-    past_time(@batches, now) == past_time(old @batches, now)
-  } else {
-    in_time(@batches, now) == in_time(old @batches, now)
-      and most_in_time(@batches, now) == most_in_time(old @batches, now)
+const higher_count = "a later count was higher"
+
+// The most that a count could find of each batch.
+pub fn Stock.most_good(self, now: Moment) -> List<Portions> {
+  @batches.map(batch => batch.most_good(now))
+}
+
+fn Batch.most_good(self, now: Moment) -> Portions {
+  if @is_fresh(now) { @tally.served + @tally.remaining } else { 0 }
+}
+
+// Divides `total` among the batches. If it's less than they `had`, the earliest were served. If
+// it's more, the latest get the surplus, each up to its `most`.
+fn share_out(total: Portions, had: [Portions], most: [Portions]) -> List<Portions> {
+  require had.size == most.size and every at, portions in had { portions <= most[at] }
+  proved require total <= most.sum()
+  claim result.sum() == total and is_in_order(result, had, most)
+
+  var kept = min(total, had.sum())
+  var surplus = total - kept
+  var shares: List<Portions> = List.filled(had.size, 0)
+  for at in reverse 0..had.size {
+    invariant shares[at..].sum() + kept + surplus == total
+    invariant 0 <= kept <= had[..at].sum() and 0 <= surplus <= most[..at].sum() - had[..at].sum()
+    invariant surplus == 0 or kept == had[..at].sum()
+    invariant every done in at..had.size {
+      (shares[done] >= had[done] or kept + surplus == 0)
+        and (shares[done] == most[done] or surplus == 0)
+        and (shares[done] <= had[done] or kept == had[..at].sum())
+    }
+
+    invariant is_in_order(shares[at..], had[at..], most[at..])
+
+    (own, extra) = (min(kept, had[at]), min(surplus, most[at] - had[at]))
+    shares[at] = own + extra
+    kept -= own
+    surplus -= extra
   }
 
+  shares
+}
+
+// A batch has fewer than it had only if the earlier ones are empty, and more only if the later ones
+// are full. No batch has gained while another has lost.
+spec fn is_in_order(shares: [Portions], had: [Portions], most: [Portions]) -> Bool {
+  shares.size == had.size and most.size == had.size and every later, share in shares {
+    share <= most[later] and every earlier in 0..later {
+      (share >= had[later] or shares[earlier] == 0)
+        and (share == most[later] or shares[earlier] <= had[earlier])
+        and (share <= had[later] or shares[earlier] >= had[earlier])
+    }
+  }
+}
+
+proof fn fewer_gives_none_back(
+  fewer: [Portions],
+  more: [Portions],
+  had: [Portions],
+  most: [Portions],
+) {
+  claim if is_in_order(fewer, had, most)
+      and is_in_order(more, had, most)
+      and fewer.sum() <= more.sum() {
+    every at, share in fewer { share <= more[at] }
+  }
+
+  if is_in_order(fewer, had, most) and is_in_order(more, had, most) {
+    prove (every at, share in fewer { share <= more[at] })
+      or (every at, share in fewer { share >= more[at] })
+  }
+}
+
+// Pulling more than the records have means that the last count was too low, so this takes the
+// surplus back from what was served most recently.
+fn Stock.take_back(edit self, surplus: Portions, counted_at: Moment, by: Person, now: Moment) {
+  proved require surplus <= @batches.sum(batch => batch.returnable(counted_at, now))
+  claim past_time(@batches, now) == past_time(old @batches, now) + surplus
+  claim in_time(@batches, now) == in_time(old @batches, now)
+  claim most_in_time(@batches, now) == most_in_time(old @batches, now)
   claim @batches.size == (old @batches).size
   claim @all_made() == (old self).all_made() and @all_discarded() == (old self).all_discarded()
   claim @is_signed_since(old self, by)
 
   var left: Int = surplus
   for at in reverse 0..@batches.size {
-    invariant in_time(@batches, now) + past_time(@batches, now) + left
-      == in_time(old @batches, now) + past_time(old @batches, now) + surplus
-    invariant 0 <= left <= @batches[..at].sum(batch => batch.returnable(from, now))
+    invariant past_time(@batches, now) + left == past_time(old @batches, now) + surplus
+    invariant 0 <= left <= @batches[..at].sum(batch => batch.returnable(counted_at, now))
 
-    returned = min(left, @batches[at].returnable(from, now))
+    returned = min(left, @batches[at].returnable(counted_at, now))
     if returned == 0 { continue }
-    @amend(at, @batches[at].tally.after(served: -returned), "a later count was higher", by, now)
+    @amend(at, @batches[at].tally.after(served: -returned), higher_count, by, now)
     left -= returned
   }
 }
 
-fn Stock.returnable(self, from: Counted, now: Moment) -> Int {
-  @batches.sum(batch => batch.returnable(from, now))
+fn Stock.returnable(self, counted_at: Moment, now: Moment) -> Int {
+  @batches.sum(batch => batch.returnable(counted_at, now))
 }
 
-fn Batch.returnable(self, from: Counted, now: Moment) -> Portions {
-  is_counted = match from {
-    :good => @is_fresh(now)
-    :expired_since(counted_at) => @is_fresh(counted_at) and not @is_fresh(now)
-  }
-
-  if is_counted { @tally.served } else { 0 }
+fn Batch.returnable(self, counted_at: Moment, now: Moment) -> Portions {
+  if @is_fresh(counted_at) and not @is_fresh(now) { @tally.served } else { 0 }
 }
 
 // A manager gives a batch's true figures. Batches are numbered from 1.
@@ -398,14 +501,15 @@ pub fn Stock.pull_expired(
   claim fails == (portions > most_past_time(old @batches, counted_at, now))
   claim if succeeds { @all_discarded() == (old self).all_discarded() + portions }
   claim if succeeds { past_time(@batches, now) == 0 }
+  claim if portions == 0 and past_time(old @batches, now) == 0 { @batches == old @batches }
   claim @batches.size == (old @batches).size and @all_made() == (old self).all_made()
   claim in_time(@batches, now) == in_time(old @batches, now)
   claim most_in_time(@batches, now) == most_in_time(old @batches, now)
   claim @is_signed_since(old self, by)
 
   surplus = portions - @expired(now)
-  if surplus > @returnable(:expired_since(counted_at), now) { fail Refusal.more_than_expired }
-  if surplus > 0 { @take_back(surplus, :expired_since(counted_at), by, now) }
+  if surplus > @returnable(counted_at, now) { fail Refusal.more_than_expired }
+  if surplus > 0 { @take_back(surplus, counted_at, by, now) }
   var left: Int = portions
   for at, edit batch in reverse @batches {
     invariant 0 <= left <= past_time(@batches[..at], now)

@@ -8,6 +8,11 @@ fn two_batches() -> Stock {
   stock
 }
 
+// A count that begins a run.
+fn Stock.first_count(edit self, remaining: Portions, by: Person, now: Moment) {
+  @count(remaining, @good_portions(now), by, now)
+}
+
 test "a batch stops being available at the instant that its holding time ends" {
   expect two_batches().available(minute(20) - 1ms) == 18
   expect two_batches().available(minute(20)) == 12
@@ -16,7 +21,7 @@ test "a batch stops being available at the instant that its holding time ends" {
 
 test "the oldest batch is served first, and the freshest is discarded first" {
   var stock = two_batches()
-  stock.count(14, person("sam"), minute(15))
+  stock.first_count(14, person("sam"), minute(15))
   stock.discard(3, minute(15))
   expect stock.batches.map(batch => batch.tally.remaining) == [2, 9]
   expect stock.totals() == Totals { made: 18, served: 4, discarded: 3, remaining: 11 }
@@ -50,7 +55,7 @@ test "only what's pulled from an expired batch is waste" {
 
 test "a pull can undo what the last count booked to a batch, but not an earlier pull" {
   var stock = two_batches()
-  stock.count(10, person("sam"), minute(15))
+  stock.first_count(10, person("sam"), minute(15))
   expect stock.pull_expired(7, minute(15), person("sue"), minute(25)) fails :more_than_expired
   stock.pull_expired(4, minute(15), person("sue"), minute(25))
   expect stock.totals() == Totals { made: 18, served: 4, discarded: 4, remaining: 10 }
@@ -60,9 +65,9 @@ test "a pull can undo what the last count booked to a batch, but not an earlier 
 
 test "a higher count undoes a mistaken one, and is recorded as a correction" {
   var stock = two_batches()
-  stock.count(1, person("sam"), minute(15))
+  stock.first_count(1, person("sam"), minute(15))
   expect stock.corrections.is_empty()
-  stock.count(17, person("sue"), minute(16))
+  stock.first_count(17, person("sue"), minute(16))
   expect stock.totals() == Totals { made: 18, served: 1, discarded: 0, remaining: 17 }
   expect stock.corrections.map(it => (it.batch, it.before.served, it.after.served))
     == [(2, 11, 0), (1, 6, 1)]
@@ -71,8 +76,8 @@ test "a higher count undoes a mistaken one, and is recorded as a correction" {
 
 test "neither a count nor a correction makes expired food available" {
   var stock = two_batches()
-  stock.count(10, person("sam"), minute(15))
-  expect stock.count(13, person("sam"), minute(25)) fails :more_than_made
+  stock.first_count(10, person("sam"), minute(15))
+  expect stock.first_count(13, person("sam"), minute(25)) fails :more_than_made
   stock.correct(
     1,
     Tally { made: 8, served: 0, discarded: 0, remaining: 8 },
