@@ -164,3 +164,24 @@ test "when cooks end an overdue job together, its batch is booked once" with sce
     expect shift.portions() == (24, 0)
   })
 }
+
+test "food that was ready before its job was claimed gets no extra holding time" with scenarios {
+  with_server(() => {
+    shift = begin_shift()
+    (cy, job) = (shift.cy, "{shift.pan}/jobs/2")
+    shift.go_to(0)
+    expect cy.post("{shift.pan}/jobs/1/release", "").status() == 200
+    shift.go_to(20)
+    expect cy.post("{job}/claim", "").int_at("portions") == 24
+
+    (ago, portions) = each((20, (24, 0)), (45, (0, 24)), (1_440, (0, 24)))
+    sent_at = scene_time()
+    made = json.object().put("ready_minutes_ago", ago).finish()
+    expect cy.post("{job}/finish", made).status() == 200
+    ready_at = moment_at(cy.get(shift.pan), "batches.0.ready_at")
+    expect sent_at <= ready_at + 1m * ago <= scene_time()
+    expect moment_at(cy.get(shift.pan), "batches.0.expires_at") == ready_at + 45m
+    expect shift.portions() == portions
+    expect cy.get(shift.report).int_at("dishes.0.minutes_out_of_stock") == 20
+  })
+}
