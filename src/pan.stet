@@ -160,10 +160,7 @@ spec fn Pan.accepts(self, event: Event, by: Person, now: Moment) -> Bool {
     :discard(portions, none) => portions <= stock.in_time(batches, now)
     :discard(portions, some(batch)) => @stock.has_good(batch, portions, now)
     :correct(batch, _, _) => 1 <= batch <= batches.size
-    :finish(job, _, minutes_ago) => {
-      @start_if_may_end(job, by, now) is some(start) and start.at <= now - 1m * minutes_ago
-    }
-    :release(job) => @start_if_may_end(job, by, now) is not none
+    :finish(job, _, _) | :release(job) => @may_end(job, by, now)
     :set_stopped(_) => now < @hours.closes_at
   }
 }
@@ -186,10 +183,10 @@ spec fn Pan.may_have_unreported_tray(self, now: Moment) -> Bool {
 }
 
 // No cook can hold a pan up for more than five minutes past their job's cooking time.
-spec fn Pan.start_if_may_end(self, number: Int, by: Person, now: Moment) -> Start? {
-  some(:cooking(start)) = @jobs.all.get(number - 1)?.progress else return none
+spec fn Pan.may_end(self, number: Int, by: Person, now: Moment) -> Bool {
+  some(:cooking(start)) = @jobs.all.get(number - 1)?.progress else return false
   is_overdue = now >= start.at + 1m * @dish.cook_minutes + 5m
-  if start.cook == by.id or by.is_manager or (by.is_cook and is_overdue) { start } else { none }
+  start.cook == by.id or by.is_manager or (by.is_cook and is_overdue)
 }
 
 // What each event does to the stock. Only a finished job adds a batch.

@@ -120,11 +120,7 @@ fn Lunch.take_step(edit self, step: Step) {
     }
     :finish(portions) => if cooking is some(at) { @finish(at + 1, portions) }
     :finish_late(portions, minutes_ago) => if cooking is some(at) {
-      if minutes_ago <= @now - @claimed_at[at + 1] {
-        @finish(at + 1, portions, minutes_ago)
-      } else {
-        expect @tell(:finish(at + 1, portions, minutes_ago)) fails :before_claim
-      }
+      @finish(at + 1, portions, minutes_ago)
     }
     :release => if cooking is some(at) { @tell(:release(at + 1)) }
     :set_stopped(is_stopped) => if @now < 120 {
