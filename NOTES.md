@@ -3,7 +3,7 @@
 ## Rules that must always hold
 1. Portions already cooking are counted before another refill is ordered.
 2. A batch past its holding time never counts as available. That time runs from when its cook says
-   it was ready.
+   it was ready, even before the claim.
 3. For every dish, portions made equal portions served, discarded and remaining.
 4. Every correction is recorded separately, and that record is never changed.
 5. A job goes to one cook, and the service never withdraws or resizes it once it's started. Until
@@ -23,7 +23,7 @@
 
 ### Stock
 - A pan's batches are taken to be served in the order that they were reported.
-- A batch can be reported as ready at any whole minute back to its job's claim, and may arrive expired.
+- A batch can be reported as ready from 0 to 1,440 whole minutes ago, and may arrive expired.
   For the minutes out of stock and the forecast, it's on the counter only from the report.
 - A discard that names no batch comes from the good batches that expire last, the later one first on a
   tie. One that names a batch is refused unless that batch has as many good portions.

@@ -101,7 +101,7 @@ The roles are `server`, `cook`, `manager` and `owner`, and each may do all that 
 | `PUT /pans/:id/stopped` | manager | `stopped`: true to stop its refills, or false to resume them. Only until closing |
 | `GET /stations/:station/jobs` | server | The open and cooking jobs, oldest first |
 | `POST /pans/:id/jobs/:number/claim` | cook | Starts the job. The reply has the size to cook |
-| `POST /pans/:id/jobs/:number/finish` | its cook, a manager, or any cook once it's `overdue` | `{}`, or the `portions` really made, and `ready_minutes_ago` if the report is late |
+| `POST /pans/:id/jobs/:number/finish` | its cook, a manager, or any cook once it's `overdue` | `{}`, or the `portions` really made, and `ready_minutes_ago` (0 to 1,440) if the report is late |
 | `POST /pans/:id/jobs/:number/release` | the same | Gives the job up, with nothing made |
 | `GET /healthz` | anyone | |
 
@@ -115,6 +115,7 @@ Someone who sends too many writes under `/pans` gets 429, with `Retry-After`.
 - **Count before you correct.** A correction is as of the last count, so one that gives what's in the
   pan now can bring on a needless job.
 - **A late cook has to say so.** Without `ready_minutes_ago`, the holding time starts at the report.
+  Give the food's true age, even if it was ready before its job was claimed.
 - **Finish a job before its tray is counted.** Otherwise it can be booked twice, until the next count.
   `finish_first` catches that only if the job is due and the count is higher than the pan's `available`.
 - **Name the batch when you discard old food.** Otherwise it's booked to the freshest batch, and a true
@@ -185,7 +186,7 @@ Looking up that person's name, and the figures from before in a count's record, 
 - A pan has at most one job on offer. Only that one can be claimed, and it goes to whoever claims it.
 - In every change, a started job keeps its cook and its size. It ends once, by being finished or released.
 - Its cook or a manager can end it, and so can any cook from five minutes after it's due. Nobody else
-  can. They're refused only if they say that the food was ready before the claim.
+  can. They may give the food any age up to a day, whenever the job was claimed.
 
 That a job on offer can be claimed, and the `overdue` that a job shows, are only tested.
 

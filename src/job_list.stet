@@ -99,7 +99,6 @@ pub fn JobList.finish(
   edit self,
   number: Int,
   by: Person,
-  ready_at: Moment,
   cook_time: Duration,
   now: Moment,
 ) -> BatchSize {
@@ -110,7 +109,6 @@ pub fn JobList.finish(
 
   edit job = @all[@position(number)]
   start = job.start_to_end(by, cook_time, now)
-  if ready_at < start.at { fail Refusal.before_claim }
   job.progress = :done(start)
   job.portions
 }

@@ -21,7 +21,7 @@ test "a started job stays with its cook, whatever demand does" {
   jobs.offer(each(none, some(6)), minute(2))
   expect jobs.all[0] == started_by_cy().all[0]
   expect jobs.start(1, person("di"), minute(3)) fails :job_taken
-  expect jobs.finish(1, person("di"), minute(3), 10m, minute(3)) fails :not_your_job
+  expect jobs.finish(1, person("di"), 10m, minute(3)) fails :not_your_job
   expect jobs.release(1, person("di"), 10m, minute(3)) fails :not_your_job
 }
 
@@ -29,13 +29,13 @@ test "a job ends once, by its cook or a manager" {
   var jobs = started_by_cy()
   by = each(person("cy"), Person { ..person("max"), is_manager: true })
   if each(true, false) {
-    expect jobs.finish(1, by, minute(3), 10m, minute(3)) == 24
+    expect jobs.finish(1, by, 10m, minute(3)) == 24
   } else {
     jobs.release(1, by, 10m, minute(3))
   }
 
-  expect jobs.finish(1, by, minute(3), 10m, minute(3)) fails :not_cooking
-  expect jobs.finish(each(Int.min_value(), 0, 2), by, minute(3), 10m, minute(3)) fails :no_such_job
+  expect jobs.finish(1, by, 10m, minute(3)) fails :not_cooking
+  expect jobs.finish(each(Int.min_value(), 0, 2), by, 10m, minute(3)) fails :no_such_job
 }
 
 test "another cook can end a job from the instant that it's overdue, and a server never can" {

@@ -78,9 +78,9 @@ test "a batch that's reported late keeps for its holding time from when it was r
     shift = begin_shift()
     (cy, finish) = (shift.cy, "{shift.pan}/jobs/1/finish")
     shift.go_to(20)
-    for ago in [31, Int.max_value()] {
+    for ago in [1_441, Int.max_value()] {
       expect refusal(cy.post(finish, json.object().put("ready_minutes_ago", ago).finish()))
-        == "409 before_claim"
+        == "400 bad_request"
     }
 
     expect cy.post(finish, `{"ready_minutes_ago":-1}`).status() == 400

@@ -41,7 +41,7 @@ pub fn Pan.new(dish: Dish, hours: Hours, now: Moment) -> Pan {
   }
 }
 
-pub type MinutesAgo = Int where it >= 0
+pub type MinutesAgo = Int where 0 <= it <= 1_440
 
 pub type Event =
   | tick
@@ -133,7 +133,7 @@ pub fn Pan.apply(edit self, event: Event, by: Person, basis: Basis, now: Moment)
     }
     :finish(job, portions, minutes_ago) => {
       ready_at = @now - 1m * minutes_ago
-      ordered = @jobs.finish(job, by, ready_at, @dish.cook_time(), @now)
+      ordered = @jobs.finish(job, by, @dish.cook_time(), @now)
       @stock.add_batch(portions else ordered, ready_at, @expiry(ready_at), @now - ready_at)
     }
     :release(job) => @jobs.release(job, by, @dish.cook_time(), @now)

@@ -12,7 +12,6 @@ pub table Refusal     | status: u16 | message: error.Sentence {
   job_withdrawn       | 409         | "That refill is no longer needed."
   job_taken           | 409         | "That job has already been claimed."
   not_cooking         | 409         | "That job isn't being cooked."
-  before_claim        | 409         | "The food can't have been ready before the job was claimed."
   not_your_job        | 403         | "Until it's overdue, only its cook or a manager can end a job."
   lunch_over          | 409         | "That lunch is over."
 }
