@@ -533,3 +533,38 @@ test "a recount undoes its run's counts, minutes later and after a restart" with
     expect shift.portions() == (6, 11)
   })
 }
+
+test "a discard that could be from either tray has to name its batch" with scenarios {
+  with_server(() => {
+    shift = two_trays(20)
+    (cy, discards) = (shift.cy, "{shift.pan}/discards")
+    shift.count_at(40, 0, 44)
+    counted = cy.get(shift.pan)
+    expect refusal(cy.post(discards, `{"portions":45}`)) == "409 more_than_available"
+    unnamed = cy.post(discards, `{"portions":20}`)
+    expect unnamed.status() == 409 and unnamed.text_at("error") == "which_batch"
+    expect unnamed.text_at("message").contains("`batch`")
+    expect cy.get(shift.pan).body == counted.body
+
+    expect cy.post(discards, `{"portions":20,"batch":1}`).status() == 200
+    shift.go_to(46)
+    expect cy.post("{shift.pan}/counts", `{"remaining":22,"expired":0}`).int_at("available") == 22
+    report = cy.get(shift.report)
+    expect report.int_at("dishes.0.served") == 6 and report.int_at("dishes.0.wasted") == 20
+  })
+}
+
+test "a discard needs no batch if it takes all the good food, or one batch has it all"
+    with scenarios {
+  with_server(() => {
+    shift = two_trays(20)
+    (counted, minute, portions, left, from_second) =
+      each((44, 40, 44, (0, 0), 24), (44, 45, 5, (19, 20), 5), (24, 40, 5, (19, 0), 5))
+    shift.count_at(40, 0, counted)
+    shift.go_to(minute, 1)
+    sent = json.object().put("portions", portions).finish()
+    expect shift.cy.post("{shift.pan}/discards", sent).int_at("batches.1.tally.discarded")
+      == from_second
+    expect shift.portions() == left
+  })
+}
