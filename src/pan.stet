@@ -203,7 +203,9 @@ spec fn Pan.has_booked(self, event: Event, by: Person, before: Pan) -> Bool {
         and stock.past_time(after.batches, @now) == 0
     }
     :discard(portions, none) => {
-      after.has_discarded(was, portions, @now) and after.has_lost_freshest(was, portions, @now)
+      after.has_discarded(was, portions, @now)
+        and after.has_lost_freshest(was, portions, @now)
+        and after.had_no_choice(was, @now)
     }
     :discard(portions, some(batch)) => {
       after.has_discarded(was, portions, @now) and after.has_lost_only(was, batch)

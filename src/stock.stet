@@ -424,6 +424,7 @@ pub fn Stock.discard(edit self, portions: Portions, now: Moment) {
   claim fails == (portions > in_time(old @batches, now))
   claim if succeeds { @has_discarded(old self, portions, now) }
   claim if succeeds { @has_lost_freshest(old self, portions, now) }
+  claim if succeeds { @had_no_choice(old self, now) }
 
   if portions > @available(now) { fail Refusal.more_than_available }
   var left: Int = portions
@@ -461,6 +462,15 @@ pub spec fn Stock.has_discarded(self, was: Stock, portions: Int, now: Moment) ->
 pub spec fn Stock.has_lost_freshest(self, was: Stock, portions: Int, now: Moment) -> Bool {
   every later: Moment {
     later < now or in_time(@batches, later) == max(in_time(was.batches, later) - portions, 0)
+  }
+}
+
+// Whether no portion was discarded from one batch that could have been from another.
+pub spec fn Stock.had_no_choice(self, was: Stock, now: Moment) -> Bool {
+  every at, batch in was.batches {
+    @batches.get(at) == batch or every other_at, other in @batches {
+      other_at == at or other.tally.remaining == 0 or other.expires_at <= now
+    }
   }
 }
 
