@@ -10,7 +10,7 @@
    it's overdue, only its cook or a manager can end it.
 6. No refill is ordered that couldn't be ready before closing.
 7. Only staff see anything, and only managers change dishes, lunches, headcounts and accounts.
-8. A discard that names a batch changes no other.
+8. A discard never chooses between batches, and one that names a batch changes no other.
 9. Setting a headcount or `unusual` never changes a batch, a correction or a started job.
 10. With all else the same, more `expected_diners` never gives that lunch fewer `planned_portions`.
 11. What an unusual lunch sold has no part in any other lunch's forecast.
@@ -25,8 +25,9 @@
 - A pan's batches are taken to be served in the order that they were reported.
 - A batch can be reported as ready from 0 to 1,440 whole minutes ago, and may arrive expired.
   For the minutes out of stock and the forecast, it's on the counter only from the report.
-- A discard that names no batch comes from the good batches that expire last, the later one first on a
-  tie. One that names a batch is refused unless that batch has as many good portions.
+- If more than one good batch has portions left, a discard that names none gets `which_batch`, unless it
+  takes them all. `more_than_available` comes first. One that names a batch is refused unless that
+  batch has as many good portions.
 - A batch expires at the end of its holding time, or at closing if that's sooner.
 - Expired portions count as both remaining and wasted until a count says how many were pulled. Those
   are then discarded, and the rest served. A count that doesn't say is refused.

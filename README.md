@@ -96,7 +96,7 @@ The roles are `server`, `cook`, `manager` and `owner`, and each may do all that 
 | `GET /lunches/:id/report` | server | Each dish's minutes out of stock and on the counter, waste and balance |
 | `GET /pans/:id` | server | The pan with its batches, jobs and corrections |
 | `POST /pans/:id/counts` | server | `remaining` good portions. If a batch has expired or lunch has closed, also `expired`: how many were pulled and thrown away |
-| `POST /pans/:id/discards` | server | `portions` of good food thrown away, as after a spill, and their `batch` if it's known |
+| `POST /pans/:id/discards` | server | `portions` of good food thrown away, as after a spill, and their `batch`. That can be left out if they're all the good portions, or only one good batch has any |
 | `POST /pans/:id/corrections` | manager | `batch`, `reason`, and the true `tally`: `made`, `served`, `discarded`, `remaining`, as of the last count |
 | `PUT /pans/:id/stopped` | manager | `stopped`: true to stop its refills, or false to resume them. Only until closing |
 | `GET /stations/:station/jobs` | server | The open and cooking jobs, oldest first |
@@ -118,8 +118,7 @@ Someone who sends too many writes under `/pans` gets 429, with `Retry-After`.
   Give the food's true age, even if it was ready before its job was claimed.
 - **Finish a job before its tray is counted.** Otherwise it can be booked twice, until the next count.
   `finish_first` catches that only if the job is due and the count is higher than the pan's `available`.
-- **Name the batch when you discard old food.** Otherwise it's booked to the freshest batch, and a true
-  count can be refused later, until a manager corrects the batches.
+- **If a batch's record has too few for a discard,** discard what it has, and the rest from another.
 
 ## What's proved, and what isn't
 
@@ -143,8 +142,7 @@ These take the forecast as given. The forecast and the choice of batch size are 
 - A pan's `available` has only the batches that haven't expired, and no route shows a pan or its jobs,
   or reports on it, as of a time before the request.
 - A new batch expires its holding time after its cook says it was ready, or at closing if that's sooner.
-- A discard that names no batch comes from the food that expires last, so it never makes old food
-  look fresh.
+- A discard that names no batch never makes old food look fresh.
 - `empties_at` is never later than the expiry of the pan's last good portions.
 - No change leaves a good batch older than the pan's holding time, even one that shortens that time.
   No change puts off a batch's expiry, and a pan's time never goes back.
@@ -163,13 +161,13 @@ That a revised dish, and so a new holding time, reaches its pans is only tested.
 - While a job is due and still cooking, no count raises `available`. That doesn't prove that its tray is
   booked only once, since a count can include the tray and still be lower than the last.
 - A count is refused only if it would raise `available` then, doesn't say how much expired food was
-  pulled, or has more good or pulled portions than the records allow. The records may allow too few, if
-  an earlier discard was booked to the wrong batch.
-- A discard is refused only if the records have too few good portions, or no such batch. A correction
-  is refused only if there's no such batch. The limits on corrections and on writes apply as well.
+  pulled, or has more good or pulled portions than the records allow.
+- A discard is refused only if the records have too few good portions or no such batch, or it would
+  have to choose a batch. A correction is refused only if there's no such batch. The limits on
+  corrections and on writes apply as well.
 
-That pulled portions are booked to the latest of the expired batches, that a discard takes the later of two that
-expire together, and the whole lunch's total of waste, are only tested.
+Which of the expired batches a pull is booked to isn't proved, and the whole lunch's total of waste is
+only tested.
 
 **4. Corrections are recorded, and stay.** It's proved that:
 - A manager's correction changes one batch, and adds one record with the figures before and after.
@@ -198,7 +196,8 @@ only managers change dishes, lunches, menus and headcounts is checked on every c
 The role that each route needs, and who may change accounts, are only tested. So is who counts as a cook
 or a manager in the other rules, and that only a manager can send a correction.
 
-**8. A discard that names a batch changes no other.** That's proved.
+**8. A discard never chooses between batches.** It's proved that one that names a batch changes no other,
+and that one that names none takes from a batch only if no other is left with good portions.
 
 **9. A headcount changes nothing that was cooked.** It's proved that every change to `usual_diners`, or
 to a saved lunch's headcounts or `unusual`, leaves each pan's batches, corrections and started jobs as

@@ -157,7 +157,7 @@ spec fn Pan.accepts(self, event: Event, by: Person, now: Moment) -> Bool {
   match event {
     :tick | :revise(_) | :start(_) => true
     :count(remaining, expired) => @accepts_count(remaining, expired, now)
-    :discard(portions, none) => portions <= stock.in_time(batches, now)
+    :discard(portions, none) => stock.needs_no_batch(batches, portions, now)
     :discard(portions, some(batch)) => @stock.has_good(batch, portions, now)
     :correct(batch, _, _) => 1 <= batch <= batches.size
     :finish(job, _, _) | :release(job) => @may_end(job, by, now)

@@ -187,7 +187,9 @@ fn old_food_and_fresh_tray() -> Shift {
 test "dropping a fresh tray gives the old food no more time" with scenarios {
   with_server(() => {
     shift = old_food_and_fresh_tray()
-    expect shift.cy.post("{shift.pan}/discards", `{"portions":24}`).status() == 200
+    discards = "{shift.pan}/discards"
+    expect refusal(shift.cy.post(discards, `{"portions":24}`)) == "409 which_batch"
+    expect shift.cy.post(discards, `{"portions":24,"batch":2}`).status() == 200
     shift.go_to(50)
     expect shift.portions() == (0, 6)
   })

@@ -3,6 +3,7 @@ import error
 
 pub table Refusal     | status: u16 | message: error.Sentence {
   more_than_available | 409         | "The pan or the batch doesn't have that many good portions."
+  which_batch         | 409         | "More than one batch has good portions. Send the `batch`."
   more_than_expired   | 409         | "Fewer than that have expired. Report any others as a discard."
   more_than_made      | 409         | "The good batches never had that many. Is a job unfinished?"
   expired_not_counted | 409         | "Pull the expired portions, and send their number as `expired`."

@@ -51,16 +51,19 @@ fn Lunch.serve(edit self, diners: Int) {
 }
 
 fn Lunch.spill(edit self, most: Int, batch: Int?) {
-  var portions = 0
-  while portions < most {
-    within_reach = @counter.filter(portion => portion.batch == (batch else portion.batch))
-    freshest = within_reach.max_by(portion => (portion.expiry, portion.batch)) else break
-    _ = @counter.remove(@counter.find(freshest) else panic("it's on the counter"))
-    portions += 1
+  within_reach = @counter.filter(portion => portion.batch == (batch else portion.batch))
+  spilled = within_reach.first_items(most)
+  if most < within_reach.size and within_reach.any(portion => portion.batch != spilled[0].batch) {
+    expect @tell(:discard(most, batch)) fails :which_batch
+    return
   }
 
-  @discarded += portions
-  @tell(:discard(portions, batch))
+  for portion in spilled {
+    _ = @counter.remove(@counter.find(portion) else panic("it's on the counter"))
+  }
+
+  @discarded += spilled.size
+  @tell(:discard(spilled.size, batch))
 }
 
 fn Lunch.count(edit self) {
@@ -88,6 +91,7 @@ type Step =
   | serve(Few)
   | spill(Few)
   | spill_oldest(Few)
+  | spill_newest(Few)
   | miscount
   | start
   | finish(Few)
@@ -105,6 +109,7 @@ fn Lunch.take_step(edit self, step: Step) {
     }
     :spill(most) => @spill(most, none)
     :spill_oldest(most) => @spill(most, @counter.first()?.batch)
+    :spill_newest(most) => @spill(most, @counter.last()?.batch)
     :miscount => {
       @count()
       if cooking is some(at) and @now >= @claimed_at[at + 1] + @pan.dish.cook_minutes {

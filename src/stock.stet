@@ -419,32 +419,33 @@ fn Stock.amend(edit self, at: Size, after: Tally, reason: Reason, by: Person, no
 }
 
 // A server throws away portions that were still in time, as after a spill, and doesn't say from
-// which batch. Taking those that expire last means that old food is never left to look fresh.
+// which batch.
 pub fn Stock.discard(edit self, portions: Portions, now: Moment) {
-  claim fails == (portions > in_time(old @batches, now))
+  claim succeeds == needs_no_batch(old @batches, portions, now)
   claim if succeeds { @has_discarded(old self, portions, now) }
   claim if succeeds { @has_lost_freshest(old self, portions, now) }
   claim if succeeds { @had_no_choice(old self, now) }
 
   if portions > @available(now) { fail Refusal.more_than_available }
+  choices = @batches.count(batch => batch.good_portions(now) > 0)
+  if choices > 1 and portions < @available(now) { fail Refusal.which_batch }
   var left: Int = portions
-  while left > 0 {
-    invariant 0 <= left <= in_time(@batches, now)
+  for at, edit batch in @batches {
+    invariant 0 <= left <= in_time(@batches[at..], now)
     invariant @all_discarded() + left == (old self).all_discarded() + portions
-    invariant past_time(@batches, now) == past_time(old @batches, now)
-    invariant @has_lost_freshest(old self, portions - left, now)
 
-    edit batch = @batches[@last_to_expire() else panic("enough good portions are left")]
-    discarded = min(left, batch.tally.remaining)
+    discarded = min(left, batch.good_portions(now))
     batch.tally = batch.tally.after(discarded: discarded)
     left -= discarded
   }
 }
 
-// The position of the batch whose remaining portions expire last, or the later one on a tie.
-fn Stock.last_to_expire(self) -> Size? {
-  expiry = try @last_expiry()
-  @batches.find_last_where(batch => batch.tally.remaining > 0 and batch.expires_at == expiry)
+// Whether these are all of the good portions, or one batch has those and enough.
+pub spec fn needs_no_batch(batches: [Batch], portions: Int, now: Moment) -> Bool {
+  good = in_time(batches, now)
+  portions == good
+    or (portions < good
+      and batches.count(batch => now < batch.expires_at and batch.tally.remaining > 0) <= 1)
 }
 
 // Whether just this many portions have gone from good to discarded.

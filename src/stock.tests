@@ -19,22 +19,23 @@ test "a batch stops being available at the instant that its holding time ends" {
   expect two_batches().expired(minute(20)) == 6
 }
 
-test "the oldest batch is served first, and the freshest is discarded first" {
+test "the oldest batch is served first" {
   var stock = two_batches()
   stock.first_count(14, person("sam"), minute(15))
-  stock.discard(3, minute(15))
+  stock.discard_from(2, 3, minute(15))
   expect stock.batches.map(batch => batch.tally.remaining) == [2, 9]
   expect stock.totals() == Totals { made: 18, served: 4, discarded: 3, remaining: 11 }
   expect stock.discard(12, minute(15)) fails :more_than_available
 }
 
-test "a discard goes by expiry and not by order, and takes the later batch on a tie" {
+test "a discard that names no batch is refused until only one has good portions" {
   var stock = Stock()
   for expiry in [40, 40, 30] { stock.add_batch(6, minute(0), minute(expiry)) }
-  for remaining in [[6, 1, 6], [2, 0, 6], [0, 0, 3]] {
-    stock.discard(5, minute(15))
-    expect stock.batches.map(batch => batch.tally.remaining) == remaining
-  }
+  expect stock.discard(each(1, 6, 17), minute(15)) fails :which_batch
+  stock.discard_from(2, 6, minute(15))
+  expect stock.discard(5, minute(30) - 1ms) fails :which_batch
+  stock.discard(5, minute(30))
+  expect stock.batches.map(batch => batch.tally.remaining) == [1, 0, 6]
 }
 
 test "a discard can only name a batch that has that many good portions" {

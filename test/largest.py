@@ -100,7 +100,9 @@ try:
     for batch in take_turns(range(1, 1001)):
         call("POST", f"{pan}/corrections", dict(fix, batch=batch))
     assert call("POST", f"{pan}/corrections", fix, 409)["error"] == "too_many_entries"
-    call("POST", f"{pan}/discards", {"portions": 100_000})
+    assert call("POST", f"{pan}/discards", {"portions": 100_000}, 409)["error"] == "which_batch"
+    call("POST", f"{pan}/discards", {"portions": 99_999, "batch": 1000})
+    call("POST", f"{pan}/discards", {"portions": 1, "batch": 999})
     call("POST", f"{pan}/counts", {"remaining": 100_000})
 
     for stopped, offers in [(True, 199), (False, 200), (True, 199)]:
