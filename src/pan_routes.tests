@@ -570,3 +570,46 @@ test "a discard needs no batch if it takes all the good food, or one batch has i
     expect shift.portions() == left
   })
 }
+
+fn Shift.minutes_out(self) -> Int { @cy.get(@report).int_at("dishes.0.minutes_out_of_stock") }
+
+// The same lunch on the next day, planned after this one has closed.
+fn Shift.tomorrow(self) -> Reply {
+  @go_to(121)
+  olga = owner()
+  plan_lunch(olga, [olga.get("/dishes").text_at("items.0.id")], 24h - 121m)
+}
+
+// Job 2 is due at minute 24, when the pan is counted empty.
+fn emptied_as_refill_is_due() -> Shift {
+  shift = open_shift()
+  shift.go_to(14)
+  expect shift.cy.post("{shift.pan}/jobs/2/claim", "").int_at("portions") == 24
+  shift.count_at(24, 0, 0)
+  shift
+}
+
+test "a late report doesn't swell the next day's plan" with scenarios {
+  with_server(() => {
+    shift = emptied_as_refill_is_due()
+    shift.go_to(43, 50)
+    expect shift.cy.post("{shift.pan}/jobs/2/finish", `{"ready_minutes_ago":19}`).status() == 200
+    shift.count_at(44, 0, 4)
+    shift.count_at(48, 0, 0)
+    expect shift.minutes_out() == 20
+    expect shift.tomorrow().int_at("pans.0.planned_portions") == 121
+  })
+}
+
+test "a late report sets the pace only from the last count" with scenarios {
+  with_server(() => {
+    shift = emptied_as_refill_is_due()
+    shift.count_at(33, 0, 0)
+    shift.go_to(43)
+    expect shift.cy.post("{shift.pan}/jobs/2/finish", `{"ready_minutes_ago":19}`).status() == 200
+    expect shift.count(shift.cy, 14).status() == 200
+    shift.count_at(48, 0, 9)
+    expect shift.minutes_out() == 19
+    expect shift.tomorrow().int_at("pans.0.planned_portions") == 120
+  })
+}
