@@ -236,6 +236,7 @@ type Seconds = Int where -600 <= it <= 1_800
 type Mishap =
   | move_clock(Seconds)
   | cook(BatchSize)
+  | cook_late(BatchSize, MinutesAgo)
   | count(Portions)
   | discard(Portions, Number?)
   | correct(Number, Tally)
@@ -246,6 +247,7 @@ fn Pan.events_for(self, mishap: Mishap) -> List<Event> {
   match mishap {
     :move_clock(_) => [:tick]
     :cook(portions) => [:start(@jobs.all.size), :finish(@jobs.all.size, portions, 0)]
+    :cook_late(portions, ago) => [:start(@jobs.all.size), :finish(@jobs.all.size, portions, ago)]
     :count(remaining) => [:count(remaining, 0)]
     :discard(portions, batch) => [:discard(portions, batch)]
     :correct(batch, tally) => [:correct(batch, tally, "a typo")]

@@ -219,10 +219,13 @@ test "after a few days the counter stays full through the rush, with little wast
   expect sizes.first() == 24 and sizes.last() == 6 and sizes.reversed().is_sorted()
 }
 
+type Lateness = Int where 1 <= it <= 70  // From 45 minutes, a batch arrives expired.
+
 // Unlike those above, these reports may be wrong, and stay so for a while.
 type Report =
   | wait(Few)
   | cook(Few)
+  | cook_late(Few, Lateness)
   | count_none
   | count(Few)
   | discard_all
@@ -234,6 +237,7 @@ fn Lunch.events_for(self, report: Report) -> List<Event> {
   match report {
     :wait(_) => [:tick]
     :cook(portions) => [:start(job), :finish(job, portions, 0)]
+    :cook_late(portions, minutes_ago) => [:start(job), :finish(job, portions, minutes_ago)]
     :count_none => [:count(0, 0)]
     :count(remaining) => [:count(remaining, 0)]
     :discard_all => [:discard(stock.available(@pan.now), none)]
@@ -247,36 +251,97 @@ fn leave(batch: Int, remaining: Int) -> Event {
   :correct(batch, json.decode<Tally>(tally.put("remaining", remaining).finish()), "a slip")
 }
 
+// What's known of each minute since opening.
+data Minutes {
+  had_food: List<Bool> = [],
+  had_late_batch: List<Bool> = [],  // one that was on the counter before its cook said so
+  spell_began: Int = 0,
+  last_count: Int = 0,
+}
+
+fn Minutes.pass(edit self, has_food: Bool) {
+  @had_food.push(has_food)
+  @had_late_batch.push(false)
+  if has_food { @spell_began = @had_food.size }
+}
+
+// `has_food` is whether the event left the pan with any.
+fn Minutes.note(edit self, event: Event, has_food: Bool) {
+  now = @had_food.size
+  if event is :count(_, _) { @last_count = now }
+  if event is :finish(_, _, minutes_ago) {
+    ready = now - minutes_ago
+    for at in @last_count..now {
+      if ready <= at < ready + curry().hold_minutes and at < 120 { @had_late_batch[at] = true }
+    }
+  } else if has_food {
+    for at in @spell_began..now { @had_food[at] = true }
+  }
+
+  if has_food { @spell_began = now }
+}
+
+fn Minutes.in_pace(self, slot: Int) -> Int {
+  minutes = List.filled_by(5, at => 5 * slot + at)
+  minutes.count(at => at < @last_count and (@had_food[at] or @had_late_batch[at]))
+}
+
 test "a spell out of stock stays unless it ends with food that was there all along" (
   reports: List<Report>,
 ) {
-  var lunch = Lunch(curry()), had_food = List<Bool>(), spell_began = 0, last_count = 0
+  check_minutes(reports)
+}
+
+test "a spell that's undone doesn't count a late batch's minutes again" {
+  check_minutes([
+    :wait(20),
+    :cook(24),
+    :wait(2),
+    :count_none,
+    :wait(16),
+    :cook_late(6, 50),
+    each(Report.count_none, :wait(1)),
+    :wait(3),
+    each(Report.count(5), :correct_first_batch(6)),
+  ])
+}
+
+test "late batches fill just the minutes that had no food" {
+  check_minutes([
+    :wait(3),
+    :cook(2),
+    :wait(4),
+    :discard_all,
+    :wait(6),
+    :cook_late(2, 2),
+    :cook_late(2, each(5, 12, 49)),
+    :wait(1),
+    :count(1),
+  ])
+}
+
+// Repeats the reports all through a lunch, and checks the minutes in the report and in the pace.
+fn check_minutes(reports: [Report]) {
+  var lunch = Lunch(curry()), minutes = Minutes {}
   lunch.now = 0
   lunch.tell(:tick)
   while lunch.now < 120 {
     for report in reports + [:wait(3)] {
-      if report is :wait(minutes) {
-        for _ in 0..minutes {
-          had_food.push(lunch.pan.stock.available(minute(lunch.now)) > 0)
+      if report is :wait(length) {
+        for _ in 0..length {
+          minutes.pass(lunch.pan.stock.available(minute(lunch.now)) > 0)
           lunch.now += 1
-          if had_food.last() == true { spell_began = lunch.now }
         }
       }
 
       for event in lunch.events_for(report) {
         lunch.tell(event) catch _ { break }
-        if event is :count(_, _) { last_count = lunch.now }
-        if lunch.pan.stock.available(lunch.pan.now) == 0 { continue }
-        if event is not :finish(_, _, _) {
-          for at in spell_began..lunch.now { had_food[at] = true }
-        }
-
-        spell_began = lunch.now
+        minutes.note(event, lunch.pan.stock.available(lunch.pan.now) > 0)
       }
 
-      expect outcome(lunch.pan).minutes_on_counter == had_food.count(had => had)
-      for slot, minutes in had_food[..last_count].chunks(5).list() {
-        expect (lunch.pan.sales.sample(slot)?.minutes else 0.0) == F64(minutes.count(had => had))
+      expect outcome(lunch.pan).minutes_on_counter == minutes.had_food.count(had => had)
+      for slot in 0..24 {
+        expect (lunch.pan.sales.sample(slot)?.minutes else 0.0) == F64(minutes.in_pace(slot))
       }
     }
   }
