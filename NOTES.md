@@ -24,7 +24,7 @@
 ### Stock
 - A pan's batches are taken to be served in the order that they were reported.
 - A batch can be reported as ready from 0 to 1,440 whole minutes ago, and may arrive expired.
-  For the minutes out of stock and the forecast, it's on the counter only from the report.
+  For the minutes out of stock, and for how long it should last, it's on the counter only from the report.
 - If more than one good batch has portions left, a discard that names none gets `which_batch`, unless it
   takes them all. `more_than_available` comes first. One that names a batch is refused unless that
   batch has as many good portions.
@@ -76,6 +76,9 @@
 - Between counts, food is assumed to go as forecast, so refills are ordered even if nobody counts.
 - `empties_at` leaves out what's cooking. It's the present time if the pan is or should be empty, and
   null if the pan will last until closing or the lunch is over.
+- For the pace, today's and later lunches', a late batch is on the counter from when it was ready, or
+  from the pan's last count if that's later, until it expires at the latest. No minute counts twice.
+  It adds nothing to a spell out of stock that ended under a release without this rule.
 - A higher count takes its surplus off the latest sales, and puts none in the time since the last count.
 - A correction to the portions served scales that day's pace to match. If none had been served, they're
   spread evenly over the time that the pan had food.

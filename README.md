@@ -116,6 +116,8 @@ Someone who sends too many writes under `/pans` gets 429, with `Retry-After`.
   pan now can bring on a needless job.
 - **A late cook has to say so.** Without `ready_minutes_ago`, the holding time starts at the report.
   Give the food's true age, even if it was ready before its job was claimed.
+- **A late tray that waited in the kitchen makes the pace read low.** It's taken to have been selling
+  since it was ready, or since the pan's last count if that's later.
 - **Finish a job before its tray is counted.** Otherwise it can be booked twice, until the next count.
   `finish_first` catches that only if the job is due and the count is higher than the pan's `available`.
 - **If a batch's record has too few for a discard,** discard what it has, and the rest from another.
@@ -206,7 +208,7 @@ they were. Also, no change clears `usual_diners`, or gives a lunch a headcount b
 **10. More diners never get a smaller plan.** That's proved of the forecast's arithmetic, rounding
 included, as long as no earlier sales are negative or over a billion. That they're never negative, and
 that a pan's `planned_portions` comes from that arithmetic with its lunch's headcount, are only tested.
-So is the amount itself, which can be far too high after a cook reports a batch late.
+So is the amount itself.
 
 **11. An unusual lunch isn't learned from.** It's proved that the history that's looked up for a pan has
 only sales from lunches that aren't marked unusual. That each read and each plan looks it up afresh is
@@ -245,8 +247,8 @@ The proofs cover calls that don't panic, and take the server library's word for 
 store. These are only tested too:
 - That the forecast uses the dish's last ten ordinary lunches that have opened, and when it has a pan sell out.
 - That the sales behind the forecast add up to the portions served.
-- The minutes out, and those that are given back after a mistake, which are compared with plain models
-  over generated lunches.
+- The minutes out, those that are given back after a mistake, and those that a late batch adds to the
+  pace. They're compared with plain models over generated lunches.
 - That each route passes on what was sent, and the JSON of its reply.
 - That a new headcount reaches its pans, and that the timer plans each pan every minute.
 - Simultaneous requests, recovery from crashes, and the limits.

@@ -19,7 +19,8 @@ pub type Pan {
   pub readonly is_stopped: Bool = false,  // No more can be made, so no job is offered.
   usual_paces: List<F64>,
   counted_at: Moment,
-  run: Run? = none,  // the last count's, unless an event has ended it
+  awaits_first_count: Bool = false,  // Until then, `counted_at` is when the pan was planned.
+  run: Run? = none,                  // the last count's, unless an event has ended it
 
   // The pan's own time. It never goes back, so that setting the clock back can't revive a batch.
   pub readonly now: Moment,
@@ -37,6 +38,7 @@ pub fn Pan.new(dish: Dish, hours: Hours, now: Moment) -> Pan {
     sales: Sales(hours),
     usual_paces,
     counted_at: now,
+    awaits_first_count: true,
     now,
   }
 }
@@ -135,6 +137,7 @@ pub fn Pan.apply(edit self, event: Event, by: Person, basis: Basis, now: Moment)
       ready_at = @now - 1m * minutes_ago
       ordered = @jobs.finish(job, by, @dish.cook_time(), @now)
       @stock.add_batch(portions else ordered, ready_at, @expiry(ready_at), @now - ready_at)
+      @add_late_time(ready_at)
     }
     :release(job) => @jobs.release(job, by, @dish.cook_time(), @now)
     :set_stopped(is_stopped) => {
@@ -358,6 +361,12 @@ fn Pan.expiry(self, ready_at: Moment) -> Moment {
   min(ready_at + @dish.hold_time(), @hours.closes_at)
 }
 
+// A batch was selling before its cook said so, but the last count didn't find it on the counter.
+fn Pan.add_late_time(edit self, ready_at: Moment) {
+  from = if @awaits_first_count { ready_at } else { max(ready_at, @counted_at) }
+  @sales.add_late_time(@hours.elapsed(from), @hours.elapsed(min(@expiry(ready_at), @now)))
+}
+
 fn Pan.count(edit self, remaining: Portions, expired: Portions?, by: Person) {
   claim succeeds == (old self).accepts_count(remaining, expired, @now)
 
@@ -374,6 +383,7 @@ fn Pan.count(edit self, remaining: Portions, expired: Portions?, by: Person) {
   @undo_mistaken_spell()
   @sales.add_count(@stock.totals().served - served_before)
   @counted_at = @now
+  @awaits_first_count = false
   @run = run
 }
 

@@ -115,6 +115,14 @@ test "a batch that's reported late isn't used up by the diners who went without"
   expect pan.empties_at() == minute(44) and pan.on_offer() is none
 }
 
+test "a late batch sets today's pace from when it was ready, even if lunch was planned later" {
+  var pan = Pan(curry(), two_hours(), minute(each(-60, 15)))
+  pan.at(15, :start(1))
+  pan.at(19, :finish(1, 40, 19))
+  pan.at(20, :count(20, none))
+  expect pan.empties_at() == minute(40) and pan.sales.stocked_time() == 1m
+}
+
 test "an old offer can't be claimed once it's too late to cook" {
   var pan = full_pan()
   pan.at(10, :tick)

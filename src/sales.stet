@@ -9,14 +9,23 @@ pub const slot_minutes = 5
 const slot_ms = slot_minutes * 60_000
 
 data Slot {
-  stocked_ms: Int = 0,  // for how much of the slot the pan had good portions
-  counted_ms: Int = 0,  // how much of that came before the latest count
+  stocked_ms: Int = 0,  // for how much of the slot the records had good portions
+  late_ms: Int = 0,     // for how much of the rest there was a batch that was reported late
+  counted_ms: Int = 0,  // how much of those two came before the latest count
   sold: F64 = 0.0,      // what went in the counted time
 }
+
+fn Slot.uncounted_ms(self) -> Int { @stocked_ms + @late_ms - @counted_ms }
+
+// Its ends are measured from opening.
+data Span { from: Duration, until: Duration }
 
 pub type Sales {
   slots: List<Slot>,                // from opening to closing
   stocked_until: Duration? = none,  // when the pan last had food, measured from opening
+
+  // The lunch's time that's neither stocked nor late. It's none if the pan was saved without it.
+  gaps: List<Span>? = none,
 }
 
 pub Sales is store.Row
@@ -32,20 +41,62 @@ pub fn minutes_in(slot: Size, hours: Hours) -> F64 {
   (hours.elapsed(begins_at + 1m * slot_minutes) - hours.elapsed(begins_at)).float_seconds() / 60.0
 }
 
-pub fn Sales.new(hours: Hours) -> Sales { Sales { slots: List.filled(slot_count(hours), Slot {}) } }
+pub fn Sales.new(hours: Hours) -> Sales {
+  Sales {
+    slots: List.filled(slot_count(hours), Slot {}),
+    gaps: [Span { from: 0s, until: hours.length() }],
+  }
+}
 
 // Notes that the pan had food between these two times, which are measured from opening.
 pub fn Sales.add_stocked_time(edit self, from: Duration, until: Duration) {
+  _ = @fill_gaps(from, until)
   for at, edit slot in @slots { slot.stocked_ms += overlap_ms(at, from, until) }
   @stocked_until = until
 }
 
+// Notes that a batch was on the counter before its cook said so. That's only for the pace.
+pub fn Sales.add_late_time(edit self, from: Duration, until: Duration) {
+  filled = @fill_gaps(from, until)
+  for at, edit slot in @slots { slot.late_ms += total_overlap_ms(at, filled) }
+}
+
 // Notes that the pan had food all through its present spell out of stock, if it's in one.
 pub fn Sales.undo_spell(edit self, counted_at: Duration, now: Duration) {
-  began = @stocked_until else @end_of_stocked_slots()
-  for at, edit slot in @slots { slot.counted_ms += overlap_ms(at, began, counted_at) }
+  began = @spell_began()
+  counted = @fill_gaps(began, counted_at)
+  filled = counted + @fill_gaps(began, now)
+  for at, edit slot in @slots {
+    slot.counted_ms += total_overlap_ms(at, counted)
+
+    // The rest of the spell was late time, which is about to be stocked time instead.
+    slot.late_ms -= overlap_ms(at, began, now) - total_overlap_ms(at, filled)
+  }
+
   @add_stocked_time(began, now)
 }
+
+// Takes this time out of the gaps, and returns the parts of it that were in them.
+fn Sales.fill_gaps(edit self, from: Duration, until: Duration) -> List<Span> {
+  gaps = @gaps.take() else [Span { from: @spell_began(), until: 1m * slot_minutes * @slots.size }]
+  var filled = List<Span>(), left = List<Span>()
+  for gap in gaps {
+    common = Span { from: max(gap.from, from), until: min(gap.until, until) }
+    if common.from >= common.until {
+      left.push(gap)
+      continue
+    }
+
+    filled.push(common)
+    if gap.from < from { left.push(Span { from: gap.from, until: from }) }
+    if until < gap.until { left.push(Span { from: until, until: gap.until }) }
+  }
+
+  @gaps = left
+  filled
+}
+
+fn Sales.spell_began(self) -> Duration { @stocked_until else @end_of_stocked_slots() }
 
 // This stands in for `stocked_until` in a pan that was saved without it.
 fn Sales.end_of_stocked_slots(self) -> Duration {
@@ -57,6 +108,10 @@ fn overlap_ms(slot: Size, from: Duration, until: Duration) -> Int {
   max(min(until.ms(), (slot + 1) * slot_ms) - max(from.ms(), slot * slot_ms), 0)
 }
 
+fn total_overlap_ms(slot: Size, spans: [Span]) -> Int {
+  spans.sum(span => overlap_ms(slot, span.from, span.until))
+}
+
 pub fn Sales.stocked_time(self) -> Duration {
   Duration.from_ms(@slots.sum(slot => slot.stocked_ms))
 }
@@ -65,11 +120,11 @@ pub fn Sales.stocked_time(self) -> Duration {
 // was too low.
 pub fn Sales.add_count(edit self, served: Int) {
   if served < 0 { @take_back(F64(-served)) } else { @spread(F64(served)) }
-  for edit slot in @slots { slot.counted_ms = slot.stocked_ms }
+  for edit slot in @slots { slot.counted_ms += slot.uncounted_ms() }
 }
 
 fn Sales.spread(edit self, portions: F64) {
-  uncounted_ms = @slots.sum(slot => slot.stocked_ms - slot.counted_ms)
+  uncounted_ms = @slots.sum(slot => slot.uncounted_ms())
   if uncounted_ms == 0 {
     // This amends the last count. Before opening there's none, and what went sets no pace.
     if @slots.find_last_where(slot => slot.counted_ms > 0) is some(last) {
@@ -80,7 +135,7 @@ fn Sales.spread(edit self, portions: F64) {
   }
 
   for edit slot in @slots {
-    slot.sold += portions * F64(slot.stocked_ms - slot.counted_ms) / F64(uncounted_ms)
+    slot.sold += portions * F64(slot.uncounted_ms()) / F64(uncounted_ms)
   }
 }
 

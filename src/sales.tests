@@ -46,3 +46,12 @@ test "a spell whose start wasn't saved is undone from the end of the last slot w
   sales.undo_spell(4m, 12m)
   expect sales.stocked_time() == 9m
 }
+
+test "if the gaps weren't saved, a late batch fills only the present spell" {
+  var sales = Sales(two_hours())
+  sales.add_stocked_time(1m, 2m)
+  sales.gaps = none
+  sales.add_late_time(0m, 4m)
+  sales.add_count(3)
+  expect sales.sample(0) == Sample { portions: 3.0, minutes: 3.0 } and sales.stocked_time() == 1m
+}
