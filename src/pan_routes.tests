@@ -613,3 +613,47 @@ test "a late report sets the pace only from the last count" with scenarios {
     expect shift.tomorrow().int_at("pans.0.planned_portions") == 120
   })
 }
+
+test "a count that's put right in ten seconds doesn't swell the next day's plan" with scenarios {
+  with_server(() => {
+    shift = open_shift()
+    (first, corrections) = each((3, 0), (23, 1))
+    shift.count_at(20, 0, 4)
+    shift.count_at(21, 0, first)
+    shift.count_at(21, 10, 3)
+    expect shift.cy.get(shift.pan).int_at("corrections.size") == corrections
+    expect shift.tomorrow().int_at("pans.0.planned_portions") == 119
+  })
+}
+
+test "a count that's put right in ten seconds doesn't put off the next day's refill"
+    with scenarios {
+  with_server(() => {
+    shift = two_trays(12)
+    shift.count_at(40, 0, 8)
+    shift.count_at(44, 0, each(4, 44))
+    shift.count_at(44, 10, 4)
+
+    pan = "/pans/{shift.tomorrow().text_at("pans.0.id")}"
+    shift.go_to(1_440)
+    cook_job(owner(), pan, 1)
+    wait(12m)
+    expect jobs_in(owner().get(pan)) == "done 24, open 24"
+  })
+}
+
+test "a count that's put right within a minute erases no minutes out" with scenarios {
+  with_server(() => {
+    shift = open_shift()
+    shift.count_at(10, 0, 0)
+    shift.count_at(40, 0, 5)
+    if each(false, true) {
+      kill()
+      start([])
+    }
+
+    shift.count_at(40, 59, 0)
+    shift.go_to(41)
+    expect shift.minutes_out() == 31
+  })
+}
