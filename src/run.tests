@@ -20,7 +20,7 @@ fn Stretch.as_if_all_gave(self, remaining: Portions) -> Pan {
   pan
 }
 
-type Lunch { pan: Pan, run: Stretch? = none }
+type Lunch { pan: Pan, run: Stretch? = none, window: Stretch? = none }
 
 fn good_batches(pan: Pan) -> Int { pan.stock.batches.count(batch => pan.now < batch.expires_at) }
 
@@ -35,11 +35,27 @@ fn Lunch.tell(edit self, event: Event, after: Duration = 0s) {
   if event is :finish(_, _, _) | :discard(_, _) | :correct(_, _, _)
       or good_batches(@pan) < good_batches(was) {
     @run = none
+    @window = none
   }
 
-  if event is :count(_, _) and @run is none { @run = Stretch { before: was } }
+  if @window is some(window) and @pan.now - window.events[0].1 >= 60s { @window = none }
+  if event is :count(_, _) {
+    if @run is none { @run = Stretch { before: was } }
+    if @window is none { @window = Stretch { before: was } }
+  }
+
   if edit @run is some(run) { run.events.push((event, @pan.now)) }
-  if event is :count(remaining, _) { @check_batches(was, remaining) }
+  if edit @window is some(window) { window.events.push((event, @pan.now)) }
+  if event is :count(remaining, _) {
+    @check_batches(was, remaining)
+    @check_sales(remaining)
+  }
+}
+
+// The sales have both the pace and the minutes out.
+fn Lunch.check_sales(self, remaining: Portions) {
+  window = @window else panic("a count is in a window")
+  expect @pan.sales == window.as_if_all_gave(remaining).sales
 }
 
 fn tallies(pan: Pan) -> List<Tally> { pan.stock.batches.map(batch => batch.tally) }
