@@ -79,7 +79,11 @@
 - For the pace, today's and later lunches', a late batch is on the counter from when it was ready, or
   from the pan's last count if that's later, until it expires at the latest. No minute counts twice.
   It adds nothing to a spell out of stock that ended under a release without this rule.
-- A higher count takes its surplus off the latest sales, and puts none in the time since the last count.
+- When a count comes less than 60 seconds after another in its run, the pace and the minutes out are as
+  if the earlier had given the later's `remaining` too. The 60 seconds run from the first such count,
+  and the first count after them starts its own.
+- Otherwise, a higher count takes its surplus off the latest sales, and puts none in the time since the
+  last count.
 - A correction to the portions served scales that day's pace to match. If none had been served, they're
   spread evenly over the time that the pan had food.
 

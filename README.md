@@ -112,6 +112,12 @@ Someone who sends too many writes under `/pans` gets 429, with `Retry-After`.
 
 ## What staff need to know
 
+- **Put a mistyped count right at once,** by counting again. A mistaken count that stands for a minute
+  can still skew the pace, and so can correcting a batch. Marking the lunch unusual keeps that out of
+  later plans. The batches' figures come right however late the recount is, unless one of them has been
+  finished, discarded from or corrected since the slip, or has expired.
+- **A mistyped `expired` needs a manager's correction,** not a discard, which would come out of the
+  good food.
 - **Count before you correct.** A correction is as of the last count, so one that gives what's in the
   pan now can bring on a needless job.
 - **A late cook has to say so.** Without `ready_minutes_ago`, the holding time starts at the report.
@@ -249,6 +255,7 @@ store. These are only tested too:
 - That the sales behind the forecast add up to the portions served.
 - The minutes out, those that are given back after a mistake, and those that a late batch adds to the
   pace. They're compared with plain models over generated lunches.
+- That a count within 60 seconds replaces the earlier ones in the pace and the minutes out.
 - That each route passes on what was sent, and the JSON of its reply.
 - That a new headcount reaches its pans, and that the timer plans each pan every minute.
 - Simultaneous requests, recovery from crashes, and the limits.

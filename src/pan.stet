@@ -6,7 +6,7 @@ import ./hours { Hours }
 import ./job_list { Job, JobList, Person, Start }
 import ./refill { Lot, Supply }
 import ./refusal { Refusal }
-import ./run { Run }
+import ./run { Run, Window }
 import ./sales { Sales }
 import ./stock { Reason, Stock, Tally }
 
@@ -374,14 +374,12 @@ fn Pan.count(edit self, remaining: Portions, expired: Portions?, by: Person) {
   if expired is none and @stock.expired(@now) > 0 { fail Refusal.expired_not_counted }
 
   run = @run_for_count()
-  served_before = @stock.totals().served
   @stock.pull_expired(expired else 0, @counted_at, by, @now)
 
   // The surplus may be a tray that its cook has yet to report, and it would then be booked twice.
   if remaining > @stock.available(@now) and @has_job_due() { fail Refusal.finish_first }
   @stock.count(remaining, run.began_with, by, @now)
-  @undo_mistaken_spell()
-  @sales.add_count(@stock.totals().served - served_before)
+  @sales = run.window.sales_after(@stock.totals().served, remaining, @hours, @now)
   @counted_at = @now
   @awaits_first_count = false
   @run = run
@@ -390,8 +388,15 @@ fn Pan.count(edit self, remaining: Portions, expired: Portions?, by: Person) {
 // The run that a count would go on with now, or else begin.
 fn Pan.run_for_count(self) -> Run {
   good_batches = @stock.good_batches(@now)
-  if @run is some(run) and run.good_batches == good_batches { return run }
-  Run { good_batches, began_with: @stock.good_portions(@now) }
+  if @run is some(run) and run.good_batches == good_batches {
+    return if run.window.is_open(@now) { run } else { Run { ..run, window: @new_window() } }
+  }
+
+  Run { good_batches, began_with: @stock.good_portions(@now), window: @new_window() }
+}
+
+fn Pan.new_window(self) -> Window {
+  Window { began_at: @now, sales: @sales, served: @stock.totals().served, counted_at: @counted_at }
 }
 
 // Whatever a count said, the next one leaves the batches as if that had given its figure, as long
@@ -431,15 +436,13 @@ fn Pan.correct(edit self, batch: Int, tally: Tally, reason: Reason, by: Person) 
 
   served_before = @stock.totals().served
   @stock.correct(batch, tally, reason, by, @now)
-  @undo_mistaken_spell()
-  @sales.scale(served_before, @stock.totals().served)
-}
 
-// Good portions that a count or a correction finds were there all along, so the pan wasn't out.
-fn Pan.undo_mistaken_spell(edit self) {
+  // Good portions that a correction finds were there all along, so the pan wasn't out.
   if @stock.available(@now) > 0 {
     @sales.undo_spell(@hours.elapsed(@counted_at), @hours.elapsed(@now))
   }
+
+  @sales.scale(served_before, @stock.totals().served)
 }
 
 fn Pan.plan(edit self) {

@@ -181,6 +181,27 @@ test "undoing a mistaken 0 sets the pace by all of the time since the last good 
   expect pan.empties_at() == minute(24)
 }
 
+test "a quick recount's sales go before the count that it replaces, and it's still a count" {
+  var pan = full_pan()
+  pan.at(20, :count(each(0, 4, 23), none))
+  pan.apply(:count(4, none), person("cy"), Basis {}, minute(20) + 30s)
+  for slot in 0..4 {
+    expect pan.sales.sample(slot) == sales.Sample { portions: 5.0, minutes: 5.0 }
+  }
+
+  expect pan.sales.sample(4) == sales.Sample { portions: 0.0, minutes: 0.5 }
+}
+
+test "a recount leaves what was pulled discarded, and what was served of it in the pace" {
+  var pan = full_pan()
+  pan.at(20, :start(2))
+  pan.at(30, :finish(2, 24, 0))
+  pan.at(50, :count(2, 4))
+  pan.apply(:count(19, none), person("cy"), Basis {}, minute(50) + 10s)
+  expect pan.stock.totals() == stock.Totals { made: 48, served: 25, discarded: 4, remaining: 19 }
+  for slot in 0..10 { expect pan.sales.sample(slot)?.portions == 2.5 }
+}
+
 fn expecting(diners: Diners) -> Basis { Basis { diners, usual_diners: 200 } }
 
 test "a new headcount applies from opening" {

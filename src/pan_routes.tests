@@ -1,3 +1,4 @@
+import sim
 import tasks
 import server/scenarios { Reply, TestClient, kill, move_clock, power_loss, start, wait }
 import ./dish { Dish }
@@ -615,6 +616,7 @@ test "a late report sets the pace only from the last count" with scenarios {
 }
 
 test "a count that's put right in ten seconds doesn't swell the next day's plan" with scenarios {
+  sim.set_max_delay(0ms)  // The first two counts have to be a full 60 seconds apart.
   with_server(() => {
     shift = open_shift()
     (first, corrections) = each((3, 0), (23, 1))

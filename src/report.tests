@@ -177,6 +177,28 @@ test "minutes are rounded to the nearest, and add up to the time since opening" 
     == if ready_after < 90s { (1, 9) } else { (2, 8) }
 }
 
+// The minutes out at minute 41 of a pan that was emptied at minute 10. Each count has its time
+// after minute 40.
+fn minutes_out_after(counts: [(Duration, Int)]) -> Int {
+  var lunch = Lunch(curry())
+  for (now, event) in [(-10, Event.start(1)), (0, :finish(1, none, 0)), (10, :count(0, none))] {
+    lunch.now = now
+    lunch.tell(event)
+  }
+
+  for (after, remaining) in counts {
+    lunch.pan.apply(:count(remaining, none), person("sam"), Basis {}, minute(40) + after)
+  }
+
+  outcome(lunch.pan.as_of(minute(41))).minutes_out_of_stock
+}
+
+test "a count replaces the others for 60 seconds from the first, and the next starts its own" {
+  expect minutes_out_after([(0s, 5), (30s, 4), (60s - 1ms, 0)]) == 31
+  expect minutes_out_after([(0s, 5), (30s, 4), (60s, 0)]) == 0
+  expect minutes_out_after([(-60s, 0), (-1s, 0), (0s, 5), (59s, 0)]) == 31
+}
+
 // A quiet start, a rush and a long tail, with 190 diners in all.
 table diners_at(now: Int) -> Int {
   0..=19   => 1
@@ -257,18 +279,31 @@ data Minutes {
   had_late_batch: List<Bool> = [],  // one that was on the counter before its cook said so
   spell_began: Int = 0,
   last_count: Int = 0,
+  before_counts: (List<Bool>, Int)? = none,  // what a recount in the same minute goes back to
 }
 
 fn Minutes.pass(edit self, has_food: Bool) {
   @had_food.push(has_food)
   @had_late_batch.push(false)
+  @before_counts = none
   if has_food { @spell_began = @had_food.size }
 }
 
 // `has_food` is whether the event left the pan with any.
 fn Minutes.note(edit self, event: Event, has_food: Bool) {
   now = @had_food.size
-  if event is :count(_, _) { @last_count = now }
+  if event is :count(_, _) {
+    if @before_counts is some((had_food, spell_began)) {
+      @had_food = had_food
+      @spell_began = spell_began
+    }
+
+    @before_counts = (@had_food, @spell_began)
+    @last_count = now
+  } else if event is :finish(_, _, _) | :discard(_, _) | :correct(_, _, _) {
+    @before_counts = none
+  }
+
   if event is :finish(_, _, minutes_ago) {
     ready = now - minutes_ago
     for at in @last_count..now {
