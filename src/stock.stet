@@ -426,26 +426,26 @@ pub fn Stock.discard(edit self, portions: Portions, now: Moment) {
   claim if succeeds { @has_lost_freshest(old self, portions, now) }
   claim if succeeds { @had_no_choice(old self, now) }
 
-  if portions > @available(now) { fail Refusal.more_than_available }
-  choices = @batches.count(batch => batch.good_portions(now) > 0)
-  if choices > 1 and portions < @available(now) { fail Refusal.which_batch }
-  var left: Int = portions
-  for at, edit batch in @batches {
-    invariant 0 <= left <= in_time(@batches[at..], now)
-    invariant @all_discarded() + left == (old self).all_discarded() + portions
-
-    discarded = min(left, batch.good_portions(now))
-    batch.tally = batch.tally.after(discarded: discarded)
-    left -= discarded
+  available = @available(now)
+  if portions > available { fail Refusal.more_than_available }
+  if portions == available {
+    for edit batch in @batches {
+      batch.tally = batch.tally.after(discarded: batch.good_portions(now))
+    }
+  } else {
+    only = @batches.find_where(batch => batch.good_portions(now) == available)
+      else fail Refusal.which_batch
+    prove every at, batch in @batches { at == only or batch.good_portions(now) == 0 }
+    @batches[only].tally = @batches[only].tally.after(discarded: portions)
   }
 }
 
-// Whether these are all of the good portions, or one batch has those and enough.
+// Whether these are all of the good portions, or one batch has them all and that's enough.
 pub spec fn needs_no_batch(batches: [Batch], portions: Int, now: Moment) -> Bool {
   good = in_time(batches, now)
   portions == good
     or (portions < good
-      and batches.count(batch => now < batch.expires_at and batch.tally.remaining > 0) <= 1)
+      and any batch in batches { now < batch.expires_at and batch.tally.remaining == good })
 }
 
 // Whether just this many portions have gone from good to discarded.
