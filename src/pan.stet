@@ -98,6 +98,15 @@ pub fn Pan.apply(edit self, event: Event, by: Person, basis: Basis, now: Moment)
     stock.in_time(@stock.batches, @now) <= stock.in_time((old @stock).batches, @now)
   }
 
+  // A stopped pan has no job on offer, and none is added or started.
+  claim if succeeds and @is_stopped {
+    every at, job in @jobs.all {
+      job.progress is not :open
+        and (old @jobs).all.get(at) is some(was)
+        and was.start() == job.start()
+    }
+  }
+
   // No job is offered or started too late to be served.
   claim if succeeds and @has_open_job() { @now + 1m * @dish.cook_minutes < @hours.closes_at }
   claim if succeeds and event is :start(_) { @now + 1m * @dish.cook_minutes < @hours.closes_at }
