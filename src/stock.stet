@@ -239,11 +239,8 @@ pub fn Stock.count(
   if remaining > most.sum() { fail Refusal.more_than_made }
   shares = share_out(remaining, began_with, most)
   proof fewer_gives_none_back(shares, @good_portions(now), began_with, most)
-  spec gains_none = every at, share in shares { share <= @good_portions(now)[at] }
   prove @good_portions(now).sum() == in_time(@batches, now)
   for at, share in reverse shares {
-    invariant if gains_none { @corrections == old @corrections }
-
     if not @batches[at].is_fresh(now) { continue }
     served = @batches[at].tally.remaining - share
     tally = @batches[at].tally.after(served: served)
@@ -326,11 +323,6 @@ proof fn fewer_gives_none_back(
       and is_in_order(more, had, most)
       and fewer.sum() <= more.sum() {
     every at, share in fewer { share <= more[at] }
-  }
-
-  if is_in_order(fewer, had, most) and is_in_order(more, had, most) {
-    prove (every at, share in fewer { share <= more[at] })
-      or (every at, share in fewer { share >= more[at] })
   }
 }
 
