@@ -88,7 +88,8 @@ try:
     pan = f"/pans/{today['pans'][0]['id']}"
     for job in take_turns(range(1, 1001)):
         call("POST", f"{pan}/jobs/{job}/claim")
-        call("POST", f"{pan}/jobs/{job}/finish", {"portions": 1})  # so that more is always needed
+        made = {"portions": 1, "ready_minutes_ago": job}  # so few that more is always needed
+        call("POST", f"{pan}/jobs/{job}/finish", made)
     assert call("POST", f"{pan}/jobs/1001/claim", status=409)["error"] == "too_many_entries"
     assert len(call("GET", "/stations/stove/jobs")["jobs"]) == 200
 
@@ -103,7 +104,8 @@ try:
     assert call("POST", f"{pan}/discards", {"portions": 100_000}, 409)["error"] == "which_batch"
     call("POST", f"{pan}/discards", {"portions": 99_999, "batch": 1000})
     call("POST", f"{pan}/discards", {"portions": 1, "batch": 999})
-    call("POST", f"{pan}/counts", {"remaining": 100_000})
+    for _ in range(2):  # The second is a recount.
+        call("POST", f"{pan}/counts", {"remaining": 100_000})
 
     for stopped, offers in [(True, 199), (False, 200), (True, 199)]:
         assert call("PUT", f"{pan}/stopped", {"stopped": stopped})["stopped"] is stopped
