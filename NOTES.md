@@ -1,5 +1,10 @@
 # Notes
 
+## Open questions
+- Should `more_than_expired` send staff to a manager? Its message still ends "Report any others as a
+  discard", since the reviews' other findings were to stay as they are. But a mistyped `expired` needs
+  a correction, as README.md says, and a discard would come out of the good food.
+
 ## Rules that must always hold
 1. Portions already cooking are counted before another refill is ordered.
 2. A batch past its holding time never counts as available. That time runs from when its cook says

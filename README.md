@@ -238,11 +238,12 @@ no other pan, and that a new pan isn't stopped.
 **14. A recount doesn't move food between batches.** It's proved that:
 - If a count follows another with no batch expiring between them, each batch has the figures that it
   would have if the first had given the second's `remaining`.
-- A count books sales to the batches in the order reported, from what each had when the run began.
+- A count books sales to the batches in the order reported, from the figures kept for its run.
 - No claim, release, stop, revised dish or passing minute changes what's kept about a run.
 
-That a finish, a discard, a correction or an expiry ends a run, and that a recount works with other
-events between the counts, are only tested.
+That those figures fit the batches is checked on every count. That they're from before the run's first
+count, that a finish, a discard, a correction or an expiry ends a run, and that a recount works with
+other events between the counts, are only tested.
 
 **The limit on writes.** It's proved that a request pays from an allowance before it counts, discards,
 corrects, stops or resumes a pan, or claims or ends a job. That it's the sender's allowance, and its size,
