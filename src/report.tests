@@ -139,10 +139,14 @@ fn Lunch.take_step(edit self, step: Step) {
   @tell(:tick)
 }
 
+// These are repeated until lunch is over. Hundreds with no wait among them would pile up far more
+// corrections than a saved pan may have, and each step copies those.
+type Steps = List<Step> where it.size <= 64
+
 test "the report agrees with the counter after every step" (
   cook_minutes: Few,
   hold_minutes: Few,
-  steps: List<Step>,
+  steps: Steps,
 ) {
   var lunch = Lunch(Dish { ..curry(), cook_minutes, hold_minutes })
   while lunch.now < 150 {
