@@ -1,10 +1,8 @@
-import json
 import ./access { Role }
 import ./forecast { per_portion }
 import ./hours { Hours }
 import ./lunch { Diners, Turnout }
-import ./samples { curry, minute, person }
-import ./stock { Tally }
+import ./samples { curry, minute, person, tally }
 
 fn opening(day: Int) -> Moment { minute(0) + 24h * day }
 
@@ -76,9 +74,8 @@ test "a server's counts can't use up the room for a manager's corrections" {
     state.tell(:server, :count(remaining, none)) catch error.Error { status: 409, .. } { break }
   }
 
-  tally = json.decode<Tally>(`{"made":24,"served":4,"discarded":0,"remaining":20}`)
   for _ in 0..100 {
-    state.tell(:manager, :correct(1, tally, "those counts were wrong"))
+    state.tell(:manager, :correct(1, tally(served: 4, remaining: 20), "those counts were wrong"))
   }
 
   expect state.pans.get("curry 1")?.pan.stock.corrections.size == 1_000

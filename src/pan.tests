@@ -1,8 +1,8 @@
-import json
 import ./forecast { Day }
 import ./lunch { Diners }
-import ./samples { curry, large_curry, minute, person, two_hours }
+import ./samples { curry, large_curry, minute, person, tally, two_hours }
 
+// Cy reports the event at this minute.
 fn Pan.at(edit self, number: Int, event: Event, basis: Basis = Basis {}) {
   @apply(event, person("cy"), basis, minute(number))
 }
@@ -157,8 +157,7 @@ test "correcting a mistyped batch also mends the pace" {
   pan.at(0, :finish(1, 240, 0))
   pan.at(5, :count(19, none))
   expect pan.on_offer() == 24
-  tally = json.decode<Tally>(`{"made":24,"served":5,"discarded":0,"remaining":19}`)
-  pan.at(5, :correct(1, tally, "a typo"))
+  pan.at(5, :correct(1, tally(served: 5, remaining: 19), "a typo"))
   expect pan.on_offer() is none
 }
 
@@ -166,8 +165,7 @@ test "a correction sets the pace even if no portions had been served" {
   var pan = full_pan()
   is_counted = each(true, false)
   if is_counted { pan.at(20, :count(24, none)) }
-  tally = json.decode<Tally>(`{"made":44,"served":20,"discarded":0,"remaining":24}`)
-  pan.at(20, :correct(1, tally, "the tray was larger"))
+  pan.at(20, :correct(1, tally(served: 20, remaining: 24), "the tray was larger"))
   if not is_counted { pan.at(20, :count(24, none)) }
   expect pan.empties_at() == minute(44)
   next_day = Basis { earlier: [Day { sales: pan.sales }] }

@@ -1,16 +1,15 @@
 // These play whole lunches against a plain model of the real counter, which holds each portion's
 // batch and expiry, and compare the service's report with what happened there.
-import json
 import ./dish { BatchSize, Dish }
 import ./forecast { Basis, Day }
 import ./pan { Event }
 import ./sales { Sales }
-import ./samples { curry, minute, person, two_hours }
-import ./stock { Tally }
+import ./samples { curry, minute, person, tally, two_hours }
 
 data Portion { batch: Int, expiry: Int }
 
-type Lunch {
+// The service's pan, beside what has really happened at the counter.
+type Model {
   pan: Pan,
   basis: Basis,
   now: Int = -30,
@@ -24,19 +23,19 @@ type Lunch {
   is_stopped: Bool = false,
 }
 
-fn Lunch.new(dish: Dish, earlier: [Sales] = []) -> Lunch {
+fn Model.new(dish: Dish, earlier: [Sales] = []) -> Model {
   basis = Basis { earlier: earlier.map(sales => Day { sales }) }
-  Lunch { pan: Pan(dish, two_hours(), minute(-30)), basis }
+  Model { pan: Pan(dish, two_hours(), minute(-30)), basis }
 }
 
 // Like the store, this keeps nothing of an event that's refused.
-fn Lunch.tell(edit self, event: Event) {
+fn Model.tell(edit self, event: Event) {
   var pan = copy @pan
   pan.apply(event, person("cy"), @basis, minute(@now))
   @pan = pan
 }
 
-fn Lunch.pass_a_minute(edit self) {
+fn Model.pass_a_minute(edit self) {
   if 0 <= @now < 120 and @counter.is_empty() { @minutes_out += 1 }
   @now += 1
   now = @now
@@ -44,13 +43,13 @@ fn Lunch.pass_a_minute(edit self) {
   @counter.retain(portion => portion.expiry > now)
 }
 
-fn Lunch.serve(edit self, diners: Int) {
+fn Model.serve(edit self, diners: Int) {
   portions = min(diners, @counter.size)
   @counter.remove_range(0, portions)
   @served += portions
 }
 
-fn Lunch.spill(edit self, most: Int, batch: Int?) {
+fn Model.spill(edit self, most: Int, batch: Int?) {
   within_reach = @counter.filter(portion => portion.batch == (batch else portion.batch))
   spilled = within_reach.first_items(most)
   if most < within_reach.size and within_reach.any(portion => portion.batch != spilled[0].batch) {
@@ -66,14 +65,14 @@ fn Lunch.spill(edit self, most: Int, batch: Int?) {
   @tell(:discard(spilled.size, batch))
 }
 
-fn Lunch.count(edit self) {
+fn Model.count(edit self) {
   @tell(:count(@counter.size, @expired))
   @discarded += replace(edit @expired, 0)
 }
 
-fn Lunch.has_offer(self) -> Bool { @pan.jobs.all.last()?.progress == :open }
+fn Model.has_offer(self) -> Bool { @pan.jobs.all.last()?.progress == :open }
 
-fn Lunch.finish(edit self, job: Int, portions: BatchSize, minutes_ago: Int = 0) {
+fn Model.finish(edit self, job: Int, portions: BatchSize, minutes_ago: Int = 0) {
   @tell(:finish(job, portions, minutes_ago))
   @made += portions
   expiry = min(@now - minutes_ago + @pan.dish.hold_minutes, 120)
@@ -99,7 +98,7 @@ type Step =
   | release
   | set_stopped(Bool)
 
-fn Lunch.take_step(edit self, step: Step) {
+fn Model.take_step(edit self, step: Step) {
   cooking = @pan.jobs.all.find_where(job => job.progress is :cooking(_))
   match step {
     :wait(minutes) => for _ in 0..minutes { @pass_a_minute() }
@@ -148,24 +147,24 @@ test "the report agrees with the counter after every step" (
   hold_minutes: Few,
   steps: Steps,
 ) {
-  var lunch = Lunch(Dish { ..curry(), cook_minutes, hold_minutes })
-  while lunch.now < 150 {
+  var model = Model(Dish { ..curry(), cook_minutes, hold_minutes })
+  while model.now < 150 {
     for step in steps + [:wait(7)] {
-      lunch.take_step(step)
-      report = outcome(lunch.pan)
+      model.take_step(step)
+      report = outcome(model.pan)
       expect (report.made, report.served, report.discarded)
-        == (lunch.made, lunch.served, lunch.discarded)
-      expect report.wasted == lunch.discarded + lunch.expired
-      expect report.minutes_out_of_stock == lunch.minutes_out
-      expect report.minutes_on_counter == lunch.now.clamp(0, 120) - lunch.minutes_out
-      expect lunch.pan.stock.available(minute(lunch.now)) == lunch.counter.size
+        == (model.made, model.served, model.discarded)
+      expect report.wasted == model.discarded + model.expired
+      expect report.minutes_out_of_stock == model.minutes_out
+      expect report.minutes_on_counter == model.now.clamp(0, 120) - model.minutes_out
+      expect model.pan.stock.available(minute(model.now)) == model.counter.size
 
-      expect lunch.pan.is_stopped == lunch.is_stopped
-      if lunch.is_stopped {
-        expect not lunch.has_offer()
-      } else if lunch.counter.is_empty() and 0 <= lunch.now < 90 - cook_minutes {
+      expect model.pan.is_stopped == model.is_stopped
+      if model.is_stopped {
+        expect not model.has_offer()
+      } else if model.counter.is_empty() and 0 <= model.now < 90 - cook_minutes {
         // Until lunch winds down, an empty pan always has a refill on the way or on offer.
-        expect lunch.has_offer() or lunch.pan.cooking() > 0
+        expect model.has_offer() or model.pan.cooking() > 0
       }
     }
   }
@@ -184,17 +183,17 @@ test "minutes are rounded to the nearest, and add up to the time since opening" 
 // The minutes out at minute 41 of a pan that was emptied at minute 10. Each count has its time
 // after minute 40.
 fn minutes_out_after(counts: [(Duration, Int)]) -> Int {
-  var lunch = Lunch(curry())
+  var model = Model(curry())
   for (now, event) in [(-10, Event.start(1)), (0, :finish(1, none, 0)), (10, :count(0, none))] {
-    lunch.now = now
-    lunch.tell(event)
+    model.now = now
+    model.tell(event)
   }
 
   for (after, remaining) in counts {
-    lunch.pan.apply(:count(remaining, none), person("sam"), Basis {}, minute(40) + after)
+    model.pan.apply(:count(remaining, none), person("sam"), Basis {}, minute(40) + after)
   }
 
-  outcome(lunch.pan.as_of(minute(41))).minutes_out_of_stock
+  outcome(model.pan.as_of(minute(41))).minutes_out_of_stock
 }
 
 test "a count replaces the others for 60 seconds from the first, and the next starts its own" {
@@ -213,29 +212,29 @@ table diners_at(now: Int) -> Int {
 }
 
 // Cooks take each job at once. A server counts every five minutes, and when the pan runs out.
-fn play(earlier: [Sales]) -> Lunch {
-  var lunch = Lunch(curry(), earlier)
-  while lunch.now <= 120 {
-    for at, job in copy lunch.pan.jobs.all {
-      if lunch.pan.due_at(job) == minute(lunch.now) { lunch.finish(at + 1, job.portions) }
+fn play(earlier: [Sales]) -> Model {
+  var model = Model(curry(), earlier)
+  while model.now <= 120 {
+    for at, job in copy model.pan.jobs.all {
+      if model.pan.due_at(job) == minute(model.now) { model.finish(at + 1, job.portions) }
     }
 
-    if lunch.now % 5 == 0 or lunch.counter.is_empty() { lunch.count() } else { lunch.tell(:tick) }
-    while lunch.has_offer() { lunch.take_step(:start) }
-    diners = diners_at(lunch.now)
-    lunch.pass_a_minute()
-    lunch.serve(diners)
+    if model.now % 5 == 0 or model.counter.is_empty() { model.count() } else { model.tell(:tick) }
+    while model.has_offer() { model.take_step(:start) }
+    diners = diners_at(model.now)
+    model.pass_a_minute()
+    model.serve(diners)
   }
 
-  lunch
+  model
 }
 
 test "after a few days the counter stays full through the rush, with little waste" {
-  var earlier = List<Sales>(), days = List<Lunch>()
+  var earlier = List<Sales>(), days = List<Model>()
   for _ in 0..5 {
-    lunch = play(earlier)
-    earlier.push(lunch.pan.sales)
-    days.push(lunch)
+    model = play(earlier)
+    earlier.push(model.pan.sales)
+    days.push(model)
   }
 
   expect outcome(days[0].pan).minutes_out_of_stock > 0
@@ -258,7 +257,7 @@ type Report =
   | correct_last_batch(remaining: Few)
   | correct_first_batch(remaining: Few)
 
-fn Lunch.events_for(self, report: Report) -> List<Event> {
+fn Model.events_for(self, report: Report) -> List<Event> {
   (job, stock) = (@pan.jobs.all.size, @pan.stock)
   match report {
     :wait(_) => [:tick]
@@ -273,8 +272,7 @@ fn Lunch.events_for(self, report: Report) -> List<Event> {
 }
 
 fn leave(batch: Int, remaining: Int) -> Event {
-  tally = json.object().put("made", 30).put("served", 30 - remaining).put("discarded", 0)
-  :correct(batch, json.decode<Tally>(tally.put("remaining", remaining).finish()), "a slip")
+  :correct(batch, tally(served: 30 - remaining, remaining: remaining), "a slip")
 }
 
 // What's known of each minute since opening.
@@ -361,26 +359,26 @@ test "late batches fill just the minutes that had no food" {
 
 // Repeats the reports all through a lunch, and checks the minutes in the report and in the pace.
 fn check_minutes(reports: [Report]) {
-  var lunch = Lunch(curry()), minutes = Minutes {}
-  lunch.now = 0
-  lunch.tell(:tick)
-  while lunch.now < 120 {
+  var model = Model(curry()), minutes = Minutes {}
+  model.now = 0
+  model.tell(:tick)
+  while model.now < 120 {
     for report in reports + [:wait(3)] {
       if report is :wait(length) {
         for _ in 0..length {
-          minutes.pass(lunch.pan.stock.available(minute(lunch.now)) > 0)
-          lunch.now += 1
+          minutes.pass(model.pan.stock.available(minute(model.now)) > 0)
+          model.now += 1
         }
       }
 
-      for event in lunch.events_for(report) {
-        lunch.tell(event) catch _ { break }
-        minutes.note(event, lunch.pan.stock.available(lunch.pan.now) > 0)
+      for event in model.events_for(report) {
+        model.tell(event) catch _ { break }
+        minutes.note(event, model.pan.stock.available(model.pan.now) > 0)
       }
 
-      expect outcome(lunch.pan).minutes_on_counter == minutes.had_food.count(had => had)
+      expect outcome(model.pan).minutes_on_counter == minutes.had_food.count(had => had)
       for slot in 0..24 {
-        expect (lunch.pan.sales.sample(slot)?.minutes else 0.0) == F64(minutes.in_pace(slot))
+        expect (model.pan.sales.sample(slot)?.minutes else 0.0) == F64(minutes.in_pace(slot))
       }
     }
   }

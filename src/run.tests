@@ -1,10 +1,9 @@
 // These play lunches whose counts may be anything. After each count, they play the latest ones
 // again as if all had given its figure, and compare the two pans.
-import json
 import ./dish { Dish, Portions }
 import ./forecast { Basis }
 import ./pan { Event, Pan }
-import ./samples { curry, minute, person, two_hours }
+import ./samples { curry, minute, person, tally, two_hours }
 import ./stock { Tally }
 
 // A pan just before a count, and every event from that count on.
@@ -20,11 +19,12 @@ fn Stretch.as_if_all_gave(self, remaining: Portions) -> Pan {
   pan
 }
 
-type Lunch { pan: Pan, run: Stretch? = none, window: Stretch? = none }
+// A pan, and what it takes to play its present run and that run's last minute again.
+type Replay { pan: Pan, run: Stretch? = none, window: Stretch? = none }
 
 fn good_batches(pan: Pan) -> Int { pan.stock.batches.count(batch => pan.now < batch.expires_at) }
 
-fn Lunch.tell(edit self, event: Event, after: Duration = 0s) {
+fn Replay.tell(edit self, event: Event, after: Duration = 0s) {
   var pan = copy @pan
   pan.apply(event, person("cy"), Basis {}, @pan.now + after) catch _ {
     expect event is not :count(_, _)
@@ -53,14 +53,14 @@ fn Lunch.tell(edit self, event: Event, after: Duration = 0s) {
 }
 
 // The sales have both the pace and the minutes out.
-fn Lunch.check_sales(self, remaining: Portions) {
+fn Replay.check_sales(self, remaining: Portions) {
   window = @window else panic("a count is in a window")
   expect @pan.sales == window.as_if_all_gave(remaining).sales
 }
 
 fn tallies(pan: Pan) -> List<Tally> { pan.stock.batches.map(batch => batch.tally) }
 
-fn Lunch.check_batches(self, was: Pan, remaining: Portions) {
+fn Replay.check_batches(self, was: Pan, remaining: Portions) {
   run = @run else panic("a count is in a run")
   expect tallies(@pan) == tallies(run.as_if_all_gave(remaining))
   first_alone = Stretch { ..run, events: run.events[..1] }
@@ -91,7 +91,7 @@ type Step =
   | revise(hold_minutes: Few)
   | stop_and_resume
 
-fn Lunch.take_step(edit self, step: Step) {
+fn Replay.take_step(edit self, step: Step) {
   match step {
     :count(after, tenths_full) => {
       now = @pan.now + 6s * after
@@ -107,9 +107,7 @@ fn Lunch.take_step(edit self, step: Step) {
     }
     :discard(batch) => @tell(:discard(1, batch))
     :correct(batch, served, remaining) => {
-      tally = json.object().put("made", served + remaining).put("discarded", 0)
-      sent = tally.put("served", served).put("remaining", remaining).finish()
-      @tell(:correct(batch, json.decode<Tally>(sent), "a slip"))
+      @tell(:correct(batch, tally(served: served, remaining: remaining), "a slip"))
     }
     :revise(hold_minutes) => @tell(:revise(Dish { ..@pan.dish, hold_minutes }))
     :stop_and_resume => for is_stopped in [true, false] { @tell(:set_stopped(is_stopped)) }
@@ -117,22 +115,22 @@ fn Lunch.take_step(edit self, step: Step) {
 }
 
 // Three trays that are five minutes apart, of a dish that always needs another.
-fn three_trays() -> Lunch {
+fn three_trays() -> Replay {
   dish = Dish { ..curry(), expected_portions: 100_000 }
-  var lunch = Lunch { pan: Pan(dish, two_hours(), minute(-5)) }
+  var replay = Replay { pan: Pan(dish, two_hours(), minute(-5)) }
   for _ in 0..3 {
-    lunch.take_step(:wait(5))
-    lunch.take_step(:cook(10))
+    replay.take_step(:wait(5))
+    replay.take_step(:cook(10))
   }
 
-  expect lunch.pan.stock.batches.size == 3
-  lunch
+  expect replay.pan.stock.batches.size == 3
+  replay
 }
 
 test "a count replaces the earlier ones of its run" (steps: List<(Step, [(Tenths, Tenths); 2])>) {
-  var lunch = three_trays()
+  var replay = three_trays()
   for (step, counts) in steps {
-    lunch.take_step(step)
-    for (after, tenths_full) in counts { lunch.take_step(:count(after, tenths_full)) }
+    replay.take_step(step)
+    for (after, tenths_full) in counts { replay.take_step(:count(after, tenths_full)) }
   }
 }

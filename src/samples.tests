@@ -1,7 +1,9 @@
 // Values that many tests start from.
+import json
 import ./dish { Dish }
 import ./hours { Hours }
 import ./job_list { Person }
+import ./stock { Tally }
 
 pub fn curry() -> Dish {
   Dish {
@@ -23,4 +25,10 @@ pub fn two_hours() -> Hours { Hours { opens_at: minute(0), closes_at: minute(120
 
 pub fn person(id: Str) -> Person {
   Person { id, name: id.upper_ascii(), is_cook: true, is_manager: false }
+}
+
+// Only src/stock.stet can build a Tally, so this reads one as a correction's route does.
+pub fn tally(served: Int = 0, discarded: Int = 0, remaining: Int = 0) -> Tally {
+  figures = json.object().put("made", served + discarded + remaining).put("served", served)
+  json.decode<Tally>(figures.put("discarded", discarded).put("remaining", remaining).finish())
 }

@@ -1,13 +1,11 @@
 // These tests break each rule in `State.rules` on purpose. The routes never do, so nothing else
 // would notice if a rule were weakened or removed.
-import json
 import ./access { Role }
 import ./forecast { Basis }
 import ./hours { Hours }
 import ./lunch { Turnout }
 import ./pan { Event, with_parts }
-import ./stock { Tally }
-import ./samples { curry, minute, person, two_hours }
+import ./samples { curry, minute, person, tally, two_hours }
 
 fn is_allowed(before: State, role: Role, make_edit: fn(edit State)) -> Bool {
   var after = copy before, tx = saved_state.fake_tx("ann", minute(0), role.rank)
@@ -86,10 +84,9 @@ fn broken_rule(was: Pan?, pan: Pan, who: Str = "cy", role: Role = :cook, at: Int
   tx.broken_rule.map(rule => "{rule.text()}")
 }
 
-fn recount(batch: Int, made: Int, reason: Str = "a typo") -> Event {
-  tally =
-    json.object().put("made", made).put("served", 0).put("discarded", 0).put("remaining", made)
-  :correct(batch, json.decode<Tally>(tally.finish()), reason)
+// A manager says that the batch was made with this many, and that none have gone.
+fn correction(batch: Int, made: Int, reason: Str = "a typo") -> Event {
+  :correct(batch, tally(remaining: made), reason)
 }
 
 test "a new pan has nothing cooked or claimed" {
@@ -99,23 +96,23 @@ test "a new pan has nothing cooked or claimed" {
 }
 
 test "a correction's record is never changed" {
-  was = cooked_pan([recount(1, 20)])
-  expect broken_rule(was, cooked_pan([recount(1, 20), recount(1, 21)])) is none
+  was = cooked_pan([correction(1, 20)])
+  expect broken_rule(was, cooked_pan([correction(1, 20), correction(1, 21)])) is none
   expect broken_rule(
     was,
-    each(pan_after([]), cooked_pan(), cooked_pan([recount(1, 20, "reworded")])),
+    each(pan_after([]), cooked_pan(), cooked_pan([correction(1, 20, "reworded")])),
   ) == "a correction's record is never changed"
 }
 
 test "only a manager adds a pan's last corrections" {
   var pan = cooked_pan()
   for _ in 0..899 {
-    pan.apply(recount(1, 20), person("max"), Basis {}, minute(0))
+    pan.apply(correction(1, 20), person("max"), Basis {}, minute(0))
   }
 
   for rule in ["", "only a manager adds a pan's last corrections"] {
     was = copy pan
-    pan.apply(recount(1, 20), person("max"), Basis {}, minute(0))
+    pan.apply(correction(1, 20), person("max"), Basis {}, minute(0))
     expect broken_rule(was, pan, role: :manager) is none
     expect (broken_rule(was, pan) else "") == rule
   }
@@ -139,7 +136,7 @@ test "a batch's figures are only amended by a recorded correction" {
     :finish(1, 3, 0),
     :start(2),
     :finish(2, 2, 0),
-    recount(2, 3),
+    correction(2, 3),
   ])) == rule
 }
 
@@ -231,7 +228,7 @@ test "setting a headcount changes no batch, correction or started job" {
     (200, Turnout { actual_diners: 70 }),
     (200, Turnout { unusual: true }),
   )
-  event = each(Event.tick, :start(2), :discard(1, none), recount(1, 2))
+  event = each(Event.tick, :start(2), :discard(1, none), correction(1, 2))
   is_saved = is_allowed(before, :manager, state => {
     state.usual_diners = usual_diners
     state.lunches.put("monday", lunch_of(turnout))

@@ -2,19 +2,19 @@ import ./forecast { Basis }
 import ./pan { Event }
 import ./samples { curry, minute, person, two_hours }
 
-fn Pan.at(edit self, number: Int, event: Event) {
-  @apply(event, person("cy"), Basis {}, minute(number))
-}
-
 test "a pan is shown with its batches, its jobs in each state and its corrections" {
   var pan = Pan(curry(), two_hours(), minute(-10))
-  pan.at(-10, :start(1))
-  pan.at(0, :finish(1, 20, 0))
-  pan.at(4, :count(4, none))
-  pan.at(4, :count(16, none))  // The last count was a slip, so the job that it caused is withdrawn.
-  pan.at(10, :start(3))
-  pan.at(11, :release(3))
-  pan.at(12, :start(4))
+  for (at, event) in [
+    (-10, Event.start(1)),
+    (0, :finish(1, 20, 0)),
+    (4, :count(4, none)),
+    (4, :count(16, none)),  // The last count was a slip, so the job that it caused is withdrawn.
+    (10, :start(3)),
+    (11, :release(3)),
+    (12, :start(4)),
+  ] {
+    pan.apply(event, person("cy"), Basis {}, minute(at))
+  }
 
   view = json.parse(json.encode(pan_view("p1", pan)))
   expect json.encode(pan_summary("p1", pan))
