@@ -1,6 +1,6 @@
 import server/scenarios { move_clock, wait }
 import ./samples { curry }
-import ./scenes { add_dish, cook_job, owner, plan_lunch, with_server }
+import ./scenes { add_dish, cook_job, owner, pan_path, plan_lunch, with_server }
 
 test "a dish's name is used once" with scenarios {
   with_server(() => {
@@ -63,7 +63,7 @@ test "a shorter holding time reaches the batches that are already out" with scen
   with_server(() => {
     olga = owner()
     id = add_dish(olga, Dish { ..curry(), hold_minutes: 450 })
-    pan = "/pans/{plan_lunch(olga, [id], 0s).text_at("pans.0.id")}"
+    pan = pan_path(plan_lunch(olga, [id], 0s))
     cook_job(olga, pan, 1)
 
     // The manager mends the typo, either before or after the batch's 45 minutes are up.

@@ -4,8 +4,8 @@ import server/scenarios { kill, move_clock, wait }
 import ./dish { Dish }
 import ./samples { curry }
 import ./scenes {
-  add_dish, begin_shift, curry_pan, hire, moment_at, open_shift, owner, plan_lunch, refusal,
-  scene_time, with_server,
+  add_dish, begin_shift, curry_pan, hire, moment_at, open_shift, owner, pan_path, plan_lunch,
+  refusal, scene_time, with_server,
 }
 
 test "a job appears by itself at its station, and is gone after closing" with scenarios {
@@ -32,7 +32,7 @@ test "a station lists its open and cooking jobs, oldest first" with scenarios {
     lunch = plan_lunch(olga, dishes, 0s)
     for at in each([0, 1], [1, 0]) {
       wait(1m)
-      pan = "/pans/{lunch.text_at("pans.{at}.id")}"
+      pan = pan_path(lunch, at)
       expect olga.post("{pan}/jobs/1/claim", "").status() == 200
       expect olga.post("{pan}/jobs/1/release", "").status() == 200
 

@@ -2,8 +2,8 @@ import tasks
 import server/scenarios { TestClient, kill, move_clock, wait }
 import ./samples { curry, large_curry }
 import ./scenes {
-  add_dish, cook_job, hire, jobs_in, moment_at, scene_time, owner, path_of, plan_lunch, put_actual,
-  put_expected, refusal, set_usual, with_server,
+  add_dish, cook_job, hire, jobs_in, lunch_path, moment_at, owner, pan_path, plan_lunch, put_actual,
+  put_expected, refusal, scene_time, set_usual, with_server,
 }
 import ./dish { Dish }
 
@@ -53,7 +53,7 @@ test "a dish that's never cooked is out for all of lunch, and the lunch can be c
     with scenarios {
   with_server(() => {
     olga = owner()
-    lunch = "/lunches/{plan_lunch(olga, [add_dish(olga, curry())], 1h).text_at("id")}"
+    lunch = lunch_path(plan_lunch(olga, [add_dish(olga, curry())], 1h))
     move_clock(5h)
     expect olga.get("{lunch}/report").int_at("dishes.0.minutes_out_of_stock") == 120
     expect olga.delete(lunch).status() == 204
@@ -66,7 +66,7 @@ test "every view drops a batch as it expires, without waiting for the timer" wit
     olga = owner()
     rice = add_dish(olga, Dish { ..curry(), name: "Rice" })
     planned = plan_lunch(olga, [add_dish(olga, curry())], 0s)
-    (lunch, pan) = ("/lunches/{planned.text_at("id")}", "/pans/{planned.text_at("pans.0.id")}")
+    (lunch, pan) = (lunch_path(planned), pan_path(planned))
     cook_job(olga, pan, 1)
 
     // This change puts the timer off until half a minute after the batch expires.
@@ -92,9 +92,9 @@ test "a canceled lunch takes its jobs with it, and frees its hours" with scenari
     olga = owner()
     dish = add_dish(olga, curry())
     lunch = plan_lunch(olga, [dish], 0s)
-    expect olga.delete("/lunches/{lunch.text_at("id")}").status() == 204
+    expect olga.delete(lunch_path(lunch)).status() == 204
     expect olga.get("/stations/stove/jobs").int_at("jobs.size") == 0
-    expect olga.get("/pans/{lunch.text_at("pans.0.id")}").status() == 404
+    expect olga.get(pan_path(lunch)).status() == 404
     expect plan_lunch(olga, [dish], 0s).status() == 201
   })
 }
@@ -104,8 +104,8 @@ test "a closed lunch adds up its dishes' waste, and takes no more dishes" with s
     olga = owner()
     dishes = ["Curry", "Dal", "Rice"].map(name => add_dish(olga, Dish { ..curry(), name }))
     planned = plan_lunch(olga, dishes[..2], 0s)
-    lunch = "/lunches/{planned.text_at("id")}"
-    pans = [0, 1].map(at => "/pans/{planned.text_at("pans.{at}.id")}")
+    lunch = lunch_path(planned)
+    pans = [0, 1].map(at => pan_path(planned, at))
     for pan in pans { cook_job(olga, pan, 1) }
 
     move_clock(2h)
@@ -152,7 +152,7 @@ test "the expected headcount is set until closing, and the actual one from then 
     expect turnout_in(put_actual(olga, lunch, `{"unusual":true}`)) == "100 null true"
     expect turnout_in(put_actual(olga, lunch, `{}`)) == "100 null false"
 
-    expect olga.delete(path_of(lunch)).status() == 204
+    expect olga.delete(lunch_path(lunch)).status() == 204
     expect put_expected(olga, lunch, 150).status() == 404
     expect put_actual(olga, lunch, `{"actual_diners":150}`).status() == 404
   })
@@ -182,14 +182,15 @@ test "a lunch, its line in the list and its report show its headcounts, also aft
 
     kill()
     scenarios.start([])
-    expect turnout_in(changed) == "100 150 true" and olga.get(path_of(lunch)).body == changed.body
+    expect turnout_in(changed) == "100 150 true"
+      and olga.get(lunch_path(lunch)).body == changed.body
     expect turnout_in(olga.get("/lunches"), "items.0.") == "100 150 true"
-    expect turnout_in(olga.get("{path_of(lunch)}/report")) == "100 150 true"
+    expect turnout_in(olga.get("{lunch_path(lunch)}/report")) == "100 150 true"
   })
 }
 
 fn jobs_of(by: TestClient, lunch: scenarios.Reply, at: Int = 0) -> Text {
-  jobs_in(by.get("/pans/{lunch.text_at("pans.{at}.id")}"))
+  jobs_in(by.get(pan_path(lunch, at)))
 }
 
 test "a lunch is planned for its headcount" with scenarios {
@@ -202,7 +203,7 @@ test "a lunch is planned for its headcount" with scenarios {
       lunch = plan_lunch(olga, [dish], 10m, 2h, expected)
       expect jobs_of(olga, lunch) == "open {batch}"
       expect lunch.int_at("pans.0.planned_portions") == planned
-      expect olga.delete(path_of(lunch)).status() == 204
+      expect olga.delete(lunch_path(lunch)).status() == 204
     }
   })
 }
@@ -213,7 +214,7 @@ test "a new headcount resizes and offers jobs at once, and leaves a started one"
     set_usual(olga, 200)
     lunch = plan_lunch(olga, [add_dish(olga, large_curry())], 10m, expected: 400)
     expect put_expected(olga, lunch, 100).status() == 200 and jobs_of(cy, lunch) == "open 12"
-    expect cy.post("/pans/{lunch.text_at("pans.0.id")}/jobs/1/claim", "").status() == 200
+    expect cy.post("{pan_path(lunch)}/jobs/1/claim", "").status() == 200
     for (diners, jobs) in [
       (400, "cooking 12"),
       (600, "cooking 12, open 48"),
@@ -232,7 +233,7 @@ test "a new headcount reaches every pan of the lunch, and a dish that's added la
     dishes = ["Curry", "Dal", "Rice"].map(name => add_dish(olga, Dish { ..curry(), name }))
     lunch = plan_lunch(olga, dishes[..2], 10m)
     expect put_expected(olga, lunch, 50).status() == 200
-    extended = olga.post("{path_of(lunch)}/pans", json.object().put("dish", dishes[2]).finish())
+    extended = olga.post("{lunch_path(lunch)}/pans", json.object().put("dish", dishes[2]).finish())
     for at in 0..3 { expect jobs_of(olga, extended, at) == "open 6" }
   })
 }
@@ -243,12 +244,12 @@ test "a new usual headcount reaches a job within a minute, or as it's claimed" w
     set_usual(olga, 200)
     lunch = plan_lunch(olga, [add_dish(olga, large_curry())], 10m, expected: 400)
     set_usual(olga, 400)
-    expect olga.get(path_of(lunch)).int_at("pans.0.planned_portions") == 120
+    expect olga.get(lunch_path(lunch)).int_at("pans.0.planned_portions") == 120
     if each(true, false) {
       wait(1m)
       expect jobs_of(olga, lunch) == "open 24"
     } else {
-      cook_job(olga, "/pans/{lunch.text_at("pans.0.id")}", 1)
+      cook_job(olga, pan_path(lunch), 1)
       expect jobs_of(olga, lunch) == "done 24"
     }
   })
@@ -261,7 +262,7 @@ test "a job that's claimed as managers change headcounts stays the size that its
     set_usual(olga, 200)
     lunch = plan_lunch(olga, [add_dish(olga, large_curry())], 10m, expected: 400)
     replies = simulate(only: [], () => tasks.map_index(3, who => match who {
-      0 => cy.post("/pans/{lunch.text_at("pans.0.id")}/jobs/1/claim", "")
+      0 => cy.post("{pan_path(lunch)}/jobs/1/claim", "")
       1 => put_expected(max, lunch, 200)
       else => olga.put("/cafeteria", `{"usual_diners":400}`)
     }))
@@ -277,7 +278,7 @@ test "headcounts don't use a person's allowance of writes" with scenarios {
     closed = plan_lunch(olga, [], 0s, 1m)
     move_clock(1m)
     lunch = plan_lunch(olga, [add_dish(olga, curry())], 10m)
-    counts = "/pans/{lunch.text_at("pans.0.id")}/counts"
+    counts = "{pan_path(lunch)}/counts"
     while olga.post(counts, `{"remaining":0}`).status() != 429 {}
     for diners in 1..=3 {
       set_usual(olga, diners)
@@ -289,7 +290,7 @@ test "headcounts don't use a person's allowance of writes" with scenarios {
 
 // Goes through a lunch that has food throughout, at which these portions go at an even pace.
 fn serve(by: TestClient, lunch: scenarios.Reply, portions: Int) {
-  pan = "/pans/{lunch.text_at("pans.0.id")}"
+  pan = pan_path(lunch)
   move_clock(moment_at(lunch, "opens_at") - 1m - scene_time())
   expect by.post("{pan}/jobs/1/claim", "").status() == 200
   expect by.post("{pan}/jobs/1/finish", json.object().put("portions", portions).finish()).status()
@@ -302,8 +303,8 @@ fn serve(by: TestClient, lunch: scenarios.Reply, portions: Int) {
 fn lasting_curry() -> Dish { Dish { ..curry(), hold_minutes: 180 } }
 
 fn planned_for(by: TestClient, lunch: scenarios.Reply) -> Int {
-  planned = by.get(path_of(lunch)).int_at("pans.0.planned_portions")
-  expect by.get("/pans/{lunch.text_at("pans.0.id")}").int_at("planned_portions") == planned
+  planned = by.get(lunch_path(lunch)).int_at("pans.0.planned_portions")
+  expect by.get(pan_path(lunch)).int_at("planned_portions") == planned
   planned
 }
 
@@ -318,10 +319,10 @@ test "the plan follows the latest history and headcounts, however early it was m
     expect planned_for(olga, tuesday) == 180
     expect put_expected(olga, tuesday, 300).int_at("pans.0.planned_portions") == 270
 
-    was = olga.get("{path_of(monday)}/report")
+    was = olga.get("{lunch_path(monday)}/report")
     expect put_actual(olga, monday, `{"actual_diners":150}`).status() == 200
     expect planned_for(olga, tuesday) == 180
-    outcome = olga.get("{path_of(monday)}/report")
+    outcome = olga.get("{lunch_path(monday)}/report")
     expect turnout_in(outcome) == "100 150 false"
       and outcome.json_at("dishes") == was.json_at("dishes")
   })

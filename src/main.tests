@@ -7,8 +7,8 @@ import server/scenarios
 import ./dish { Dish }
 import ./samples { curry }
 import ./scenes {
-  add_dish, hire, log_in_as, new_person, plan_lunch, put_expected, put_stopped, set_usual,
-  with_server,
+  add_dish, hire, log_in_as, lunch_path, new_person, pan_path, plan_lunch, put_expected,
+  put_stopped, set_usual, with_server,
 }
 
 fn set_up_staff(name: Str) -> Customer {
@@ -29,10 +29,10 @@ fn set_up_staff(name: Str) -> Customer {
   set_usual(manager, 200)
   expect put_expected(manager, lunch, 200).status() == 200
   rice = add_dish(manager, Dish { ..curry(), name: "{name} rice" })
-  _ = manager.post("/lunches/{lunch.text_at("id")}/pans", json.object().put("dish", rice).finish())
+  _ = manager.post("{lunch_path(lunch)}/pans", json.object().put("dish", rice).finish())
 
   // This leaves one job released, one done, and one cooking.
-  pan = "/pans/{lunch.text_at("pans.0.id")}"
+  pan = pan_path(lunch)
   for (step, body) in [
     ("1/claim", ""),
     ("1/release", ""),

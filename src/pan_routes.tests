@@ -4,16 +4,16 @@ import server/scenarios { Reply, TestClient, kill, move_clock, power_loss, start
 import ./dish { Dish }
 import ./samples { curry, large_curry }
 import ./scenes {
-  Shift, add_dish, begin_shift, cook_job, curry_pan, hire, jobs_in, log_in_as, new_person,
-  open_shift, owner, path_of, plan_lunch, put_expected, put_stopped, refusal, set_usual,
-  with_server,
+  Shift, add_dish, begin_shift, cook_job, curry_pan, hire, jobs_in, log_in_as, lunch_path,
+  new_person, open_shift, owner, pan_path, plan_lunch, put_expected, put_stopped, refusal,
+  set_usual, with_server,
 }
 
 test "a lunch is counted, corrected and reported" with scenarios {
   with_server(() => {
     olga = owner()
     lunch = plan_lunch(olga, [add_dish(olga, curry())], 0s, 1h)
-    pan = "/pans/{lunch.text_at("pans.0.id")}"
+    pan = pan_path(lunch)
     cook_job(olga, pan, 1)
     expect olga.post("{pan}/discards", `{"portions":2}`).int_at("available") == 22
     move_clock(20m)
@@ -30,7 +30,7 @@ test "a lunch is counted, corrected and reported" with scenarios {
     fix = `{"batch":2,"reason":"typo","tally":{"made":12,"served":9,"discarded":3,"remaining":0}}`
     expect olga.post("{pan}/corrections", fix.replace("9", "8")).status() == 400
     expect olga.post("{pan}/corrections", fix).int_at("corrections.0.before.discarded") == 9
-    expect olga.get("/lunches/{lunch.text_at("id")}/report").json_at("dishes.0")
+    expect olga.get("{lunch_path(lunch)}/report").json_at("dishes.0")
       == `{"dish":"Curry","minutes_out_of_stock":10,"minutes_on_counter":50,"wasted":5,`
         + `"made":36,"served":31,"discarded":5,"remaining":0,"corrections":1}`
   })
@@ -103,7 +103,7 @@ test "a slow day shrinks the next day's first batch of that dish alone" with sce
   with_server(() => {
     olga = owner()
     dishes = [add_dish(olga, curry()), add_dish(olga, Dish { ..curry(), name: "Dal" })]
-    pan = "/pans/{plan_lunch(olga, dishes, 0s).text_at("pans.0.id")}"
+    pan = pan_path(plan_lunch(olga, dishes, 0s))
     tomorrow = plan_lunch(olga, dishes, 24h)
     cook_job(olga, pan, 1)
     move_clock(45m)
@@ -111,8 +111,8 @@ test "a slow day shrinks the next day's first batch of that dish alone" with sce
 
     move_clock(23h + 5m)
     wait(5s)
-    expect olga.get("/pans/{tomorrow.text_at("pans.0.id")}").int_at("jobs.0.portions") == 6
-    expect olga.get("/pans/{tomorrow.text_at("pans.1.id")}").int_at("jobs.0.portions") == 24
+    expect olga.get(pan_path(tomorrow)).int_at("jobs.0.portions") == 6
+    expect olga.get(pan_path(tomorrow, 1)).int_at("jobs.0.portions") == 24
   })
 }
 
@@ -387,7 +387,7 @@ test "a pan that's stopped days ahead stays so through a new headcount and a rev
     set_usual(olga, 200)
     dish_id = add_dish(olga, large_curry())
     lunch = plan_lunch(olga, [dish_id], 24h + 10m)
-    pan = "/pans/{lunch.text_at("pans.0.id")}"
+    pan = pan_path(lunch)
     expect put_stopped(olga, pan, true).status() == 200
 
     move_clock(24h)
@@ -402,9 +402,9 @@ test "a pan that's stopped days ahead stays so through a new headcount and a rev
 
 // Each pan's `stopped` as its lunch shows it, and its jobs.
 fn stops_and_jobs(by: TestClient, lunch: Reply) -> List<Text> {
-  shown = by.get(path_of(lunch))
+  shown = by.get(lunch_path(lunch))
   List.filled_by(shown.int_at("pans.size"), at => {
-    pan = by.get("/pans/{shown.text_at("pans.{at}.id")}")
+    pan = by.get(pan_path(shown, at))
     "{pan.text_at("dish")} {shown.json_at("pans.{at}.stopped")}: {jobs_in(pan)}"
   })
 }
@@ -414,7 +414,7 @@ test "stopping a pan stops no other dish, nor that dish at another lunch" with s
     olga = owner()
     menu = ["Curry", "Rice"].map(name => add_dish(olga, Dish { ..large_curry(), name }))
     (monday, tuesday) = (plan_lunch(olga, menu, 1h), plan_lunch(olga, menu, 25h))
-    expect put_stopped(olga, "/pans/{monday.text_at("pans.0.id")}", true).status() == 200
+    expect put_stopped(olga, pan_path(monday), true).status() == 200
     wait(50m)
     expect stops_and_jobs(olga, monday) == ["Curry true: ", "Rice false: open 24"]
     move_clock(24h)
@@ -636,7 +636,7 @@ test "a count that's put right in ten seconds doesn't put off the next day's ref
     shift.count_at(44, 0, each(4, 44))
     shift.count_at(44, 10, 4)
 
-    pan = "/pans/{shift.tomorrow().text_at("pans.0.id")}"
+    pan = pan_path(shift.tomorrow())
     shift.go_to(1_440)
     cook_job(owner(), pan, 1)
     wait(12m)

@@ -50,14 +50,16 @@ pub fn plan_lunch(
   manager.post("/lunches", lunch.put("dishes", dishes).finish())
 }
 
-pub fn path_of(lunch: Reply) -> Text { "/lunches/{lunch.text_at("id")}" }
+pub fn lunch_path(lunch: Reply) -> Text { "/lunches/{lunch.text_at("id")}" }
+
+pub fn pan_path(lunch: Reply, at: Int = 0) -> Text { "/pans/{lunch.text_at("pans.{at}.id")}" }
 
 pub fn put_expected(manager: TestClient, lunch: Reply, diners: Int?) -> Reply {
-  manager.put("{path_of(lunch)}/expected", `{"expected_diners":` + json.encode(diners) + `}`)
+  manager.put("{lunch_path(lunch)}/expected", `{"expected_diners":` + json.encode(diners) + `}`)
 }
 
 pub fn put_actual(manager: TestClient, lunch: Reply, figures: Str) -> Reply {
-  manager.put("{path_of(lunch)}/actual", figures)
+  manager.put("{lunch_path(lunch)}/actual", figures)
 }
 
 pub fn put_stopped(by: TestClient, pan: Str, stopped: Bool) -> Reply {
@@ -76,7 +78,7 @@ pub fn jobs_in(pan: Reply) -> Text {
 // Plans a lunch of curry alone, and returns its pan's path.
 pub fn curry_pan(manager: TestClient, opens_in: Duration = 0s) -> Text {
   lunch = plan_lunch(manager, [add_dish(manager, curry())], opens_in)
-  "/pans/{lunch.text_at("pans.0.id")}"
+  pan_path(lunch)
 }
 
 pub fn cook_job(cook: TestClient, pan: Str, number: Int) {
@@ -91,14 +93,9 @@ pub data Shift { opens_at: Moment, pan: Text, report: Text, cy: TestClient }
 pub fn begin_shift(dish: Dish = curry()) -> Shift {
   (olga, cy) = (owner(), hire("cy", :cook))
   lunch = plan_lunch(olga, [add_dish(olga, dish)], 10m)
-  pan = "/pans/{lunch.text_at("pans.0.id")}"
+  pan = pan_path(lunch)
   expect cy.post("{pan}/jobs/1/claim", "").status() == 200
-  Shift {
-    opens_at: moment_at(lunch, "opens_at"),
-    pan,
-    report: "/lunches/{lunch.text_at("id")}/report",
-    cy,
-  }
+  Shift { opens_at: moment_at(lunch, "opens_at"), pan, report: "{lunch_path(lunch)}/report", cy }
 }
 
 // Cy has also finished that job, at opening.
