@@ -91,7 +91,7 @@ test "a batch that's reported late keeps for its holding time from when it was r
     ready_at = moment_at(cy.get(shift.pan), "batches.0.ready_at")
     expect shift.opens_at <= ready_at <= scene_time() - 20m  // Requests take a few milliseconds.
     expect moment_at(cy.get(shift.pan), "batches.0.expires_at") == ready_at + 45m
-    expect cy.get(shift.report).int_at("dishes.0.minutes_out_of_stock") == 20
+    expect shift.minutes_out() == 20
   })
 }
 
@@ -182,6 +182,6 @@ test "food that was ready before its job was claimed gets no extra holding time"
     expect sent_at <= ready_at + 1m * ago <= scene_time()
     expect moment_at(cy.get(shift.pan), "batches.0.expires_at") == ready_at + 45m
     expect shift.portions() == portions
-    expect cy.get(shift.report).int_at("dishes.0.minutes_out_of_stock") == 20
+    expect shift.minutes_out() == 20
   })
 }

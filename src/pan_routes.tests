@@ -172,22 +172,12 @@ test "all that's pulled is waste, even if the last count was too low" with scena
   })
 }
 
-// At minute 31, six portions are left that expire at minute 45, beside a fresh tray of 24.
-fn old_food_and_fresh_tray() -> Shift {
-  shift = open_shift()
-  shift.go_to(18)
-  expect shift.count(shift.cy, 6).status() == 200
-  shift.go_to(20)
-  expect shift.cy.post("{shift.pan}/jobs/2/claim", "").int_at("portions") == 24
-  shift.go_to(30)
-  expect shift.cy.post("{shift.pan}/jobs/2/finish", `{}`).status() == 200
-  shift.go_to(31)
-  shift
-}
-
 test "dropping a fresh tray gives the old food no more time" with scenarios {
   with_server(() => {
-    shift = old_food_and_fresh_tray()
+    shift = open_shift()
+    shift.count_at(18, 0, 6)
+    shift.cook_refill(claimed_at: 20)
+    shift.go_to(31)
     discards = "{shift.pan}/discards"
     expect refusal(shift.cy.post(discards, `{"portions":24}`)) == "409 which_batch"
     expect shift.cy.post(discards, `{"portions":24,"batch":2}`).status() == 200
@@ -198,7 +188,10 @@ test "dropping a fresh tray gives the old food no more time" with scenarios {
 
 test "a discard that names a batch comes from that alone" with scenarios {
   with_server(() => {
-    shift = old_food_and_fresh_tray()
+    shift = open_shift()
+    shift.count_at(18, 0, 6)
+    shift.cook_refill(claimed_at: 20)
+    shift.go_to(31)
     discards = "{shift.pan}/discards"
     expect refusal(shift.cy.post(discards, `{"portions":7,"batch":1}`)) == "409 more_than_available"
     expect refusal(shift.cy.post(discards, `{"portions":1,"batch":3}`)) == "404 no_such_batch"
@@ -208,19 +201,12 @@ test "a discard that names a batch comes from that alone" with scenarios {
   })
 }
 
-// Three portions were counted at minute 15, and Cy's job for 24 more is due at minute 25.
-fn refill_on_the_way() -> Shift {
-  shift = open_shift()
-  shift.go_to(15)
-  expect shift.count(shift.cy, 3).status() == 200
-  expect shift.cy.post("{shift.pan}/jobs/2/claim", "").int_at("portions") == 24
-  shift
-}
-
 test "a tray that's counted before its cook reports it isn't booked twice" with scenarios {
   with_server(() => {
     sam = hire("sam", :server)
-    shift = refill_on_the_way()
+    shift = open_shift()
+    shift.count_at(15, 0, 3)
+    shift.claim_refill()
     shift.go_to(26)
     batches = sam.get(shift.pan).json_at("batches")
     for remaining in [23, 27] {
@@ -230,7 +216,7 @@ test "a tray that's counted before its cook reports it isn't booked twice" with 
     expect sam.get(shift.pan).json_at("batches") == batches
 
     shift.go_to(27)
-    expect shift.cy.post("{shift.pan}/jobs/2/finish", `{}`).status() == 200
+    shift.finish_refill()
     expect shift.count(sam, 23).int_at("available") == 23
     report = sam.get(shift.report)
     expect report.int_at("dishes.0.served") == 25 and report.int_at("dishes.0.corrections") == 0
@@ -239,7 +225,9 @@ test "a tray that's counted before its cook reports it isn't booked twice" with 
 
 test "a count can be higher until a job is due, and no higher after that" with scenarios {
   with_server(() => {
-    shift = refill_on_the_way()
+    shift = open_shift()
+    shift.count_at(15, 0, 3)
+    shift.claim_refill()
     shift.go_to(24)
     expect shift.count(shift.cy, 5).int_at("available") == 5
     shift.go_to(26)
@@ -481,24 +469,10 @@ test "a job that's claimed as its pan is stopped is either cooked or withdrawn" 
   })
 }
 
-fn Shift.count_at(self, minute: Int, second: Int, remaining: Int) {
-  @go_to(minute, second)
-  expect @count(@cy, remaining).status() == 200
-}
-
-// Job 2, for 24, is claimed at this minute and finished ten minutes later.
-fn two_trays(claimed_at: Int) -> Shift {
-  shift = open_shift()
-  shift.go_to(claimed_at)
-  expect shift.cy.post("{shift.pan}/jobs/2/claim", "").int_at("portions") == 24
-  shift.go_to(claimed_at + 10)
-  expect shift.cy.post("{shift.pan}/jobs/2/finish", `{}`).status() == 200
-  shift
-}
-
 // At minute 35, a manager says that 14 of the 20 portions are in the tray that expires at 45.
 fn corrected_trays() -> Shift {
-  shift = two_trays(12)
+  shift = open_shift()
+  shift.cook_refill(claimed_at: 12)
   shift.count_at(35, 0, 20)
   for fix in [
     `{"batch":1,"reason":"mixed","tally":{"made":24,"served":10,"discarded":0,"remaining":14}}`,
@@ -539,7 +513,8 @@ test "a recount undoes its run's counts, minutes later and after a restart" with
 
 test "a discard that could be from either tray has to name its batch" with scenarios {
   with_server(() => {
-    shift = two_trays(20)
+    shift = open_shift()
+    shift.cook_refill(claimed_at: 20)
     (cy, discards) = (shift.cy, "{shift.pan}/discards")
     shift.count_at(40, 0, 44)
     counted = cy.get(shift.pan)
@@ -560,7 +535,8 @@ test "a discard that could be from either tray has to name its batch" with scena
 test "a discard needs no batch if it takes all the good food, or one batch has it all"
     with scenarios {
   with_server(() => {
-    shift = two_trays(20)
+    shift = open_shift()
+    shift.cook_refill(claimed_at: 20)
     (counted, minute, portions, left, from_second) =
       each((44, 40, 44, (0, 0), 24), (44, 45, 5, (19, 20), 5), (24, 40, 5, (19, 0), 5))
     shift.count_at(40, 0, counted)
@@ -572,8 +548,6 @@ test "a discard needs no batch if it takes all the good food, or one batch has i
   })
 }
 
-fn Shift.minutes_out(self) -> Int { @cy.get(@report).int_at("dishes.0.minutes_out_of_stock") }
-
 // The same lunch on the next day, planned after this one has closed.
 fn Shift.tomorrow(self) -> Reply {
   @go_to(121)
@@ -581,20 +555,14 @@ fn Shift.tomorrow(self) -> Reply {
   plan_lunch(olga, [olga.get("/dishes").text_at("items.0.id")], 24h - 121m)
 }
 
-// Job 2 is due at minute 24, when the pan is counted empty.
-fn emptied_as_refill_is_due() -> Shift {
-  shift = open_shift()
-  shift.go_to(14)
-  expect shift.cy.post("{shift.pan}/jobs/2/claim", "").int_at("portions") == 24
-  shift.count_at(24, 0, 0)
-  shift
-}
-
 test "a late report doesn't swell the next day's plan" with scenarios {
   with_server(() => {
-    shift = emptied_as_refill_is_due()
+    shift = open_shift()
+    shift.go_to(14)
+    shift.claim_refill()
+    shift.count_at(24, 0, 0)
     shift.go_to(43, 50)
-    expect shift.cy.post("{shift.pan}/jobs/2/finish", `{"ready_minutes_ago":19}`).status() == 200
+    shift.finish_refill(`{"ready_minutes_ago":19}`)
     shift.count_at(44, 0, 4)
     shift.count_at(48, 0, 0)
     expect shift.minutes_out() == 20
@@ -604,10 +572,13 @@ test "a late report doesn't swell the next day's plan" with scenarios {
 
 test "a late report sets the pace only from the last count" with scenarios {
   with_server(() => {
-    shift = emptied_as_refill_is_due()
+    shift = open_shift()
+    shift.go_to(14)
+    shift.claim_refill()
+    shift.count_at(24, 0, 0)
     shift.count_at(33, 0, 0)
     shift.go_to(43)
-    expect shift.cy.post("{shift.pan}/jobs/2/finish", `{"ready_minutes_ago":19}`).status() == 200
+    shift.finish_refill(`{"ready_minutes_ago":19}`)
     expect shift.count(shift.cy, 14).status() == 200
     shift.count_at(48, 0, 9)
     expect shift.minutes_out() == 19
@@ -631,7 +602,8 @@ test "a count that's put right in ten seconds doesn't swell the next day's plan"
 test "a count that's put right in ten seconds doesn't put off the next day's refill"
     with scenarios {
   with_server(() => {
-    shift = two_trays(12)
+    shift = open_shift()
+    shift.cook_refill(claimed_at: 12)
     shift.count_at(40, 0, 8)
     shift.count_at(44, 0, each(4, 44))
     shift.count_at(44, 10, 4)

@@ -98,7 +98,7 @@ pub fn begin_shift(dish: Dish = curry()) -> Shift {
   Shift { opens_at: moment_at(lunch, "opens_at"), pan, report: "{lunch_path(lunch)}/report", cy }
 }
 
-// Cy has also finished that job, at opening.
+// Cy has also finished that job, at opening. Its 24 portions expire at minute 45.
 pub fn open_shift() -> Shift {
   shift = begin_shift()
   shift.go_to(0)
@@ -114,6 +114,30 @@ pub fn Shift.go_to(self, minute: Int, second: Int = 0) {
 pub fn Shift.count(self, by: TestClient, remaining: Int) -> Reply {
   by.post("{@pan}/counts", json.object().put("remaining", remaining).finish())
 }
+
+pub fn Shift.count_at(self, minute: Int, second: Int, remaining: Int) {
+  @go_to(minute, second)
+  expect @count(@cy, remaining).status() == 200
+}
+
+// Cy claims job 2, which is for 24 portions and is due in ten minutes.
+pub fn Shift.claim_refill(self) {
+  expect @cy.post("{@pan}/jobs/2/claim", "").int_at("portions") == 24
+}
+
+pub fn Shift.finish_refill(self, made: Str = `{}`) {
+  expect @cy.post("{@pan}/jobs/2/finish", made).status() == 200
+}
+
+// Cy claims job 2 at this minute, and finishes it when it's due.
+pub fn Shift.cook_refill(self, claimed_at: Int) {
+  @go_to(claimed_at)
+  @claim_refill()
+  @go_to(claimed_at + 10)
+  @finish_refill()
+}
+
+pub fn Shift.minutes_out(self) -> Int { @cy.get(@report).int_at("dishes.0.minutes_out_of_stock") }
 
 // The pan's available and expired portions.
 pub fn Shift.portions(self) -> (Int, Int) {
