@@ -22,3 +22,11 @@ test "a new password replaces the one that the manager chose" with scenarios {
       == "cook"
   })
 }
+
+test "logging out ends that login, and no other" with scenarios {
+  with_server(() => {
+    (first, second) = (hire("sam", :server), log_in_as("sam"))
+    expect first.post("/logout", "").status() == 204
+    expect first.get("/dishes").status() == 401 and second.get("/dishes").status() == 200
+  })
+}

@@ -4,8 +4,8 @@ import server/scenarios { kill, move_clock, wait }
 import ./dish { Dish }
 import ./samples { curry }
 import ./scenes {
-  add_dish, begin_shift, curry_pan, hire, moment_at, open_shift, owner, pan_path, plan_lunch,
-  refusal, scene_time, with_server,
+  add_dish, begin_shift, curry_pan, hire, jobs_in, moment_at, open_shift, owner, pan_path,
+  plan_lunch, refusal, scene_time, with_server,
 }
 
 test "a job appears by itself at its station, and is gone after closing" with scenarios {
@@ -183,5 +183,37 @@ test "food that was ready before its job was claimed gets no extra holding time"
     expect moment_at(cy.get(shift.pan), "batches.0.expires_at") == ready_at + 45m
     expect shift.portions() == portions
     expect shift.minutes_out() == 20
+  })
+}
+
+test "a job can be finished after closing, and what nobody counted is all waste" with scenarios {
+  with_server(() => {
+    shift = open_shift()
+    shift.go_to(12)
+    shift.claim_refill()
+    shift.go_to(125)
+    expect jobs_in(shift.cy.get("/stations/stove/jobs")) == "cooking 24"
+    shift.finish_refill()
+    expect shift.portions() == (0, 48)
+    expect shift.served_and_wasted() == (0, 48) and shift.minutes_out() == 75
+  })
+}
+
+test "a removed cook's job stays theirs, and a manager can finish it" with scenarios {
+  with_server(() => {
+    (max, di) = (hire("max", :manager), hire("di", :cook))
+    shift = begin_shift()
+    cy_id = max.get(shift.pan).text_at("jobs.0.cook")
+    shift.go_to(-5)
+    expect max.delete("/staff/{cy_id}").status() == 204
+    board = di.get("/stations/stove/jobs")
+    expect jobs_in(board) == "cooking 24" and board.text_at("jobs.0.cook") == cy_id
+
+    shift.go_to(0)
+    finish = "{shift.pan}/jobs/1/finish"
+    expect shift.cy.post(finish, `{}`).status() == 401
+    expect refusal(di.post(finish, `{}`)) == "403 not_your_job"
+    finished = max.post(finish, `{}`)
+    expect finished.status() == 200 and finished.text_at("cook") == cy_id
   })
 }

@@ -4,7 +4,7 @@ import tasks
 import server/scenarios { Reply, TestClient, move_clock }
 import ./samples { curry }
 import ./scenes {
-  add_dish, cook_job, curry_pan, lunch_path, owner, pan_path, plan_lunch, with_server,
+  add_dish, cook_job, curry_pan, lunch_path, open_shift, owner, pan_path, plan_lunch, with_server,
 }
 
 test "a lunch is counted, corrected and reported" with scenarios {
@@ -50,5 +50,22 @@ test "whatever fails, an acknowledged report is kept and a retry isn't booked tw
 
     for key in 0..3 { expect spill_one(olga, pan, key).status() == 200 }
     expect olga.get(pan).int_at("batches.0.tally.discarded") == 3
+  })
+}
+
+test "a count that's sent again with its key gets its first reply, and changes nothing"
+    with scenarios {
+  with_server(() => {
+    shift = open_shift()
+    first = shift.cy.with_header("idempotency-key", "first")
+    shift.go_to(4)
+    expect shift.count(first, 20).status() == 200
+    shift.go_to(9)
+    expect shift.count(shift.cy.with_header("idempotency-key", "second"), 15).status() == 200
+
+    again = shift.count(first, 20)
+    expect again.status() == 200 and again.int_at("available") == 20
+    pan = shift.cy.get(shift.pan)
+    expect pan.int_at("available") == 15 and pan.int_at("corrections.size") == 0
   })
 }

@@ -1,7 +1,9 @@
 // What a correction records, and that the record stays.
 import tasks
 import server/scenarios { kill, power_loss, start }
-import ./scenes { cook_job, curry_pan, hire, log_in_as, new_person, open_shift, owner, with_server }
+import ./scenes {
+  cook_job, curry_pan, hire, log_in_as, new_person, open_shift, owner, refusal, with_server,
+}
 
 test "a correction keeps who made it and why, through later reports and a power failure"
     with scenarios {
@@ -63,5 +65,25 @@ test "a count that's sent as its author is removed is refused, or names them" wi
     } else {
       expect statuses == [204, 401] and olga.get(shift.pan).int_at("corrections.size") == 0
     }
+  })
+}
+
+test "a mistyped number of expired portions is put right by a correction" with scenarios {
+  with_server(() => {
+    shift = open_shift()
+    shift.cook_refill(claimed_at: 12)
+    (cy, counts) = (shift.cy, "{shift.pan}/counts")
+    shift.go_to(46)
+    expect cy.post(counts, `{"remaining":24,"expired":1}`).status() == 200
+    shift.go_to(47)
+    again = cy.post(counts, `{"remaining":24,"expired":10}`)
+    expect refusal(again) == "409 more_than_expired"
+    expect again.text_at("message").ends_with("Report any others as a discard.")
+
+    shift.go_to(48)
+    fix = `{"batch":1,"reason":"typo","tally":{"made":24,"served":14,"discarded":10,"remaining":0}}`
+    expect owner().post("{shift.pan}/corrections", fix).int_at("available") == 24
+    expect shift.served_and_wasted() == (14, 10)
+    expect cy.get(shift.report).int_at("dishes.0.corrections") == 1
   })
 }

@@ -2,7 +2,9 @@
 import json
 import tasks
 import server/scenarios { kill, move_clock, start }
-import ./scenes { Shift, cook_job, curry_pan, hire, open_shift, owner, refusal, with_server }
+import ./scenes {
+  Shift, cook_job, curry_pan, hire, open_shift, owner, put_stopped, refusal, with_server,
+}
 
 test "when two servers report the same expired batch, it's wasted once" with scenarios {
   with_server(() => {
@@ -151,5 +153,22 @@ test "a recount undoes its run's counts, minutes later and after a restart" with
     shift.count_at(40, 0, 17)
     shift.go_to(50)
     expect shift.portions() == (6, 11)
+  })
+}
+
+test "a claim, a stop and a refused discard don't end a run" with scenarios {
+  with_server(() => {
+    shift = corrected_trays()
+    (cy, pan) = (shift.cy, shift.pan)
+    shift.count_at(36, 0, 2)
+    on_offer = cy.get("/stations/stove/jobs").int_at("jobs.0.number")
+    expect cy.post("{pan}/jobs/{on_offer}/claim", "").status() == 200
+    shift.go_to(37)
+    expect put_stopped(owner(), pan, true).status() == 200
+    expect refusal(cy.post("{pan}/discards", `{"portions":5}`)) == "409 more_than_available"
+
+    shift.count_at(38, 0, 20)
+    shift.go_to(50)
+    expect shift.portions() == (6, 14) and cy.get(pan).int_at("corrections.size") == 4
   })
 }

@@ -48,8 +48,7 @@ test "a discard that could be from either tray has to name its batch" with scena
     expect cy.post(discards, `{"portions":20,"batch":1}`).status() == 200
     shift.go_to(46)
     expect cy.post("{shift.pan}/counts", `{"remaining":22,"expired":0}`).int_at("available") == 22
-    report = cy.get(shift.report)
-    expect report.int_at("dishes.0.served") == 6 and report.int_at("dishes.0.wasted") == 20
+    expect shift.served_and_wasted() == (6, 20)
   })
 }
 
@@ -66,5 +65,18 @@ test "a discard needs no batch if it takes all the good food, or one batch has i
     expect shift.cy.post("{shift.pan}/discards", sent).int_at("batches.1.tally.discarded")
       == from_second
     expect shift.portions() == left
+  })
+}
+
+test "a discard that's more than its batch has can be booked in two parts" with scenarios {
+  with_server(() => {
+    shift = open_shift()
+    shift.cook_refill(claimed_at: 12)
+    (cy, discards) = (shift.cy, "{shift.pan}/discards")
+    shift.count_at(40, 0, 30)
+    expect refusal(cy.post(discards, `{"portions":10,"batch":1}`)) == "409 more_than_available"
+    expect cy.post(discards, `{"portions":6,"batch":1}`).status() == 200
+    expect cy.post(discards, `{"portions":4}`).int_at("available") == 20
+    expect shift.served_and_wasted() == (18, 10)
   })
 }

@@ -4,7 +4,8 @@ import server/scenarios { Reply, move_clock, wait }
 import ./dish { Dish }
 import ./samples { curry }
 import ./scenes {
-  Shift, add_dish, cook_job, jobs_in, open_shift, owner, pan_path, plan_lunch, with_server,
+  Shift, add_dish, begin_shift, cook_job, jobs_in, open_shift, owner, pan_path, plan_lunch,
+  with_server,
 }
 
 // The same lunch on the next day, planned after this one has closed.
@@ -59,6 +60,21 @@ test "a late report sets the pace only from the last count" with scenarios {
     shift.count_at(48, 0, 9)
     expect shift.minutes_out() == 19
     expect shift.tomorrow().int_at("pans.0.planned_portions") == 120
+  })
+}
+
+test "a batch that arrives expired sets the pace for the time that it was good" with scenarios {
+  with_server(() => {
+    shift = begin_shift()
+    shift.go_to(60)
+    expect shift.cy.post("{shift.pan}/jobs/1/finish", `{"ready_minutes_ago":60}`).status() == 200
+    expect shift.portions() == (0, 24)
+    shift.go_to(61)
+    expect shift.cy.post("{shift.pan}/counts", `{"remaining":0,"expired":6}`).status() == 200
+    expect shift.minutes_out() == 61 and shift.served_and_wasted() == (18, 6)
+
+    // That's 18 for the first 45 minutes, and the guess for the other 75.
+    expect shift.tomorrow().int_at("pans.0.planned_portions") == 93
   })
 }
 

@@ -139,6 +139,11 @@ pub fn Shift.cook_refill(self, claimed_at: Int) {
 
 pub fn Shift.minutes_out(self) -> Int { @cy.get(@report).int_at("dishes.0.minutes_out_of_stock") }
 
+pub fn Shift.served_and_wasted(self) -> (Int, Int) {
+  report = @cy.get(@report)
+  (report.int_at("dishes.0.served"), report.int_at("dishes.0.wasted"))
+}
+
 // The pan's available and expired portions.
 pub fn Shift.portions(self) -> (Int, Int) {
   pan = @cy.get(@pan)
