@@ -216,7 +216,7 @@ spec fn Pan.has_booked(self, event: Event, by: Person, before: Pan) -> Bool {
     }
     :discard(portions, none) => {
       after.has_discarded(was, portions, @now)
-        and after.has_lost_freshest(was, portions, @now)
+        and after.never_overstates_good(was, portions, @now)
         and after.had_no_choice(was, @now)
     }
     :discard(portions, some(batch)) => {
@@ -396,12 +396,12 @@ fn Pan.count(edit self, remaining: Portions, expired: Portions?, by: Person) {
 
 // The run that a count would go on with now, or else begin.
 fn Pan.run_for_count(self) -> Run {
-  good_batches = @stock.good_batches(@now)
+  good_batches = @stock.good_batch_count(@now)
   if @run is some(run) and run.good_batches == good_batches {
     return if run.window.is_open(@now) { run } else { Run { ..run, window: @new_window() } }
   }
 
-  Run { good_batches, began_with: @stock.good_portions(@now), window: @new_window() }
+  Run { good_batches, began_with: @stock.good_portions_by_batch(@now), window: @new_window() }
 }
 
 fn Pan.new_window(self) -> Window {
@@ -429,12 +429,13 @@ pub fn recount_replaces_slip(
   never_wrong.count(remaining, expired, by)
   put_right.advance(later)
   spec now = put_right.now
-  prove put_right.stock.good_batches(now) == pan.stock.good_batches(pan.now)
+  prove put_right.stock.good_batch_count(now) == pan.stock.good_batch_count(pan.now)
   prove put_right.stock.has_only_recounted(never_wrong.stock, pan.now)
   put_right.count(remaining, none, by)
   prove put_right.stock.has_only_recounted(never_wrong.stock, pan.now)
-  prove put_right.stock.most_good(now) == never_wrong.stock.most_good(pan.now)
-  prove put_right.stock.good_portions(now) == never_wrong.stock.good_portions(pan.now)
+  prove put_right.stock.most_good_by_batch(now) == never_wrong.stock.most_good_by_batch(pan.now)
+  prove put_right.stock.good_portions_by_batch(now)
+    == never_wrong.stock.good_portions_by_batch(pan.now)
   put_right.stock.batches == never_wrong.stock.batches
 }
 

@@ -19,6 +19,16 @@ pub type Tally {
 
 pub Tally is Json, store.Row
 
+// The figures once a count finds this many. All the others that weren't discarded were served, so
+// finding more than the record has takes them back from the served ones.
+fn Tally.after_count(self, remaining: Int) -> Tally {
+  Tally { ..self, served: @served + @remaining - remaining, remaining }
+}
+
+fn Tally.after_discard(self, portions: Int) -> Tally {
+  Tally { ..self, discarded: @discarded + portions, remaining: @remaining - portions }
+}
+
 pub data Batch {
   ready_at: Moment,
   expires_at: Moment,
@@ -148,7 +158,7 @@ pub fn Stock.available(self, now: Moment) -> Int {
 }
 
 // What each batch has of the available portions.
-pub fn Stock.good_portions(self, now: Moment) -> List<Portions> {
+pub fn Stock.good_portions_by_batch(self, now: Moment) -> List<Portions> {
   @batches.map(batch => batch.good_portions(now))
 }
 
@@ -157,7 +167,9 @@ fn Batch.good_portions(self, now: Moment) -> Portions {
 }
 
 // This includes the batches that are empty.
-pub fn Stock.good_batches(self, now: Moment) -> Int { @batches.count(batch => batch.is_fresh(now)) }
+pub fn Stock.good_batch_count(self, now: Moment) -> Int {
+  @batches.count(batch => batch.is_fresh(now))
+}
 
 // The portions that are past their holding time, and that nobody has yet reported pulling.
 pub fn Stock.expired(self, now: Moment) -> Int {
@@ -219,7 +231,7 @@ pub fn Stock.count(
   claim @is_signed_since(old self, by)
 
   claim if succeeds {
-    @good_portions(now) == share_out(remaining, began_with, @most_good(now))
+    @good_portions_by_batch(now) == share_out(remaining, began_with, @most_good_by_batch(now))
   }
 
   claim @has_only_recounted(old self, now)
@@ -227,24 +239,32 @@ pub fn Stock.count(
   // The batches are in order when a run begins and after each count, so a lower one corrects
   // nothing.
   claim if succeeds {
-    is_in_order(@good_portions(now), began_with, @most_good(now))
+    is_in_order(@good_portions_by_batch(now), began_with, @most_good_by_batch(now))
   }
 
   claim if remaining <= in_time(old @batches, now)
-      and is_in_order((old self).good_portions(now), began_with, (old self).most_good(now)) {
+      and is_in_order(
+        (old self).good_portions_by_batch(now),
+        began_with,
+        (old self).most_good_by_batch(now),
+      ) {
     @corrections == old @corrections
   }
 
-  most = @most_good(now)
+  most = @most_good_by_batch(now)
   if remaining > most.sum() { fail Refusal.more_than_made }
   shares = share_out(remaining, began_with, most)
-  proof fewer_gives_none_back(shares, @good_portions(now), began_with, most)
-  prove @good_portions(now).sum() == in_time(@batches, now)
+  proof fewer_gives_none_back(shares, @good_portions_by_batch(now), began_with, most)
+  prove @good_portions_by_batch(now).sum() == in_time(@batches, now)
   for at, share in reverse shares {
     if not @batches[at].is_fresh(now) { continue }
-    served = @batches[at].tally.remaining - share
-    tally = @batches[at].tally.after(served: served)
-    if served < 0 { @amend(at, tally, higher_count, by, now) } else { @batches[at].tally = tally }
+    tally = @batches[at].tally.after_count(share)
+    if share > @batches[at].tally.remaining {
+      // Portions that were booked as served come back, and only a correction may do that.
+      @amend(at, tally, higher_count, by, now)
+    } else {
+      @batches[at].tally = tally
+    }
   }
 }
 
@@ -262,7 +282,7 @@ pub spec fn Stock.has_only_recounted(self, was: Stock, now: Moment) -> Bool {
 const higher_count = "a later count was higher"
 
 // The most that a count could find of each batch.
-pub fn Stock.most_good(self, now: Moment) -> List<Portions> {
+pub fn Stock.most_good_by_batch(self, now: Moment) -> List<Portions> {
   @batches.map(batch => batch.most_good(now))
 }
 
@@ -326,37 +346,6 @@ proof fn fewer_gives_none_back(
   }
 }
 
-// Pulling more than the records have means that the last count was too low, so this takes the
-// surplus back from what was served most recently.
-fn Stock.take_back(edit self, surplus: Portions, counted_at: Moment, by: Person, now: Moment) {
-  proved require surplus <= @batches.sum(batch => batch.returnable(counted_at, now))
-  claim past_time(@batches, now) == past_time(old @batches, now) + surplus
-  claim in_time(@batches, now) == in_time(old @batches, now)
-  claim most_in_time(@batches, now) == most_in_time(old @batches, now)
-  claim @batches.size == (old @batches).size
-  claim @all_made() == (old self).all_made() and @all_discarded() == (old self).all_discarded()
-  claim @is_signed_since(old self, by)
-
-  var left: Int = surplus
-  for at in reverse 0..@batches.size {
-    invariant past_time(@batches, now) + left == past_time(old @batches, now) + surplus
-    invariant 0 <= left <= @batches[..at].sum(batch => batch.returnable(counted_at, now))
-
-    returned = min(left, @batches[at].returnable(counted_at, now))
-    if returned == 0 { continue }
-    @amend(at, @batches[at].tally.after(served: -returned), higher_count, by, now)
-    left -= returned
-  }
-}
-
-fn Stock.returnable(self, counted_at: Moment, now: Moment) -> Int {
-  @batches.sum(batch => batch.returnable(counted_at, now))
-}
-
-fn Batch.returnable(self, counted_at: Moment, now: Moment) -> Portions {
-  if @is_fresh(counted_at) and not @is_fresh(now) { @tally.served } else { 0 }
-}
-
 // A manager gives a batch's true figures. Batches are numbered from 1.
 pub fn Stock.correct(edit self, batch: Int, tally: Tally, reason: Reason, by: Person, now: Moment) {
   claim fails == not (1 <= batch <= (old @batches).size)
@@ -415,20 +404,20 @@ fn Stock.amend(edit self, at: Size, after: Tally, reason: Reason, by: Person, no
 pub fn Stock.discard(edit self, portions: Portions, now: Moment) {
   claim succeeds == needs_no_batch(old @batches, portions, now)
   claim if succeeds { @has_discarded(old self, portions, now) }
-  claim if succeeds { @has_lost_freshest(old self, portions, now) }
+  claim if succeeds { @never_overstates_good(old self, portions, now) }
   claim if succeeds { @had_no_choice(old self, now) }
 
   available = @available(now)
   if portions > available { fail Refusal.more_than_available }
   if portions == available {
     for edit batch in @batches {
-      batch.tally = batch.tally.after(discarded: batch.good_portions(now))
+      batch.tally = batch.tally.after_discard(batch.good_portions(now))
     }
   } else {
     only = @batches.find_where(batch => batch.good_portions(now) == available)
       else fail Refusal.which_batch
     prove every at, batch in @batches { at == only or batch.good_portions(now) == 0 }
-    @batches[only].tally = @batches[only].tally.after(discarded: portions)
+    @batches[only].tally = @batches[only].tally.after_discard(portions)
   }
 }
 
@@ -450,9 +439,9 @@ pub spec fn Stock.has_discarded(self, was: Stock, portions: Int, now: Moment) ->
     and past_time(@batches, now) == past_time(was.batches, now)
 }
 
-// Whichever good portions really went, at no later time do the records have more good ones than the
-// pan would.
-pub spec fn Stock.has_lost_freshest(self, was: Stock, portions: Int, now: Moment) -> Bool {
+// Whether, whichever good portions were really discarded, the records at no later time have more
+// good ones than the pan would.
+pub spec fn Stock.never_overstates_good(self, was: Stock, portions: Int, now: Moment) -> Bool {
   every later: Moment {
     later < now or in_time(@batches, later) == max(in_time(was.batches, later) - portions, 0)
   }
@@ -478,7 +467,7 @@ pub fn Stock.discard_from(edit self, batch: Int, portions: Portions, now: Moment
     fail Refusal.more_than_available
   }
 
-  named.tally = named.tally.after(discarded: portions)
+  named.tally = named.tally.after_discard(portions)
 }
 
 pub spec fn Stock.has_good(self, number: Int, portions: Int, now: Moment) -> Bool {
@@ -512,7 +501,7 @@ pub fn Stock.pull_expired(
 
   surplus = portions - @expired(now)
   if surplus > @returnable(counted_at, now) { fail Refusal.more_than_expired }
-  if surplus > 0 { @take_back(surplus, counted_at, by, now) }
+  if surplus > 0 { @take_back_expired(surplus, counted_at, by, now) }
   var left: Int = portions
   for at, edit batch in reverse @batches {
     invariant 0 <= left <= past_time(@batches[..at], now)
@@ -520,16 +509,45 @@ pub fn Stock.pull_expired(
 
     if batch.is_fresh(now) { continue }
     discarded = min(left, batch.tally.remaining)
-    batch.tally = batch.tally.after(batch.tally.remaining - discarded, discarded)
+    batch.tally = batch.tally.after_count(discarded).after_discard(discarded)
     left -= discarded
   }
 }
 
-fn Tally.after(self, served: Int = 0, discarded: Int = 0) -> Tally {
-  Tally {
-    made: @made,
-    served: @served + served,
-    discarded: @discarded + discarded,
-    remaining: @remaining - served - discarded,
+// Pulling more than the records have means that the last count was too low, so this takes the
+// surplus back from what was served most recently.
+fn Stock.take_back_expired(
+  edit self,
+  surplus: Portions,
+  counted_at: Moment,
+  by: Person,
+  now: Moment,
+) {
+  proved require surplus <= @batches.sum(batch => batch.returnable(counted_at, now))
+  claim past_time(@batches, now) == past_time(old @batches, now) + surplus
+  claim in_time(@batches, now) == in_time(old @batches, now)
+  claim most_in_time(@batches, now) == most_in_time(old @batches, now)
+  claim @batches.size == (old @batches).size
+  claim @all_made() == (old self).all_made() and @all_discarded() == (old self).all_discarded()
+  claim @is_signed_since(old self, by)
+
+  var left: Int = surplus
+  for at in reverse 0..@batches.size {
+    invariant past_time(@batches, now) + left == past_time(old @batches, now) + surplus
+    invariant 0 <= left <= @batches[..at].sum(batch => batch.returnable(counted_at, now))
+
+    returned = min(left, @batches[at].returnable(counted_at, now))
+    if returned == 0 { continue }
+    was = @batches[at].tally
+    @amend(at, was.after_count(was.remaining + returned), higher_count, by, now)
+    left -= returned
   }
+}
+
+fn Stock.returnable(self, counted_at: Moment, now: Moment) -> Int {
+  @batches.sum(batch => batch.returnable(counted_at, now))
+}
+
+fn Batch.returnable(self, counted_at: Moment, now: Moment) -> Portions {
+  if @is_fresh(counted_at) and not @is_fresh(now) { @tally.served } else { 0 }
 }

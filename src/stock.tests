@@ -10,7 +10,7 @@ fn two_batches() -> Stock {
 
 // A count that begins a run.
 fn Stock.first_count(edit self, remaining: Portions, by: Person, now: Moment) {
-  @count(remaining, @good_portions(now), by, now)
+  @count(remaining, @good_portions_by_batch(now), by, now)
 }
 
 test "a batch stops being available at the instant that its holding time ends" {
