@@ -6,9 +6,9 @@ import server/http { Created, Reply, Request, Response }
 import server/verbs { Verbs }
 import ./access { Employee, Manager }
 import ./dish { Dish }
+import ./event { Event }
 import ./kitchen
 import ./paging { Page }
-import ./pan { Event }
 import ./state { State, database }
 
 pub fn add_routes(edit router: http.Router<Text>) {

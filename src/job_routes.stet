@@ -5,8 +5,8 @@ import server/rate
 import server/verbs { Verbs }
 import ./access { Cook, Employee, pan_writes }
 import ./dish { BatchSize, Station }
+import ./event { Event, MinutesAgo }
 import ./kitchen
-import ./pan { Event, MinutesAgo }
 import ./state { database }
 import ./views { JobView }
 

@@ -4,10 +4,11 @@ import server/http
 import server/jobs
 import server/saved_state { Tx }
 import ./access
+import ./event { Event }
 import ./forecast { Basis, Day }
 import ./job_list { Person }
 import ./lunch { Lunch }
-import ./pan { Event, Pan }
+import ./pan { Pan }
 import ./pan_rules { max_entries }
 import ./sales { Sales }
 import ./state { PanRow, State, database }

@@ -1,3 +1,5 @@
+import ./dish { BatchSize }
+import ./event { MinutesAgo }
 import ./forecast { Day }
 import ./lunch { Diners }
 import ./samples { curry, large_curry, minute, person, tally, two_hours }

@@ -7,8 +7,8 @@ import server/saved_state { Tx }
 import server/verbs { Verbs }
 import ./access { Employee, Manager, pan_writes }
 import ./dish { BatchSize, Portions }
+import ./event { Event }
 import ./kitchen
-import ./pan { Event }
 import ./state { State, database }
 import ./stock { Reason, Tally }
 import ./views { PanView }

@@ -1,8 +1,8 @@
 // These play whole lunches against a plain model of the real counter, which holds each portion's
 // batch and expiry, and compare the service's report with what happened there.
 import ./dish { BatchSize, Dish }
+import ./event { Event }
 import ./forecast { Basis, Day }
-import ./pan { Event }
 import ./sales { Sales }
 import ./samples { curry, minute, person, tally, two_hours }
 

@@ -1,8 +1,9 @@
 // These play lunches whose counts may be anything. After each count, they play the latest ones
 // again as if all had given its figure, and compare the two pans.
 import ./dish { Dish, Portions }
+import ./event { Event }
 import ./forecast { Basis }
-import ./pan { Event, Pan }
+import ./pan { Pan }
 import ./samples { curry, minute, person, tally, two_hours }
 import ./stock { Tally }
 

@@ -1,10 +1,11 @@
 // These tests break each rule in `State.rules` on purpose. The routes never do, so nothing else
 // would notice if a rule were weakened or removed.
 import ./access { Role }
+import ./event { Event }
 import ./forecast { Basis }
 import ./hours { Hours }
 import ./lunch { Turnout }
-import ./pan { Event, with_parts }
+import ./pan { with_parts }
 import ./samples { curry, minute, person, tally, two_hours }
 
 fn is_allowed(before: State, role: Role, make_edit: fn(edit State)) -> Bool {

@@ -1,5 +1,5 @@
+import ./event { Event }
 import ./forecast { Basis }
-import ./pan { Event }
 import ./samples { curry, minute, person, two_hours }
 
 test "a pan is shown with its batches, its jobs in each state and its corrections" {
