@@ -13,7 +13,7 @@ import ./hours { Hours }
 import ./job_list { Job, JobList, Person, Start }
 import ./refill { Lot, Supply }
 import ./refusal { Refusal }
-import ./run { Run, Window }
+import ./run { Run }
 import ./sales { Sales }
 import ./stock { Reason, Stock, Tally }
 
@@ -119,7 +119,7 @@ pub fn Pan.apply(edit self, event: Event, by: Person, basis: Basis, now: Moment)
   }
 
   @advance(now)
-  if event is :finish(_, _, _) | :discard(_, _) | :correct(_, _, _) { @run = none }
+  if run.is_ended_by(event) { @run = none }
   match event {
     :tick => {}
     :revise(dish) => {
@@ -173,7 +173,7 @@ fn Pan.count(edit self, remaining: Portions, expired: Portions?, by: Person) {
   // A server who hasn't noticed an expired batch would count its portions as good ones.
   if expired is none and @stock.expired(@now) > 0 { fail Refusal.expired_not_counted }
 
-  run = @run_for_count()
+  run = Run.for_count(@run, @stock, @sales, @counted_at, @now)
   @stock.pull_expired(expired else 0, @counted_at, by, @now)
 
   // The surplus may be a tray that its cook has yet to report, and it would then be booked twice.
@@ -183,20 +183,6 @@ fn Pan.count(edit self, remaining: Portions, expired: Portions?, by: Person) {
   @counted_at = @now
   @awaits_first_count = false
   @run = run
-}
-
-// The run that a count would go on with now, or else begin.
-fn Pan.run_for_count(self) -> Run {
-  good_batches = @stock.good_batch_count(@now)
-  if @run is some(run) and run.good_batches == good_batches {
-    return if run.window.is_open(@now) { run } else { Run { ..run, window: @new_window() } }
-  }
-
-  Run { good_batches, began_with: @stock.good_portions_by_batch(@now), window: @new_window() }
-}
-
-fn Pan.new_window(self) -> Window {
-  Window { began_at: @now, sales: @sales, served: @stock.totals().served, counted_at: @counted_at }
 }
 
 fn Pan.correct(edit self, batch: Int, tally: Tally, reason: Reason, by: Person) {
