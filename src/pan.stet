@@ -25,15 +25,18 @@ pub type Pan {
   pub readonly sales: Sales,
   pub readonly is_stopped: Bool = false,  // No more can be made, so no job is offered.
   usual_paces: List<F64>,
-  counted_at: Moment,
-  awaits_first_count: Bool = false,  // Until then, `counted_at` is when the pan was planned.
-  run: Run? = none,                  // the last count's, unless an event has ended it
+  run: Run? = none,  // the last count's, unless an event has ended it
+
+  // When it was last known what the pan held. That's at its last count or, while it awaits its
+  // first, when it was planned and so was empty.
+  known_at: Moment,
+  awaits_first_count: Bool = false,
 
   // The pan's own time. It never goes back, so that setting the clock back can't revive a batch.
   pub readonly now: Moment,
 }
 
-pub Pan is store.Row
+pub Pan is store.Row { known_at as "counted_at" }
 
 pub fn Pan.new(dish: Dish, hours: Hours, now: Moment) -> Pan {
   usual_paces = forecast.usual_paces(dish.expected_portions, hours, Basis {})
@@ -44,7 +47,7 @@ pub fn Pan.new(dish: Dish, hours: Hours, now: Moment) -> Pan {
     jobs: JobList(),
     sales: Sales(hours),
     usual_paces,
-    counted_at: now,
+    known_at: now,
     awaits_first_count: true,
     now,
   }
@@ -58,7 +61,7 @@ pub fn Pan.apply(edit self, event: Event, by: Person, basis: Basis, now: Moment)
   }
 
   claim if succeeds {
-    @counted_at == if event is :count(_, _) { @now } else { old @counted_at }
+    @known_at == if event is :count(_, _) { @now } else { old @known_at }
   }
 
   claim if succeeds {
@@ -173,14 +176,14 @@ fn Pan.count(edit self, remaining: Portions, expired: Portions?, by: Person) {
   // A server who hasn't noticed an expired batch would count its portions as good ones.
   if expired is none and @stock.expired(@now) > 0 { fail Refusal.expired_not_counted }
 
-  run = Run.for_count(@run, @stock, @sales, @counted_at, @now)
-  @stock.pull_expired(expired else 0, @counted_at, by, @now)
+  run = Run.for_count(@run, @stock, @sales, @known_at, @now)
+  @stock.pull_expired(expired else 0, @known_at, by, @now)
 
   // The surplus may be a tray that its cook has yet to report, and it would then be booked twice.
   if remaining > @stock.available(@now) and @has_job_due() { fail Refusal.finish_first }
   @stock.count(remaining, run.began_with, by, @now)
   @sales = run.window.sales_after(@stock.totals().served, remaining, @hours, @now)
-  @counted_at = @now
+  @known_at = @now
   @awaits_first_count = false
   @run = run
 }
@@ -195,7 +198,7 @@ fn Pan.correct(edit self, batch: Int, tally: Tally, reason: Reason, by: Person) 
 
   // Good portions that a correction finds were there all along, so the pan wasn't out.
   if @stock.available(@now) > 0 {
-    @sales.undo_spell(@hours.elapsed(@counted_at), @hours.elapsed(@now))
+    @sales.undo_spell(@hours.elapsed(@known_at), @hours.elapsed(@now))
   }
 
   @sales.scale(served_before, @stock.totals().served)
@@ -208,8 +211,12 @@ fn Pan.expiry(self, ready_at: Moment) -> Moment {
 
 // A batch was selling before its cook said so, but the last count didn't find it on the counter.
 fn Pan.add_late_time(edit self, ready_at: Moment) {
-  from = if @awaits_first_count { ready_at } else { max(ready_at, @counted_at) }
+  from = max(ready_at, @last_counted_at() else ready_at)
   @sales.add_late_time(@hours.elapsed(from), @hours.elapsed(min(@expiry(ready_at), @now)))
+}
+
+fn Pan.last_counted_at(self) -> Moment? {
+  if @awaits_first_count { none } else { @known_at }
 }
 
 // The pan as it stands at `now`, for a read.

@@ -42,10 +42,10 @@ fn Pan.plan(edit self) {
 pub fn Pan.demand(self) -> Demand { Demand(@hours, @usual_paces, @sales) }
 
 fn Pan.supply(self) -> Supply {
-  claim result.counted_at == @counted_at and result.lots == @lots()
+  claim result.known_at == @known_at and result.lots == @lots()
   claim refill.good_until(result.lots, @horizon()) == @lasting_in_pan() + @lasting_on_stove()
 
-  Supply { counted_at: @counted_at, lots: @lots_in_pan() + @lots_cooking() }
+  Supply { known_at: @known_at, lots: @lots_in_pan() + @lots_cooking() }
 }
 
 // This has the expired batches too, since they served diners between the last count and their end.
@@ -84,7 +84,7 @@ pub fn Pan.empties_at(self) -> Moment? {
   if @is_closed() { return none }
   last_expiry = @stock.last_expiry() else return @now
   demand = @demand()
-  reach = Supply { counted_at: @counted_at, lots: @lots_in_pan() }.reach(demand)
+  reach = Supply { known_at: @known_at, lots: @lots_in_pan() }.reach(demand)
 
   // Demand goes by whole minutes, and an expiry doesn't.
   gone_at = min(demand.exhausts(reach) else @hours.closes_at, last_expiry)

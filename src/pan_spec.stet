@@ -21,7 +21,7 @@ spec fn Pan.accepts_count(self, remaining: Int, expired: Portions?, now: Moment)
   remaining <= stock.most_in_time(batches, now)
     and (remaining <= stock.in_time(batches, now) or not @may_have_unreported_tray(now))
     and if expired is some(pulled) {
-      pulled <= stock.most_past_time(batches, @counted_at, now)
+      pulled <= stock.most_past_time(batches, @known_at, now)
     } else {
       stock.past_time(batches, now) == 0
     }
@@ -108,7 +108,7 @@ spec fn Pan.horizon(self) -> Moment { min(@now + refill.notice(@dish), @hours.cl
 // pan is stopped.
 spec fn Pan.offers_as_needed(self, demand: Demand) -> Bool {
   if @is_stopped { return not @has_open_job() }
-  runs_out = refill.reach_of(@lots(), @counted_at, demand) < demand.total_at(@horizon())
+  runs_out = refill.reach_of(@lots(), @known_at, demand) < demand.total_at(@horizon())
   if @now + 1m * @dish.cook_minutes < refill.last_quarter(@hours) {
     @has_open_job() == runs_out
   } else {
@@ -142,7 +142,7 @@ spec fn Pan.lot_of(self, job: Job) -> Lot? {
 // cooking and will still be good then.
 spec fn Pan.is_short(self, demand: Demand) -> Bool {
   (@lasting_in_pan() + @lasting_on_stove()) * forecast.per_portion
-    < demand.total_at(@horizon()) - demand.total_at(@counted_at)
+    < demand.total_at(@horizon()) - demand.total_at(@known_at)
 }
 
 spec fn Pan.lasting_in_pan(self) -> Int {

@@ -6,8 +6,9 @@ import ./hours { Hours }
 // Portions that are in the pan or still cooking, and when they can be served.
 pub data Lot { portions: Portions, ready_at: Moment, expires_at: Moment }
 
-// The lots in the order that they'll be served, with what was left of each at the last count.
-pub data Supply { counted_at: Moment, lots: List<Lot> }
+// The lots in the order that they'll be served, with what was left of each at `known_at`. That's
+// the time of the pan's last count, or else when it was planned.
+pub data Supply { known_at: Moment, lots: List<Lot> }
 
 // The portions that will still be good at `time`.
 pub spec fn good_until(lots: [Lot], time: Moment) -> Int {
@@ -15,8 +16,8 @@ pub spec fn good_until(lots: [Lot], time: Moment) -> Int {
 }
 
 // Lots that are good until `time` either meet the demand up to then, or are served in full.
-spec fn least_reach(lots: [Lot], counted_at: Moment, demand: Demand, time: Moment) -> Int {
-  min(demand.total_at(time), demand.total_at(counted_at) + good_until(lots, time) * per_portion)
+spec fn least_reach(lots: [Lot], known_at: Moment, demand: Demand, time: Moment) -> Int {
+  min(demand.total_at(time), demand.total_at(known_at) + good_until(lots, time) * per_portion)
 }
 
 // The portions that weren't ready before `from`, and will still be good at `time`.
@@ -36,9 +37,9 @@ spec fn spares_later_lots(reach: Int, lots: [Lot], demand: Demand) -> Bool {
 
 // How much of the lunch's demand has come by the time that the last of these portions goes. That
 // includes the diners who found the pan empty, and those who were served by a lot that has expired.
-pub spec fn reach_of(lots: [Lot], counted_at: Moment, demand: Demand) -> Int {
-  lot = lots.last() else return demand.total_at(counted_at)
-  earlier = reach_of(lots[..lots.size - 1], counted_at, demand)
+pub spec fn reach_of(lots: [Lot], known_at: Moment, demand: Demand) -> Int {
+  lot = lots.last() else return demand.total_at(known_at)
+  earlier = reach_of(lots[..lots.size - 1], known_at, demand)
   first_served = max(earlier, demand.total_at(lot.ready_at))
   if demand.total_at(lot.expires_at) <= earlier { return earlier }
   min(first_served + lot.portions * per_portion, demand.total_at(lot.expires_at))
@@ -47,14 +48,14 @@ pub spec fn reach_of(lots: [Lot], counted_at: Moment, demand: Demand) -> Int {
 // How far into the lunch's demand the supply reaches. Each lot takes over from the one before, and
 // serves until it's gone or expires.
 pub fn Supply.reach(self, demand: Demand) -> Int {
-  claim result == reach_of(@lots, @counted_at, demand)
+  claim result == reach_of(@lots, @known_at, demand)
   claim spares_later_lots(result, @lots, demand)
-  claim every time: Moment { result >= least_reach(@lots, @counted_at, demand, time) }
+  claim every time: Moment { result >= least_reach(@lots, @known_at, demand, time) }
 
-  var reach = demand.up_to(@counted_at)
+  var reach = demand.up_to(@known_at)
   for at, lot in @lots {
     invariant spares_later_lots(reach, @lots[..at], demand)
-    invariant every time: Moment { reach >= least_reach(@lots[..at], @counted_at, demand, time) }
+    invariant every time: Moment { reach >= least_reach(@lots[..at], @known_at, demand, time) }
 
     sold_out = max(reach, demand.up_to(lot.ready_at)) + lot.portions * per_portion
     reach = max(reach, min(sold_out, demand.up_to(lot.expires_at)))
@@ -94,7 +95,7 @@ pub fn wanted_batch(dish: Dish, supply: Supply, demand: Demand, now: Moment) -> 
   claim if result is not none { now + 1m * dish.cook_minutes < demand.hours.closes_at }
 
   spec horizon = min(now + notice(dish), demand.hours.closes_at)
-  spec runs_out = reach_of(supply.lots, supply.counted_at, demand) < demand.total_at(horizon)
+  spec runs_out = reach_of(supply.lots, supply.known_at, demand) < demand.total_at(horizon)
   claim if result is not none { runs_out }
   claim if runs_out and now + 1m * dish.cook_minutes < last_quarter(demand.hours) {
     result is not none
@@ -102,7 +103,7 @@ pub fn wanted_batch(dish: Dish, supply: Supply, demand: Demand, now: Moment) -> 
 
   claim if result is not none {
     good_until(supply.lots, horizon) * per_portion
-      < demand.total_at(horizon) - demand.total_at(supply.counted_at)
+      < demand.total_at(horizon) - demand.total_at(supply.known_at)
   }
 
   claim if result is not none { falls_short(supply.lots, demand, horizon) }

@@ -10,7 +10,7 @@ fn lot(portions: Portions, ready: Int, expires: Int) -> Lot {
 fn order(lots: [Lot], now: Int, dish: Dish = curry()) -> BatchSize? {
   usual = forecast.usual_paces(dish.expected_portions, two_hours(), Basis {})
   demand = Demand(two_hours(), usual, Sales(two_hours()))
-  wanted_batch(dish, Supply { counted_at: minute(now), lots }, demand, minute(now))
+  wanted_batch(dish, Supply { known_at: minute(now), lots }, demand, minute(now))
 }
 
 test "the first batch is ordered in time for opening" {
@@ -87,7 +87,7 @@ test "a refill is ordered just when the counter would be empty by the time it's 
 
   for now in counted..80 {
     started = lots.filter(lot => lot.ready_at <= minute(now + 10))
-    supply = Supply { counted_at: minute(counted), lots: started }
+    supply = Supply { known_at: minute(counted), lots: started }
     expect (wanted_batch(curry(), supply, demand, minute(now)) is none)
       == serves_last_diner(started, counted, now + 15)
   }

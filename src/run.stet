@@ -25,23 +25,17 @@ pub table is_ended_by(event: Event) -> Bool {
 }
 
 // The run of a count that's about to be made, which is the `last` count's unless that has ended.
-pub fn Run.for_count(
-  last: Run?,
-  stock: Stock,
-  sales: Sales,
-  counted_at: Moment,
-  now: Moment,
-) -> Run {
+pub fn Run.for_count(last: Run?, stock: Stock, sales: Sales, known_at: Moment, now: Moment) -> Run {
   good_batch_count = stock.good_batch_count(now)
   if last is some(run) and run.good_batch_count == good_batch_count {
     if run.window.is_open(now) { return run }
-    return Run { ..run, window: Window(stock, sales, counted_at, now) }
+    return Run { ..run, window: Window(stock, sales, known_at, now) }
   }
 
   Run {
     good_batch_count,
     began_with: stock.good_portions_by_batch(now),
-    window: Window(stock, sales, counted_at, now),
+    window: Window(stock, sales, known_at, now),
   }
 }
 
@@ -52,11 +46,13 @@ pub data Window {
   // The pan had these just before that first count.
   sales: Sales,
   served: Int,
-  counted_at: Moment,
+  known_at: Moment,
 }
 
-fn Window.new(stock: Stock, sales: Sales, counted_at: Moment, now: Moment) -> Window {
-  Window { began_at: now, sales, served: stock.totals().served, counted_at }
+pub Window is store.Row { known_at as "counted_at" }
+
+fn Window.new(stock: Stock, sales: Sales, known_at: Moment, now: Moment) -> Window {
+  Window { began_at: now, sales, served: stock.totals().served, known_at }
 }
 
 fn Window.is_open(self, now: Moment) -> Bool { now - @began_at < 60s }
@@ -74,7 +70,7 @@ pub fn Window.sales_after(
   began = hours.elapsed(@began_at)
 
   // Good portions that a count finds were there all along, so the pan wasn't out.
-  if remaining > 0 { sales.undo_spell(hours.elapsed(@counted_at), began) }
+  if remaining > 0 { sales.undo_spell(hours.elapsed(@known_at), began) }
   sales.add_count(served - @served)
 
   // The later counts found that no more had gone.

@@ -62,9 +62,9 @@ pub fn Sales.add_late_time(edit self, from: Duration, until: Duration) {
 }
 
 // Notes that the pan had food all through its present spell out of stock, if it's in one.
-pub fn Sales.undo_spell(edit self, counted_at: Duration, now: Duration) {
+pub fn Sales.undo_spell(edit self, known_at: Duration, now: Duration) {
   began = @spell_began()
-  counted = @fill_gaps(began, counted_at)
+  counted = @fill_gaps(began, known_at)
   filled = counted + @fill_gaps(began, now)
   for at, edit slot in @slots {
     slot.counted_ms += total_overlap_ms(at, counted)

@@ -140,12 +140,9 @@ pub spec fn most_in_time(batches: [Batch], now: Moment) -> Int {
 // What's left of the expired batches, and what the last count may have missed of those that were
 // still good then. No more can be pulled, so a batch that has been pulled once can't be wasted
 // again.
-pub spec fn most_past_time(batches: [Batch], counted_at: Moment, now: Moment) -> Int {
-  past_time(batches, now) + batches.sum(batch => if counted_at < batch.expires_at <= now {
-    batch.tally.served
-  } else {
-    0
-  })
+pub spec fn most_past_time(batches: [Batch], known_at: Moment, now: Moment) -> Int {
+  past_time(batches, now)
+    + batches.sum(batch => if known_at < batch.expires_at <= now { batch.tally.served } else { 0 })
 }
 
 pub fn Stock.available(self, now: Moment) -> Int {
@@ -482,15 +479,15 @@ pub spec fn Stock.has_lost_only(self, was: Stock, number: Int) -> Bool {
 }
 
 // A server pulls the expired batches, and throws away the `portions` that were left of them. The
-// others were served since the last count, which was at `counted_at`.
+// others were served since `known_at`, the time of the pan's last count if it has had one.
 pub fn Stock.pull_expired(
   edit self,
   portions: Portions,
-  counted_at: Moment,
+  known_at: Moment,
   by: Person,
   now: Moment,
 ) {
-  claim fails == (portions > most_past_time(old @batches, counted_at, now))
+  claim fails == (portions > most_past_time(old @batches, known_at, now))
   claim if succeeds { @all_discarded() == (old self).all_discarded() + portions }
   claim if succeeds { past_time(@batches, now) == 0 }
   claim if portions == 0 and past_time(old @batches, now) == 0 { @batches == old @batches }
@@ -500,8 +497,8 @@ pub fn Stock.pull_expired(
   claim @is_signed_since(old self, by)
 
   surplus = portions - @expired(now)
-  if surplus > @returnable(counted_at, now) { fail Refusal.more_than_expired }
-  if surplus > 0 { @take_back_expired(surplus, counted_at, by, now) }
+  if surplus > @returnable(known_at, now) { fail Refusal.more_than_expired }
+  if surplus > 0 { @take_back_expired(surplus, known_at, by, now) }
   var left: Int = portions
   for at, edit batch in reverse @batches {
     invariant 0 <= left <= past_time(@batches[..at], now)
@@ -519,11 +516,11 @@ pub fn Stock.pull_expired(
 fn Stock.take_back_expired(
   edit self,
   surplus: Portions,
-  counted_at: Moment,
+  known_at: Moment,
   by: Person,
   now: Moment,
 ) {
-  proved require surplus <= @batches.sum(batch => batch.returnable(counted_at, now))
+  proved require surplus <= @batches.sum(batch => batch.returnable(known_at, now))
   claim past_time(@batches, now) == past_time(old @batches, now) + surplus
   claim in_time(@batches, now) == in_time(old @batches, now)
   claim most_in_time(@batches, now) == most_in_time(old @batches, now)
@@ -534,9 +531,9 @@ fn Stock.take_back_expired(
   var left: Int = surplus
   for at in reverse 0..@batches.size {
     invariant past_time(@batches, now) + left == past_time(old @batches, now) + surplus
-    invariant 0 <= left <= @batches[..at].sum(batch => batch.returnable(counted_at, now))
+    invariant 0 <= left <= @batches[..at].sum(batch => batch.returnable(known_at, now))
 
-    returned = min(left, @batches[at].returnable(counted_at, now))
+    returned = min(left, @batches[at].returnable(known_at, now))
     if returned == 0 { continue }
     was = @batches[at].tally
     @amend(at, was.after_count(was.remaining + returned), higher_count, by, now)
@@ -544,10 +541,10 @@ fn Stock.take_back_expired(
   }
 }
 
-fn Stock.returnable(self, counted_at: Moment, now: Moment) -> Int {
-  @batches.sum(batch => batch.returnable(counted_at, now))
+fn Stock.returnable(self, known_at: Moment, now: Moment) -> Int {
+  @batches.sum(batch => batch.returnable(known_at, now))
 }
 
-fn Batch.returnable(self, counted_at: Moment, now: Moment) -> Portions {
-  if @is_fresh(counted_at) and not @is_fresh(now) { @tally.served } else { 0 }
+fn Batch.returnable(self, known_at: Moment, now: Moment) -> Portions {
+  if @is_fresh(known_at) and not @is_fresh(now) { @tally.served } else { 0 }
 }
