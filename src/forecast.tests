@@ -1,3 +1,4 @@
+import ./sales { add_served }
 import ./samples { minute, two_hours }
 
 // A lunch with a count after each five minutes, which found that these portions had been served.
@@ -5,7 +6,7 @@ fn day(served: [Int]) -> Sales {
   var sales = Sales(two_hours())
   for slot, portions in served {
     sales.add_stocked_time(5m * slot, 5m * (slot + 1))
-    sales.add_count(portions)
+    add_served(edit sales, portions)
   }
 
   sales
@@ -34,14 +35,14 @@ test "an earlier day needs a minute of counted sales to replace the guess" {
   var earlier = Sales(two_hours())
   stocked = each(59s, 60s)
   earlier.add_stocked_time(0s, stocked)
-  earlier.add_count(7)
+  add_served(edit earlier, 7)
   expect paces_after([earlier])[0] == if stocked < 1m { 1.0 } else { 7.0 }
 }
 
 test "today's last twenty counted minutes reach back past a time out of stock" {
   var today = day([15, 15, 15])
   today.add_stocked_time(30m, 35m)
-  today.add_count(5)
+  add_served(edit today, 5)
   expect recent_sales(paces_after([]), today)
     == Recent { minutes: 20.0, sold: 50.0, usually_sold: 20.0 }
 }
@@ -90,7 +91,7 @@ test "the largest sales, scaled as far as headcounts go, can still be added up" 
   for slot in 0..10 {
     var sales = Sales(two_hours())
     sales.add_stocked_time(5m * slot, 5m * slot + 1m)
-    sales.add_count(100_000_000)
+    add_served(edit sales, 100_000_000)
     basis.earlier.push(Day { sales, diners: 1 })
   }
 

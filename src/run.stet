@@ -7,7 +7,7 @@ import server/store
 import ./dish { Portions }
 import ./event { Event }
 import ./hours { Hours }
-import ./sales { Sales }
+import ./sales { Count, Sales }
 import ./stock { Stock }
 
 pub data Run {
@@ -67,14 +67,13 @@ pub fn Window.sales_after(
   now: Moment,
 ) -> Sales {
   var sales = copy @sales
-  began = hours.elapsed(@began_at)
+  sales.add_count(Count {
+    since: hours.elapsed(@known_at),
+    first_at: hours.elapsed(@began_at),
+    last_at: hours.elapsed(now),
+    served: served - @served,
+    found_food: remaining > 0,
+  })
 
-  // Good portions that a count finds were there all along, so the pan wasn't out.
-  if remaining > 0 { sales.undo_spell(hours.elapsed(@known_at), began) }
-  sales.add_count(served - @served)
-
-  // The later counts found that no more had gone.
-  if remaining > 0 { sales.add_stocked_time(began, hours.elapsed(now)) }
-  sales.add_count(0)
   sales
 }

@@ -116,10 +116,22 @@ pub fn Sales.stocked_time(self) -> Duration {
   Duration.from_ms(@slots.sum(slot => slot.stocked_ms))
 }
 
-// Notes how many portions a count showed to be served since the last. That's negative if the last
-// was too low.
-pub fn Sales.add_count(edit self, served: Int) {
-  if served < 0 { @take_back(F64(-served)) } else { @spread(F64(served)) }
+// One count, or several in quick succession that are all taken to have found the same.
+pub data Count {
+  since: Duration,  // when it was last known what the pan held
+  first_at: Duration,
+  last_at: Duration,
+  served: Int,  // in all that time. It's negative if the count before was too low.
+  found_food: Bool,
+}
+
+pub fn Sales.add_count(edit self, count: Count) {
+  // Good portions that a count finds were there all along, so the pan wasn't out.
+  if count.found_food { @undo_spell(count.since, count.first_at) }
+  if count.served < 0 { @take_back(F64(-count.served)) } else { @spread(F64(count.served)) }
+
+  // This comes after the sales are spread, since nothing went between the first count and the last.
+  if count.found_food { @add_stocked_time(count.first_at, count.last_at) }
   for edit slot in @slots { slot.counted_ms += slot.uncounted_ms() }
 }
 
