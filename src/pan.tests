@@ -122,7 +122,7 @@ test "a late batch sets today's pace from when it was ready, even if lunch was p
   pan.at(15, :start(1))
   pan.at(19, :finish(1, 40, 19))
   pan.at(20, :count(20, none))
-  expect pan.empties_at() == minute(40) and pan.sales.stocked_time() == 1m
+  expect pan.empties_at() == minute(40) and pan.sales.stocked_time == 1m
 }
 
 test "an old offer can't be claimed once it's too late to cook" {
@@ -150,7 +150,7 @@ test "a batch that a shorter holding time has passed was on the counter until th
   pan.at(30, :revise(Dish { ..curry(), hold_minutes: 20 }))
   expect pan.stock.batches[0].expires_at == minute(30)
   pan.at(31, :revise(curry()))
-  expect pan.stock.available(pan.now) == 0 and pan.sales.stocked_time() == 30m
+  expect pan.stock.available(pan.now) == 0 and pan.sales.stocked_time == 30m
 }
 
 test "correcting a mistyped batch also mends the pace" {
@@ -306,7 +306,7 @@ test "no reports, however odd, stop the forecast on that day or the next" (
 
       expect (pan.empties_at() else pan.now) >= pan.now
       expect (pan.planned_portions() else 0) >= 0
-      expect pan.sales.stocked_time() <= pan.hours.elapsed(pan.now)
+      expect pan.sales.stocked_time <= pan.hours.elapsed(pan.now)
     }
 
     basis.earlier.push(Day { sales: pan.sales, diners })

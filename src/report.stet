@@ -26,7 +26,7 @@ pub fn outcome(pan: Pan) -> Outcome {
 
   totals = pan.stock.totals()
   open_for = pan.hours.elapsed(pan.now)
-  minutes_out_of_stock = nearest_minutes(open_for - pan.sales.stocked_time())
+  minutes_out_of_stock = nearest_minutes(open_for - pan.sales.stocked_time)
   Outcome {
     dish: pan.dish.name,
     minutes_out_of_stock,

@@ -2,35 +2,48 @@
 //
 // Sales are set against the time for which there was something to sell. Otherwise a pan that ran
 // out would look unpopular, and be given even less the next day.
+//
+// Every time here is measured from opening.
+part sales_upgrade
+
 import server/store
 import ./hours { Hours }
 
 pub const slot_minutes = 5
 const slot_ms = slot_minutes * 60_000
 
+// Five minutes of lunch. Its time with food is in two parts, either side of the latest count.
 data Slot {
-  stocked_ms: Int = 0,  // for how much of the slot the records had good portions
-  late_ms: Int = 0,     // for how much of the rest there was a batch that was reported late
-  counted_ms: Int = 0,  // how much of those two came before the latest count
-  sold: F64 = 0.0,      // what went in the counted time
+  counted_ms: Int = 0,
+  uncounted_ms: Int = 0,
+  sold: F64 = 0.0,  // what went in the counted time
 }
 
-fn Slot.uncounted_ms(self) -> Int { @stocked_ms + @late_ms - @counted_ms }
-
-// Its ends are measured from opening.
 data Span { from: Duration, until: Duration }
 
+// The report and the pace keep separate accounts. The report's is the stocked time, when the
+// records had good portions. The pace's is the time with food, which is the stocked time and any
+// other when a batch was out before its cook said so.
+//
+// Each moment of lunch is either in a gap or in its slot's time with food. So whatever adds past
+// time to the slots adds just what it takes out of the gaps, and no moment counts twice. A pan that
+// an older version saved may have forgotten its earlier gaps, which then can't be filled.
 pub type Sales {
-  slots: List<Slot>,                // from opening to closing
-  stocked_until: Duration? = none,  // when the pan last had food, measured from opening
+  // For the report.
+  pub readonly stocked_time: Duration = 0s,
+  stocked_until: Duration = 0s,  // Any time since this is the present spell out of stock.
 
-  // The lunch's time that's neither stocked nor late. It's none if the pan was saved without it.
-  gaps: List<Span>? = none,
+  // For the pace.
+  slots: List<Slot>,  // from opening to closing
+  gaps: List<Span>,   // the time without food, which includes all that's still to come
 }
 
-pub Sales is store.Row
+pub Sales is store.Row {
+  version = 2
+  fn upgrade(take saved: SalesV1) -> Sales { saved.upgraded() }
+}
 
-// Some portions, and the stocked minutes in which they went.
+// Some portions, and the minutes with food in which they went.
 pub data Sample { portions: F64, minutes: F64 }
 
 pub fn slot_count(hours: Hours) -> Int { hours.length().ms().ceil_div(slot_ms) }
@@ -48,39 +61,42 @@ pub fn Sales.new(hours: Hours) -> Sales {
   }
 }
 
-// Notes that the pan had food between these two times, which are measured from opening.
+// Notes that the records had good portions during this time, which has only just passed.
 pub fn Sales.add_stocked_time(edit self, from: Duration, until: Duration) {
+  @report_as_stocked(from, until)
   _ = @fill_gaps(from, until)
-  for at, edit slot in @slots { slot.stocked_ms += overlap_ms(at, from, until) }
-  @stocked_until = until
+  for at, edit slot in @slots { slot.uncounted_ms += overlap_ms(at, from, until) }
 }
 
 // Notes that a batch was on the counter before its cook said so. That's only for the pace.
 pub fn Sales.add_late_time(edit self, from: Duration, until: Duration) {
   filled = @fill_gaps(from, until)
-  for at, edit slot in @slots { slot.late_ms += total_overlap_ms(at, filled) }
+  for at, edit slot in @slots { slot.uncounted_ms += total_overlap_ms(at, filled) }
 }
 
-// Notes that the pan had food all through its present spell out of stock, if it's in one.
+// Notes that the pan had good portions all through its present spell out of stock, if it's in one.
+// The part up to `known_at` has already been counted.
 pub fn Sales.undo_spell(edit self, known_at: Duration, now: Duration) {
-  began = @spell_began()
+  began = @stocked_until
+  @report_as_stocked(began, now)
   counted = @fill_gaps(began, known_at)
-  filled = counted + @fill_gaps(began, now)
+  uncounted = @fill_gaps(began, now)
   for at, edit slot in @slots {
     slot.counted_ms += total_overlap_ms(at, counted)
-
-    // The rest of the spell was late time, which is about to be stocked time instead.
-    slot.late_ms -= overlap_ms(at, began, now) - total_overlap_ms(at, filled)
+    slot.uncounted_ms += total_overlap_ms(at, uncounted)
   }
+}
 
-  @add_stocked_time(began, now)
+// Like the slots, the report goes by whole milliseconds.
+fn Sales.report_as_stocked(edit self, from: Duration, until: Duration) {
+  if from < until { @stocked_time += Duration.from_ms(until.ms() - from.ms()) }
+  @stocked_until = until
 }
 
 // Takes this time out of the gaps, and returns the parts of it that were in them.
 fn Sales.fill_gaps(edit self, from: Duration, until: Duration) -> List<Span> {
-  gaps = @gaps.take() else [Span { from: @spell_began(), until: 1m * slot_minutes * @slots.size }]
   var filled = List<Span>(), left = List<Span>()
-  for gap in gaps {
+  for gap in @gaps {
     common = Span { from: max(gap.from, from), until: min(gap.until, until) }
     if common.from >= common.until {
       left.push(gap)
@@ -96,24 +112,12 @@ fn Sales.fill_gaps(edit self, from: Duration, until: Duration) -> List<Span> {
   filled
 }
 
-fn Sales.spell_began(self) -> Duration { @stocked_until else @end_of_stocked_slots() }
-
-// This stands in for `stocked_until` in a pan that was saved without it.
-fn Sales.end_of_stocked_slots(self) -> Duration {
-  last = @slots.find_last_where(slot => slot.stocked_ms > 0) else return 0s
-  1m * slot_minutes * (last + 1)
-}
-
 fn overlap_ms(slot: Size, from: Duration, until: Duration) -> Int {
   max(min(until.ms(), (slot + 1) * slot_ms) - max(from.ms(), slot * slot_ms), 0)
 }
 
 fn total_overlap_ms(slot: Size, spans: [Span]) -> Int {
   spans.sum(span => overlap_ms(slot, span.from, span.until))
-}
-
-pub fn Sales.stocked_time(self) -> Duration {
-  Duration.from_ms(@slots.sum(slot => slot.stocked_ms))
 }
 
 // One count, or several in quick succession that are all taken to have found the same.
@@ -132,11 +136,11 @@ pub fn Sales.add_count(edit self, count: Count) {
 
   // This comes after the sales are spread, since nothing went between the first count and the last.
   if count.found_food { @add_stocked_time(count.first_at, count.last_at) }
-  for edit slot in @slots { slot.counted_ms += slot.uncounted_ms() }
+  for edit slot in @slots { slot.counted_ms += replace(edit slot.uncounted_ms, 0) }
 }
 
 fn Sales.spread(edit self, portions: F64) {
-  uncounted_ms = @slots.sum(slot => slot.uncounted_ms())
+  uncounted_ms = @slots.sum(slot => slot.uncounted_ms)
   if uncounted_ms == 0 {
     // This amends the last count. Before opening there's none, and what went sets no pace.
     if @slots.find_last_where(slot => slot.counted_ms > 0) is some(last) {
@@ -147,7 +151,7 @@ fn Sales.spread(edit self, portions: F64) {
   }
 
   for edit slot in @slots {
-    slot.sold += portions * F64(slot.uncounted_ms()) / F64(uncounted_ms)
+    slot.sold += portions * F64(slot.uncounted_ms) / F64(uncounted_ms)
   }
 }
 
@@ -179,7 +183,7 @@ fn Sales.spread_evenly(edit self, portions: F64) {
   }
 }
 
-// Returns none if no count covers any stocked time in the slot.
+// Returns none if no count covers any of the slot's time with food.
 pub fn Sales.sample(self, at: Int) -> Sample? {
   slot = try @slots.get(at)
   if slot.counted_ms == 0 { return none }

@@ -14,7 +14,7 @@ test "sales are spread over the time for which the pan had food" {
   expect sales.sample(0) == Sample { portions: 4.0, minutes: 2.0 }
   expect sales.sample(1) is none
   expect sales.sample(2) == Sample { portions: 8.0, minutes: 4.0 }
-  expect sales.stocked_time() == 6m
+  expect sales.stocked_time == 6m
 }
 
 test "a count that's amended at once changes the latest sales" {
@@ -44,19 +44,46 @@ test "a correction scales the day's sales, or spreads its portions if there were
   expect sales.sample(0)?.portions == 2.0 and sales.sample(1)?.portions == 6.0
 }
 
-test "a spell whose start wasn't saved is undone from the end of the last slot with food" {
-  var sales = Sales(two_hours())
-  sales.add_stocked_time(2m, 4m)
-  sales.stocked_until = none
-  sales.undo_spell(4m, 12m)
-  expect sales.stocked_time() == 9m
-}
+type Seconds = Int where 0 <= it <= 1_200
 
-test "if the gaps weren't saved, a late batch fills only the present spell" {
-  var sales = Sales(two_hours())
-  sales.add_stocked_time(1m, 2m)
-  sales.gaps = none
-  sales.add_late_time(0m, 4m)
-  add_served(edit sales, 3)
-  expect sales.sample(0) == Sample { portions: 3.0, minutes: 3.0 } and sales.stocked_time() == 1m
+type Step =
+  | pass(Seconds, is_stocked: Bool)
+  | late_batch(ready_ago: Seconds, kept_for: Seconds)
+  | count(found_food: Bool)
+  | undo_spell
+
+test "each moment of lunch is in a gap or in its slot's time with food" (steps: List<Step>) {
+  var sales = Sales(two_hours()), now = 0s, known_at = 0s
+  for step in steps {
+    match step {
+      :pass(seconds, is_stocked) => {
+        until = min(now + 1s * seconds, 2h)
+        if is_stocked { sales.add_stocked_time(now, until) }
+        now = until
+      }
+      :late_batch(ready_ago, kept_for) => {
+        from = max(now - 1s * ready_ago, known_at)
+        sales.add_late_time(from, min(from + 1s * kept_for, now))
+      }
+      :count(found_food) => {
+        sales.add_count(Count {
+          since: known_at,
+          first_at: now,
+          last_at: now,
+          served: 1,
+          found_food,
+        })
+
+        known_at = now
+      }
+      :undo_spell => sales.undo_spell(known_at, now)
+    }
+
+    for at, slot in sales.slots {
+      expect slot.counted_ms + slot.uncounted_ms + total_overlap_ms(at, sales.gaps) == slot_ms
+    }
+
+    with_food_ms = sales.slots.sum(slot => slot.counted_ms + slot.uncounted_ms)
+    expect sales.stocked_time.ms() <= with_food_ms <= now.ms()
+  }
 }
