@@ -9,9 +9,8 @@ import ./forecast { Basis, Day }
 import ./job_list { Person }
 import ./lunch { Lunch }
 import ./pan { Pan }
-import ./pan_rules { max_entries }
 import ./sales { Sales }
-import ./state { PanRow, State, database }
+import ./state { PanRow, State, database, leaves_room_to_correct, max_entries }
 
 // Returns the pan as it's saved.
 pub fn apply(edit state: State, tx: Tx, pan_id: Str, event: Event) -> Pan {
@@ -36,7 +35,7 @@ fn check_quota(was: Pan, pan: Pan, by: Person) {
     )
   }
 
-  if not pan_rules.leaves_room_to_correct(was.stock, pan.stock, by) {
+  if not leaves_room_to_correct(was.stock, pan.stock, by) {
     fail error.conflict(
       "This pan has been corrected so often that only a manager can do it again.",
       code: "too_many_entries",
