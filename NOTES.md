@@ -100,7 +100,7 @@ README.md explains the words that these rules use.
   that are out, for good, and one that's already older expires at once. A longer one gives no batch
   more time.
 - Dishes have different names, ignoring case, and are never deleted.
-- Lunches can't overlap, and a lunch's hours can't be changed.
+- A lunch's hours can't be changed.
 - Canceling a lunch that nobody cooked for also removes its report, even after it has closed.
 - A manager can add people up to their own role, and remove only those below it. They choose the first
   password, and so can act as that person until it's changed, even after they're removed themselves.

@@ -1,11 +1,34 @@
 # Cafeteria Refill Calls
 
-An HTTP service for one cafeteria. Servers report the portions left in each pan. The service predicts
-when the pan will empty, offers cooks refill jobs by station, shrinks the batches toward closing, and
-withdraws unstarted jobs when demand drops. It reports each dish's minutes out and portions wasted.
-Managers can give each lunch a headcount, which scales its forecast and its prep list.
+This is an HTTP service that helps one cafeteria keep its counters full at noon, and waste little at
+closing. Servers tell it how many portions are left. It predicts when each dish will run out, and asks
+the cooks for more in time, in smaller amounts as lunch winds down. Managers read from it how much to
+prepare, and afterward how long each dish was out and how much was wasted.
 
-## Running it
+## The words that it uses
+
+- A **dish** is something that the kitchen makes. It's cooked at a station, such as the stove, and has
+  a cooking time, the sizes that it can be made in, and a **holding time**, which is how long it may sit out.
+- A **pan** is one dish at one lunch. It stands for all of that dish on the counter, however many trays
+  that takes.
+- A **batch** is the portions that were cooked together for a pan, usually one tray. They're **good**
+  until their holding time ends or lunch closes, and have then **expired**. Only good ones are `available`.
+- A **job** asks the cooks for one batch, and every batch comes from one. The service offers it on the
+  station's board, and resizes or withdraws it as demand changes, until a cook **claims** it. The cook
+  then **finishes** it, which adds the batch to the pan, or **releases** it with nothing made. It's
+  **due** one cooking time after the claim, and `overdue` from five minutes after that.
+- A **count** is a server's report of how many good portions are in a pan. Those that have gone are
+  booked as served, from the batches in the order that they were finished. How fast they went is the
+  **pace**, which today's forecast and later days' go by.
+- A **run** is a series of counts of one pan, during which none of its batches is finished, discarded
+  from, corrected or expires. A later count in a run, or **recount**, puts an earlier one right.
+- A **discard** reports good food that was thrown away, as after a spill.
+- A **correction** changes one batch's figures, and is kept on record. A manager can send one, and the
+  service adds one when a count finds portions that had been booked as served.
+
+## Running a lunch
+
+Build the service, and start it:
 
     stet build
     OWNER_NAME=olga OWNER_PASSWORD='a long password' tmp/main
@@ -13,7 +36,8 @@ Managers can give each lunch a headcount, which scales its forecast and its prep
 That makes the first account, and serves http://127.0.0.1:8080. `HOST` and `PORT` change the address.
 The data is saved in the folder `DATA` (default `data`), and is also held in memory.
 
-This plans a lunch that opens now, cooks the first batch and reports a count:
+Paste the examples on this page, in order, into bash in another terminal. They need curl, Python 3,
+GNU date and a service with no data yet. The first logs in, adds a dish and plans a lunch that opens now.
 
 ```sh
 api() { curl -s "127.0.0.1:8080$1" -H "Authorization: Bearer $TOKEN" ${2:+--json "$2"} ${3:+-X "$3"}; echo; }
@@ -25,34 +49,38 @@ DISH=$(api /dishes '{"name": "Curry", "station": "stove", "cook_minutes": 10, "h
 LUNCH=$(api /lunches "{\"opens_at\": \"$(date -Iseconds)\",
   \"closes_at\": \"$(date -Iseconds -d '2 hours')\", \"dishes\": [\"$DISH\"]}" | pick '["id"]')
 PAN=$(api /lunches/$LUNCH | pick '["pans"][0]["id"]')
+```
 
-api /stations/stove/jobs
-api /pans/$PAN/jobs/1/claim '{}'
-api /pans/$PAN/jobs/1/finish '{}'
-api /pans/$PAN/counts '{"remaining": 20}'
-api /lunches/$LUNCH/report
+Now cook the first batch, and count it. Each reply is JSON, and the comments show what to look for in it.
+
+```sh
+api /stations/stove/jobs                  # Job 1 is on offer: "portions":24,"status":"open"
+api /pans/$PAN/jobs/1/claim '{}'          # "status":"cooking"
+api /pans/$PAN/jobs/1/finish '{}'         # "status":"done"
+api /pans/$PAN/counts '{"remaining": 5}'  # "available":5, and "empties_at" is minutes away
+api /stations/stove/jobs                  # So a refill is on offer: "number":2
+api /lunches/$LUNCH/report                # "made":24,"served":19,"discarded":0,"remaining":5
 ```
 
 ## Planning a quiet day
 
 Say once how many come to an ordinary lunch. Then give the quiet one its own headcount, and read what
-to thaw and chop from each pan's `planned_portions`. This goes on from the commands above:
+to thaw and chop from each pan's `planned_portions`. The plan also learns from today's counts, so its
+figures will differ if you took more than a minute over the commands above.
 
 ```sh
 api /cafeteria '{"usual_diners": 200}' PUT
 FRIDAY=$(api /lunches "{\"opens_at\": \"$(date -Iseconds -d 'next friday 12:00')\",
   \"closes_at\": \"$(date -Iseconds -d 'next friday 14:00')\", \"dishes\": [\"$DISH\"],
   \"expected_diners\": 70}" | pick '["id"]')
-api /lunches/$FRIDAY | pick '["pans"][0]["planned_portions"]'  # 42, where 200 diners take 120
-api /lunches/$FRIDAY/expected '{"expected_diners": 100}' PUT   # Visitors are coming, so it's 60.
+api /lunches/$FRIDAY                                          # "planned_portions":42, in place of 120
+api /lunches/$FRIDAY/expected '{"expected_diners": 100}' PUT  # With visitors, "planned_portions":60
 ```
 
-Once it has closed, send the till's figure, so that later lunches learn the right amount from it. Add
-`"unusual": true` for a day that they shouldn't learn from at all, like one with a fire drill.
-
-```sh
-api /lunches/$FRIDAY/actual '{"actual_diners": 96}' PUT
-```
+Once that lunch has closed, send the till's figure to `PUT /lunches/:id/actual`, as in
+`{"actual_diners": 96}`, so that later lunches learn the right amount from it. Before closing, that gets
+`lunch_not_over`. Add `"unusual": true` for a day that they shouldn't learn from at all, like one with
+a fire drill.
 
 A past lunch with no headcount of its own counts as the present `usual_diners`, even if that has changed.
 
@@ -62,8 +90,8 @@ If the chicken runs out or the fryer breaks, a manager stops that pan's refills.
 the station's board, and the pan shows `stopped`, so that servers know not to promise more.
 
 ```sh
-api /pans/$PAN/stopped '{"stopped": true}' PUT
-api /pans/$PAN/stopped '{"stopped": false}' PUT  # It can be made again. Any refill is a new job.
+api /pans/$PAN/stopped '{"stopped": true}' PUT   # "stopped":true, and job 2 has "status":"withdrawn"
+api /pans/$PAN/stopped '{"stopped": false}' PUT  # It can be made again, by a new job with "number":3
 ```
 
 - **A job that's already cooking stays on the board,** and in the pan's `cooking`. Finish it if the food
@@ -83,13 +111,13 @@ The roles are `server`, `cook`, `manager` and `owner`, and each may do all that 
 | `POST /password` | server | `old_password`, `new_password`. Returns a new `token` |
 | `POST /staff` | manager | `name`, `password`, `role` |
 | `GET /staff`, `DELETE /staff/:id` | manager | |
-| `PUT /cafeteria` | manager | `usual_diners`, which has to be set before a lunch can have a headcount |
+| `PUT /cafeteria` | manager | `usual_diners`, which has to be set before a lunch can have a headcount, and can't be cleared |
 | `GET /cafeteria` | server | `usual_diners`, or null |
 | `POST /dishes`, `PUT /dishes/:id` | manager | As above. `expected_portions` is a guess at a lunch of `usual_diners`, used until there's history |
 | `POST /lunches` | manager | `opens_at`, `closes_at` (RFC 3339), `dishes` (ids), and `expected_diners` if it's known |
 | `PUT /lunches/:id/expected` | manager | `expected_diners`, or null to clear it. Only until closing |
 | `PUT /lunches/:id/actual` | manager | `actual_diners` (default null) and `unusual` (default false), and replaces both. Only from closing |
-| `POST /lunches/:id/pans` | manager | `dish`, to add one to the menu |
+| `POST /lunches/:id/pans` | manager | `dish`, to add one to the menu. It can't be taken off again |
 | `DELETE /lunches/:id` | manager | Only until a job has been claimed |
 | `GET /dishes`, `GET /lunches` | server | |
 | `GET /lunches/:id` | server | Each pan's `available`, `expired`, `cooking`, `empties_at`, `planned_portions` and `stopped` |
@@ -101,7 +129,7 @@ The roles are `server`, `cook`, `manager` and `owner`, and each may do all that 
 | `PUT /pans/:id/stopped` | manager | `stopped`: true to stop its refills, or false to resume them. Only until closing |
 | `GET /stations/:station/jobs` | server | The open and cooking jobs, oldest first |
 | `POST /pans/:id/jobs/:number/claim` | cook | Starts the job. The reply has the size to cook |
-| `POST /pans/:id/jobs/:number/finish` | its cook, a manager, or any cook once it's `overdue` | `{}`, or the `portions` really made, and `ready_minutes_ago` (0 to 1,440) if the report is late |
+| `POST /pans/:id/jobs/:number/finish` | its cook, a manager, or any cook once it's `overdue` | `{}`, or the `portions` really made, and `ready_minutes_ago` (a whole number, 0 to 1,440) if the report is late |
 | `POST /pans/:id/jobs/:number/release` | the same | Gives the job up, with nothing made |
 | `GET /healthz` | anyone | |
 
@@ -112,30 +140,76 @@ Someone who sends too many writes under `/pans` gets 429, with `Retry-After`.
 
 ## What staff need to know
 
+The service knows only what it's told, so it has these limits.
+
+### At the counter
+
+- **Serve the oldest tray first.** The service takes it that you do, so otherwise old food can show as
+  available.
+- **Count every batch, also after closing.** A batch that nobody counts is reported as all waste.
 - **Put a mistyped count right at once,** by counting again. A mistaken count that stands for a minute
   can still skew the pace, and so can correcting a batch. Marking the lunch unusual keeps that out of
   later plans. The batches' figures come right however late the recount is, unless one of them has been
   finished, discarded from or corrected since the slip, or has expired.
-- **A mistyped `expired` needs a manager's correction,** not a discard, which would come out of the
-  good food.
-- **Count before you correct.** A correction is as of the last count, so one that gives what's in the
-  pan now can bring on a needless job.
+- **A mistaken 0 has to be put right before the food expires.** If it's found only after that, the report
+  keeps its minutes out of stock.
+- **A mistyped `expired` needs a manager's correction.** Sending a higher number afterward gets
+  `more_than_expired`, whose message says to report any others as a discard. That's right when good
+  portions were thrown out with the expired ones. After a mistyped `expired`, ignore it and ask a
+  manager for a correction, since a discard would come out of the good food.
+- **If a batch's record has too few for a discard,** discard what it has, and the rest from another.
+
+### In the kitchen
+
+- **Finish a job before its tray is counted.** Otherwise the tray can be booked twice, until the next
+  count, and real minutes out of stock can be erased. The count is refused, with `finish_first`, only if
+  the job is due and the count is higher than the pan's `available`.
 - **A late cook has to say so.** Without `ready_minutes_ago`, the holding time starts at the report.
   Give the food's true age, even if it was ready before its job was claimed.
 - **A late tray that waited in the kitchen makes the pace read low.** It's taken to have been selling
   since it was ready, or since the pan's last count if that's later.
-- **Finish a job before its tray is counted.** Otherwise it can be booked twice, until the next count.
-  `finish_first` catches that only if the job is due and the count is higher than the pan's `available`.
-- **If a batch's record has too few for a discard,** discard what it has, and the rest from another.
+
+### For managers
+
+- **Count before you correct.** A correction is as of the last count, so one that gives what's in the
+  pan now can bring on a needless job.
+- **Check a lunch's closing time before cooking starts.** Once a job is claimed, a lunch with a wrong
+  closing time can't be canceled. Lunches can't overlap, so it can block the next one.
+- **Stopped days push out a dish's history.** The forecast learns from a dish's last ten lunches, and
+  those at which it was stopped still take places among them.
+
+### For whoever runs the service
+
+- **`GET /healthz` says `ok` even while nothing can be saved,** as when the disk is full.
+- **Upgrade between lunches, with a backup,** since an older version may refuse newer data.
 
 ## What's proved, and what isn't
+
+### In short
+
+A rule that's proved holds for every possible input, and one that's tested held for the cases that were
+tried. It's proved that:
+- Food that's already cooking is counted before more is ordered, and none is ordered for a stopped pan
+  or too late to be ready before closing.
+- A batch that's past its holding time never counts as available.
+- Portions made always equal those served, discarded and remaining.
+- Every correction is recorded, and the record is never changed.
+- A job goes to one cook, and isn't withdrawn or resized once it's claimed.
+- Nobody sees or changes the kitchen's records without logging in.
+
+The forecast, the size of each batch, the minutes out of stock, what each role may do and recovery from
+a crash are only tested. The proofs are about the records, which can differ from the real pan, as
+"What staff need to know" describes.
+
+### Rule by rule
+
+`stet prove --thorough` checks the proofs, and `stet test --thorough --scripts` runs the tests.
 
 The numbers are those of the rules in NOTES.md. "Every change" means every route and the timer,
 including any that are added later. Those rules are also checked each time that data is saved.
 
-The proofs are about the records, which can differ from the real pan. They trust the machine's clock and
-what staff report, and that batches are served in the order reported. REVIEWS.md has cases where true
-reports still give wrong figures.
+The proofs trust the machine's clock and what staff report, and that batches are served in the order
+reported.
 
 **1. Cooking portions are counted.** After each event in a pan, it's proved that:
 - A job is on offer only if what's in the pan and what's cooking are forecast to run out within the
@@ -259,4 +333,5 @@ store. These are only tested too:
 - That a count within 60 seconds replaces the earlier ones in the pace and the minutes out.
 - That each route passes on what was sent, and the JSON of its reply.
 - That a new headcount reaches its pans, and that the timer plans each pan every minute.
+- That sales which an older version saved are read as they were.
 - Simultaneous requests, recovery from crashes, and the limits.
